@@ -1,0 +1,170 @@
+// Dinic's algorithm, on nodes that are numbered from 0.
+//
+// Each phase gives every node a level, which is its distance from the sources along arcs that have
+// room. It then sends flow along paths that go up one level at each step, until none is left.
+//
+// A path's last arc may enter a sink from any level, and not only from the lowest that has one, so
+// one phase does the work of many. The usual bound still holds. After a phase, each node that still
+// has room to a sink is further from the sources, so there are no more phases than nodes, and each
+// takes at most nodes times links steps.
+
+pub type Role = source | sink | inner
+
+// Each link becomes two arcs. Sending flow along one moves that much room to its twin.
+pub data Link { from: Size, to: Size, capacity: u64 }
+
+// `flows` has an amount for each link. `is_reached` says which nodes could still be sent more, and
+// those are the smallest source side that any minimum cut has.
+pub data Outcome { value: Int, flows: List<Int>, is_reached: List<Bool> }
+
+type Arc { to: Size, twin: Size, room: u64 }
+
+// The arcs that leave node n are `arcs[starts[n]..starts[n + 1]]`. Each link has an entry in
+// `backward_arcs`, and that arc's room is the link's flow.
+type Residual { starts: List<Size>, arcs: List<Arc>, backward_arcs: List<Size> }
+
+// These stand in for a level. Sources are at level 0.
+const unreached = -1
+const at_sink = -2
+
+// The lists are kept from one phase to the next, to save allocating them again.
+type Phase {
+  levels: List<Int> = [],
+  queue: List<Size> = [],
+  // The arcs that have room into a sink, nearest to the sources first.
+  exits: List<Size> = [],
+  // For each node, the first of its arcs that hasn't been ruled out as a way back to a source.
+  cursors: List<Size> = [],
+  // The arcs of the path that's being built, from its sink backward.
+  path: List<Size> = [],
+}
+
+// Returns a maximum flow, or none if its value doesn't fit in an Int.
+pub fn solve(roles: [Role], links: [Link]) -> Outcome? {
+  var residual = residual_of(roles.size, links), phase = Phase {}, value = 0
+  loop {
+    phase.find_levels(residual, roles)
+    if phase.exits.is_empty() { break }
+    value = try value.checked_add(try phase.send_blocking_flow(edit residual))
+  }
+
+  // No path uses a link twice, so no link carries more than `value`.
+  flows = residual.backward_arcs.map(arc => Int(residual.arcs[arc].room))
+  Outcome { value, flows, is_reached: phase.levels.map(level => level >= 0) }
+}
+
+fn residual_of(node_count: Size, links: [Link]) -> Residual {
+  var starts = List<Size>.filled(node_count + 1, 0)
+  for link in links {
+    starts[link.from + 1] += 1
+    starts[link.to + 1] += 1
+  }
+
+  for node in 0..node_count { starts[node + 1] += starts[node] }
+
+  var free = copy starts, backward_arcs = List<Size>()
+  var arcs = List.filled(2 * links.size, Arc { to: 0, twin: 0, room: 0 })
+  for link in links {
+    forward = free[link.from]
+    free[link.from] += 1
+    backward = free[link.to]
+    free[link.to] += 1
+    arcs[forward] = Arc { to: link.to, twin: backward, room: link.capacity }
+    arcs[backward] = Arc { to: link.from, twin: forward, room: 0 }
+    backward_arcs.push(backward)
+  }
+
+  Residual { starts, arcs, backward_arcs }
+}
+
+// Searches breadth first from all the sources at once, and never goes on through a sink.
+fn Phase.find_levels(edit self, residual: Residual, roles: [Role]) {
+  @levels.clear()
+  @queue.clear()
+  @exits.clear()
+  for node, role in roles {
+    @levels.push(match role {
+      :source => 0
+      :sink => at_sink
+      :inner => unreached
+    })
+
+    if role == :source { @queue.push(node) }
+  }
+
+  var done = 0
+  while done < @queue.size {
+    node = @queue[done]
+    done += 1
+    next_level = @levels[node] + 1
+    for at in residual.starts[node]..residual.starts[node + 1] {
+      arc = residual.arcs[at]
+      if arc.room == 0 { continue }
+      level = @levels[arc.to]
+      if level == unreached {
+        @levels[arc.to] = next_level
+        @queue.push(arc.to)
+      } else if level == at_sink {
+        @exits.push(at)
+      }
+    }
+  }
+}
+
+// Returns how much was sent, or none if that doesn't fit in an Int.
+//
+// Paths are built backward from the sinks. Every node that has a level starts with a way back to a
+// source, while most have no way on to a sink, so this meets far fewer dead ends.
+fn Phase.send_blocking_flow(edit self, edit residual: Residual) -> Int? {
+  @cursors.clear()
+  @cursors.extend(residual.starts)
+  var sent = 0
+  for at in 0..@exits.size {
+    @path.push(@exits[at])
+    while @path.last() is some(newest) {
+      node = residual.arcs[residual.arcs[newest].twin].to
+      if @levels[node] == 0 {
+        sent = try sent.checked_add(try Int.of(residual.augment(edit @path)))
+      } else if @next_arc_into(node, residual) is some(arc) {
+        @path.push(arc)
+      } else {
+        @levels[node] = unreached  // It's a dead end, so no other path should try it.
+        @path.pop()
+      }
+    }
+  }
+
+  sent
+}
+
+// Finds an arc that has room, and comes from the level below the node's.
+fn Phase.next_arc_into(edit self, node: Size, residual: Residual) -> Size? {
+  if @levels[node] == unreached { return none }
+  below = @levels[node] - 1
+  for at in @cursors[node]..residual.starts[node + 1] {
+    arc = residual.arcs[at]
+    if @levels[arc.to] == below and residual.arcs[arc.twin].room > 0 {
+      @cursors[node] = at
+      return arc.twin
+    }
+  }
+
+  none
+}
+
+// Sends all that fits along a path, and returns that amount. The path is cut back to the part
+// before its first full arc, where the search goes on.
+fn Residual.augment(edit self, edit path: List<Size>) -> u64 {
+  var amount = @arcs[path[0]].room, first_full = 0
+  for step, arc in path {
+    if @arcs[arc].room < amount { (amount, first_full) = (@arcs[arc].room, step) }
+  }
+
+  for arc in path {
+    @arcs[arc].room -= amount
+    @arcs[@arcs[arc].twin].room += amount
+  }
+
+  path.truncate(first_full)
+  amount
+}
