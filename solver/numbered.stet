@@ -1,0 +1,19 @@
+// A network and its solution, with numbers in place of the user's nodes.
+import ./dinic
+
+pub type Role = dinic.Role
+pub type Capacity = Int where it >= 0
+
+pub data Node { role: Role = :inner }
+pub data Edge { from: Size, to: Size, capacity: Capacity }
+
+pub data Graph { nodes: List<Node>, edges: List<Edge> }
+  where every edge in edges { edge.from < nodes.size and edge.to < nodes.size }
+
+// Each list has an entry for each edge, or for each node.
+pub data Answer {
+  value: Int,
+  flows: List<Int>,
+  is_edge_cut: List<Bool>,
+  is_source_side: List<Bool>,
+}

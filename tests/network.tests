@@ -1,0 +1,67 @@
+import maxflow { Edge, Network }
+
+const most = Int.max_value()
+
+fn edge(from: Int, to: Int, capacity: Int) -> Edge<Int> { Edge { from, to, capacity } }
+fn pipe(from: Str, to: Str, capacity: Int) -> Edge<Text> { Edge { from, to, capacity } }
+
+test "a textbook network" {
+  pipes = [
+    pipe("s", "a", 16),
+    pipe("s", "b", 13),
+    pipe("b", "a", 4),
+    pipe("a", "c", 12),
+    pipe("c", "b", 9),
+    pipe("b", "d", 14),
+    pipe("d", "c", 7),
+    pipe("c", "t", 20),
+    pipe("d", "t", 4),
+  ]
+
+  solution = Network.new(pipes, sources: ["s"], sinks: ["t"]).solve()
+  expect solution.flow.value == 23
+  expect solution.cut.edges == [3, 6, 8]
+  expect solution.source_side == ["a", "b", "d", "s"]
+}
+
+test "several sources feed several sinks" {
+  edges = [edge(1, 3, 4), edge(2, 3, 5), edge(3, 4, 2), edge(3, 5, 6), edge(1, 2, 9)]
+  solution = Network.new(edges, sources: [1, 2, 1], sinks: [4, 5]).solve()
+  expect solution.flow.value == 8 and solution.cut.edges == [2, 3]
+  expect solution.source_side == [1, 2, 3]
+}
+
+test "with no sources, no sinks or no edges, nothing flows" {
+  expect Network.new([edge(1, 2, 3)], sources: [], sinks: [2]).solve().flow.amounts == [0]
+  expect Network.new([edge(1, 2, 3)], sources: [1], sinks: []).solve().source_side == [1, 2]
+  expect Network<Int>.new([], sources: [1], sinks: [2]).solve().flow.value == 0
+  expect Network<Int>.new([], sources: [], sinks: []).solve().flow.value == 0
+}
+
+test "parallel edges, opposite edges and loops each have their own amount" {
+  edges = [edge(1, 2, 3), edge(1, 2, 4), edge(2, 1, 5), edge(1, 1, 6)]
+  expect Network.new(edges, sources: [1], sinks: [2]).solve().flow.amounts == [3, 4, 0, 0]
+}
+
+test "an edge with no capacity is still cut" {
+  expect Network.new([edge(1, 2, 0)], sources: [1], sinks: [2]).solve().cut.edges == [0]
+}
+
+test "a node can be a pair of floats" {
+  well = (51.5, -0.1)
+  town = (48.9, 2.4)
+  edges = [Edge { from: well, to: town, capacity: 7 }]
+  expect Network.new(edges, sources: [well], sinks: [town]).solve().source_side == [well]
+  expect Network.new(edges, sources: [(0.0 / 0.0, 1.0)], sinks: [town]) fails :unordered_node
+}
+
+test "bad input is refused" {
+  expect Network.new([edge(1, 2, 3), edge(2, 3, -1)], [1], [3]) fails :negative_capacity(1)
+  expect Network.new([edge(1, 2, 3)], [1, 2], [2]) fails :source_is_sink(2)
+}
+
+test "only the flow's own value can overflow, and not a sum of capacities" {
+  wide = [edge(1, 2, most), edge(1, 2, most), edge(2, 3, most)]
+  expect Network.new(wide, [1], [3]).solve().flow.value == most
+  expect Network.new(wide, [1], [2]).solve() fails :overflow
+}
