@@ -13,6 +13,9 @@ import ./solver/numbering
 // A one-way edge. Results and failures refer to it by its position in the list of edges.
 pub data Edge<N: Owned> { from: N, to: N, capacity: Int }
 
+// The most that may enter a node, and the most that may leave it.
+pub data Limit<N: Owned> { node: N, capacity: Int }
+
 // Node number n in `graph` is `names[n]`, and the names are in ascending order.
 pub type Network<N: Owned> { names: List<N>, graph: numbered.Graph }
   where names.size == graph.nodes.size
@@ -21,19 +24,24 @@ pub type Network<N: Owned> { names: List<N>, graph: numbered.Graph }
 pub data Flow { value: Int, amounts: List<Int> }
 
 // What to remove, so that nothing gets from a source to a sink.
-pub data Cut { edges: List<Int> }
+pub data Cut<N: Owned> { edges: List<Int>, nodes: List<N> }
 
 // The flow's value equals the cut's capacity, so each shows that the other can't be bettered.
 // `source_side` has the nodes that a source still reaches once the cut is removed. It and the cut's
 // lists are in ascending order.
-pub data Solution<N: Owned> { flow: Flow, cut: Cut, source_side: List<N> }
+pub data Solution<N: Owned> { flow: Flow, cut: Cut<N>, source_side: List<N> }
 
-pub type NetworkError<N: Owned> = negative_capacity(Int) | source_is_sink(N) | unordered_node
+pub type NetworkError<N: Owned> =
+  | negative_capacity(Int)
+  | negative_limit(N)
+  | source_is_sink(N)
+  | unordered_node
 
 NetworkError<N: Owned + Shown> is Shown {
   fn text(self) -> Text {
     match self {
       :negative_capacity(edge) => "edge {edge} has a negative capacity"
+      :negative_limit(node) => "{node} has a negative limit"
       :source_is_sink(node) => "{node} is both a source and a sink"
       :unordered_node => "a node isn't equal to itself, as with a NaN"
     }
@@ -51,10 +59,12 @@ SolveError is Shown {
 }
 
 // The network's nodes are all those that the arguments mention. This sorts the mentions once.
+// If a node has several limits, the smallest applies.
 pub fn Network.new<N: Ordered + Copy + Owned>(
   edges: [Edge<N>],
   sources: [N],
   sinks: [N],
+  limits: [Limit<N>] = [],
 ) -> Network<N> fails NetworkError<N> {
   var mentions = List<N>()
   for edge in edges {
@@ -66,6 +76,8 @@ pub fn Network.new<N: Ordered + Copy + Owned>(
   mentions.extend(sources)
   first_sink = mentions.size
   mentions.extend(sinks)
+  first_limit = mentions.size
+  for limit in limits { mentions.push(limit.node) }
   found = numbering.number(mentions) else fail NetworkError<N>.unordered_node
   numbers = found.numbers
 
@@ -75,6 +87,13 @@ pub fn Network.new<N: Ordered + Copy + Owned>(
     edit node = nodes[numbers[first_sink + at]]
     if node.role == :source { fail NetworkError<N>.source_is_sink(sink) }
     node.role = :sink
+  }
+
+  for at, limit in limits {
+    capacity =
+      numbered.Capacity.of(limit.capacity) else fail NetworkError<N>.negative_limit(limit.node)
+    edit node = nodes[numbers[first_limit + at]]
+    node.limit = min(capacity, node.limit else capacity)
   }
 
   var numbered_edges = List<numbered.Edge>()
@@ -91,7 +110,10 @@ pub fn Network.solve<N: Copy + Owned>(self) -> Solution<N> fails SolveError {
   answer = flows.solve(@graph) else fail SolveError.overflow
   Solution {
     flow: Flow { value: answer.value, amounts: answer.flows },
-    cut: Cut { edges: positions_of(answer.is_edge_cut) },
+    cut: Cut {
+      edges: positions_of(answer.is_edge_cut),
+      nodes: numbering.marked(@names, answer.is_node_cut),
+    },
     source_side: numbering.marked(@names, answer.is_source_side),
   }
 }

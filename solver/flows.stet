@@ -4,15 +4,53 @@ import ./numbered { Answer, Graph }
 
 // Returns a maximum flow and a minimum cut, or none if their value doesn't fit in an Int.
 pub fn solve(graph: Graph) -> Answer? {
-  roles = graph.nodes.map(node => node.role)
-  links =
-    graph.edges.map(edge => Link { from: edge.from, to: edge.to, capacity: u64(edge.capacity) })
-  outcome = try dinic.solve(roles, links)
+  split = split_limited_nodes(graph)
+  outcome = try dinic.solve(split.roles, split.links)
   is_reached = outcome.is_reached
+  is_cut = split.links[..graph.edges.size].map(link => {
+    is_reached[link.from] and not is_reached[link.to]
+  })
+
   Answer {
     value: outcome.value,
-    flows: outcome.flows,
-    is_edge_cut: links.map(link => is_reached[link.from] and not is_reached[link.to]),
-    is_source_side: is_reached,
+    flows: outcome.flows[..graph.edges.size],
+    is_edge_cut: is_cut,
+    is_node_cut: List.filled_by(graph.nodes.size, node => {
+      is_reached[node] and not is_reached[split.outlets[node]]
+    }),
+    is_source_side: split.outlets.map(outlet => is_reached[outlet]),
   }
+}
+
+// Edges enter node n at n, and leave it from `outlets[n]`. If the node has a limit, its outlet is a
+// helper node, with the limit on a link between the two. Otherwise it's n itself. The helpers and
+// their links come after the graph's own nodes and edges.
+type Split { roles: List<dinic.Role>, links: List<Link>, outlets: List<Size> }
+
+fn split_limited_nodes(graph: Graph) -> Split {
+  var roles = graph.nodes.map(node => node.role), outlets = List<Size>(), limits = List<Link>()
+  for at, node in graph.nodes {
+    limit = node.limit else {
+      outlets.push(at)
+      continue
+    }
+
+    outlets.push(roles.size)
+    limits.push(Link { from: at, to: roles.size, capacity: u64(limit) })
+
+    // A source starts before its limit and a sink ends after it, so the limit holds for them too.
+    if node.role == :sink {
+      roles[at] = :inner
+      roles.push(:sink)
+    } else {
+      roles.push(:inner)
+    }
+  }
+
+  var links = graph.edges.map(edge => {
+    Link { from: outlets[edge.from], to: edge.to, capacity: u64(edge.capacity) }
+  })
+
+  links.append(limits)
+  Split { roles, links, outlets }
 }

@@ -4,7 +4,7 @@ import ./dinic
 pub type Role = dinic.Role
 pub type Capacity = Int where it >= 0
 
-pub data Node { role: Role = :inner }
+pub data Node { role: Role = :inner, limit: Capacity? = none }
 pub data Edge { from: Size, to: Size, capacity: Capacity }
 
 pub data Graph { nodes: List<Node>, edges: List<Edge> }
@@ -15,5 +15,6 @@ pub data Answer {
   value: Int,
   flows: List<Int>,
   is_edge_cut: List<Bool>,
+  is_node_cut: List<Bool>,
   is_source_side: List<Bool>,
 }

@@ -1,8 +1,9 @@
-import maxflow { Edge, Network }
+import maxflow { Cut, Edge, Limit, Network }
 
 const most = Int.max_value()
 
 fn edge(from: Int, to: Int, capacity: Int) -> Edge<Int> { Edge { from, to, capacity } }
+fn limit(node: Int, capacity: Int) -> Limit<Int> { Limit { node, capacity } }
 fn pipe(from: Str, to: Str, capacity: Int) -> Edge<Text> { Edge { from, to, capacity } }
 
 test "a textbook network" {
@@ -55,9 +56,36 @@ test "a node can be a pair of floats" {
   expect Network.new(edges, sources: [(0.0 / 0.0, 1.0)], sinks: [town]) fails :unordered_node
 }
 
+test "a node's limit can be the bottleneck, alone or beside an edge" {
+  edges = [edge(1, 2, 9), edge(2, 3, 9), edge(1, 3, 2)]
+  solution = Network.new(edges, [1], [3], limits: [limit(2, 4)]).solve()
+  expect solution.flow.amounts == [4, 4, 2]
+  expect solution.cut == Cut { edges: [2], nodes: [2] }
+  expect solution.source_side == [1]
+}
+
+test "a limit holds at a source and at a sink" {
+  edges = [edge(1, 2, 9)]
+  at_source = Network.new(edges, [1], [2], [limit(1, 3)]).solve()
+  expect at_source.flow.value == 3 and at_source.cut.nodes == [1] and at_source.source_side == []
+  at_sink = Network.new(edges, [1], [2], [limit(2, 5)]).solve()
+  expect at_sink.flow.value == 5 and at_sink.cut.nodes == [2] and at_sink.source_side == [1]
+}
+
+test "a sink's limit counts what passes through it to another sink" {
+  expect Network.new([edge(1, 2, 9), edge(2, 3, 9)], [1], [2, 3], [limit(2, 4)]).solve().flow.value
+    == 4
+}
+
+test "the smallest of a node's limits applies" {
+  limits = [limit(2, 5), limit(2, 3), limit(2, 7)]
+  expect Network.new([edge(1, 2, 9), edge(2, 3, 9)], [1], [3], limits).solve().flow.value == 3
+}
+
 test "bad input is refused" {
   expect Network.new([edge(1, 2, 3), edge(2, 3, -1)], [1], [3]) fails :negative_capacity(1)
   expect Network.new([edge(1, 2, 3)], [1, 2], [2]) fails :source_is_sink(2)
+  expect Network.new([edge(1, 2, 3)], [1], [2], [limit(2, -1)]) fails :negative_limit(2)
 }
 
 test "only the flow's own value can overflow, and not a sum of capacities" {
