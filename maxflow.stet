@@ -9,9 +9,13 @@ pub module
 import ./solver/flows
 import ./solver/numbered
 import ./solver/numbering
+import ./solver/search
 
 // A one-way edge. Results and failures refer to it by its position in the list of edges.
-pub data Edge<N: Owned> { from: N, to: N, capacity: Int }
+pub data Edge<N: Owned> { from: N, to: N, capacity: Int? }
+
+// The capacity of an edge that can carry any amount. Such an edge is never in a cut.
+pub const unlimited: Int? = none
 
 // The most that may enter a node, and the most that may leave it.
 pub data Limit<N: Owned> { node: N, capacity: Int }
@@ -48,12 +52,14 @@ NetworkError<N: Owned + Shown> is Shown {
   }
 }
 
-pub type SolveError = overflow
+// `unbounded` has the edges of a path from a source to a sink on which nothing has a limit.
+pub type SolveError = overflow | unbounded(List<Int>)
 
 SolveError is Shown {
   fn text(self) -> Text {
     match self {
       :overflow => "the maximum flow is too large for an Int"
+      :unbounded(path) => "nothing limits the flow along edges {path}"
     }
   }
 }
@@ -98,7 +104,8 @@ pub fn Network.new<N: Ordered + Copy + Owned>(
 
   var numbered_edges = List<numbered.Edge>()
   for at, edge in edges {
-    capacity = numbered.Capacity.of(edge.capacity) else fail NetworkError<N>.negative_capacity(at)
+    if edge.capacity is some(amount) and amount < 0 { fail NetworkError<N>.negative_capacity(at) }
+    capacity = edge.capacity.map(amount => numbered.Capacity(amount))
     numbered_edges.push(numbered.Edge { from: numbers[2 * at], to: numbers[2 * at + 1], capacity })
   }
 
@@ -107,7 +114,11 @@ pub fn Network.new<N: Ordered + Copy + Owned>(
 
 // Finds a maximum flow, and the minimum cut that's nearest to the sources.
 pub fn Network.solve<N: Copy + Owned>(self) -> Solution<N> fails SolveError {
-  answer = flows.solve(@graph) else fail SolveError.overflow
+  answer = flows.solve(@graph) else {
+    if search.unlimited_path(@graph) is some(path) { fail SolveError.unbounded(path) }
+    fail SolveError.overflow
+  }
+
   Solution {
     flow: Flow { value: answer.value, amounts: answer.flows },
     cut: Cut {

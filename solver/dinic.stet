@@ -13,6 +13,9 @@ pub type Role = source | sink | inner
 // Each link becomes two arcs. Sending flow along one moves that much room to its twin.
 pub data Link { from: Size, to: Size, capacity: u64 }
 
+// A link with this capacity never fills, since it's more than any value that `solve` returns.
+pub const unlimited = u64.max_value()
+
 // `flows` has an amount for each link. `is_reached` says which nodes could still be sent more, and
 // those are the smallest source side that any minimum cut has.
 pub data Outcome { value: Int, flows: List<Int>, is_reached: List<Bool> }

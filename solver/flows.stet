@@ -2,7 +2,8 @@
 import ./dinic { Link }
 import ./numbered { Answer, Graph }
 
-// Returns a maximum flow and a minimum cut, or none if their value doesn't fit in an Int.
+// Returns a maximum flow and a minimum cut, or none if their value doesn't fit in an Int, or
+// has no bound.
 pub fn solve(graph: Graph) -> Answer? {
   split = split_limited_nodes(graph)
   outcome = try dinic.solve(split.roles, split.links)
@@ -48,7 +49,8 @@ fn split_limited_nodes(graph: Graph) -> Split {
   }
 
   var links = graph.edges.map(edge => {
-    Link { from: outlets[edge.from], to: edge.to, capacity: u64(edge.capacity) }
+    capacity = if edge.capacity is some(most) { u64(most) } else { dinic.unlimited }
+    Link { from: outlets[edge.from], to: edge.to, capacity }
   })
 
   links.append(limits)

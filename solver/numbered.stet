@@ -4,8 +4,9 @@ import ./dinic
 pub type Role = dinic.Role
 pub type Capacity = Int where it >= 0
 
+// A limit or a capacity of none is unlimited.
 pub data Node { role: Role = :inner, limit: Capacity? = none }
-pub data Edge { from: Size, to: Size, capacity: Capacity }
+pub data Edge { from: Size, to: Size, capacity: Capacity? }
 
 pub data Graph { nodes: List<Node>, edges: List<Edge> }
   where every edge in edges { edge.from < nodes.size and edge.to < nodes.size }

@@ -1,8 +1,8 @@
-import maxflow { Cut, Edge, Limit, Network }
+import maxflow { Cut, Edge, Limit, Network, unlimited }
 
 const most = Int.max_value()
 
-fn edge(from: Int, to: Int, capacity: Int) -> Edge<Int> { Edge { from, to, capacity } }
+fn edge(from: Int, to: Int, capacity: Int?) -> Edge<Int> { Edge { from, to, capacity } }
 fn limit(node: Int, capacity: Int) -> Limit<Int> { Limit { node, capacity } }
 fn pipe(from: Str, to: Str, capacity: Int) -> Edge<Text> { Edge { from, to, capacity } }
 
@@ -92,4 +92,16 @@ test "only the flow's own value can overflow, and not a sum of capacities" {
   wide = [edge(1, 2, most), edge(1, 2, most), edge(2, 3, most)]
   expect Network.new(wide, [1], [3]).solve().flow.value == most
   expect Network.new(wide, [1], [2]).solve() fails :overflow
+}
+
+test "an unlimited edge is never cut, even when it carries the largest Int" {
+  solution = Network.new([edge(1, 2, unlimited), edge(2, 3, most)], [1], [3]).solve()
+  expect solution.flow.amounts == [most, most] and solution.cut.edges == [1]
+}
+
+test "an unbounded flow is reported with its path, until a limit bounds it" {
+  edges = [edge(2, 3, unlimited), edge(1, 3, 5), edge(1, 2, unlimited)]
+  expect Network.new(edges, [1], [3]).solve() fails :unbounded([2, 0])
+  expect Network.new(edges, [1], [3], [limit(2, 4)]).solve().flow.value == 9
+  expect Network.new(edges, [1], [3], [limit(2, most)]).solve() fails :overflow
 }
