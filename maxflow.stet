@@ -6,6 +6,7 @@
 
 pub module
 
+import ./solver/checker
 import ./solver/flows
 import ./solver/numbered
 import ./solver/numbering
@@ -64,6 +65,9 @@ SolveError is Shown {
   }
 }
 
+// Why `check` refused a flow and a cut.
+pub type Flaw<N: Owned> = checker.Flaw<N>
+
 // The network's nodes are all those that the arguments mention. This sorts the mentions once.
 // If a node has several limits, the smallest applies.
 pub fn Network.new<N: Ordered + Copy + Owned>(
@@ -113,13 +117,13 @@ pub fn Network.new<N: Ordered + Copy + Owned>(
 }
 
 // Finds a maximum flow, and the minimum cut that's nearest to the sources.
-pub fn Network.solve<N: Copy + Owned>(self) -> Solution<N> fails SolveError {
+pub fn Network.solve<N: Ordered + Copy + Owned>(self) -> Solution<N> fails SolveError {
   answer = flows.solve(@graph) else {
     if search.unlimited_path(@graph) is some(path) { fail SolveError.unbounded(path) }
     fail SolveError.overflow
   }
 
-  Solution {
+  solution = Solution {
     flow: Flow { value: answer.value, amounts: answer.flows },
     cut: Cut {
       edges: positions_of(answer.is_edge_cut),
@@ -127,6 +131,28 @@ pub fn Network.solve<N: Copy + Owned>(self) -> Solution<N> fails SolveError {
     },
     source_side: numbering.marked(@names, answer.is_source_side),
   }
+
+  @check(solution.flow, solution.cut) catch _ { panic("the solver's own answer failed its check") }
+  solution
+}
+
+// Confirms that a flow and a cut, from anywhere, prove each other optimal: the flow is within every
+// capacity and limit and balances, the cut separates the sources from the sinks, and its capacity
+// is the flow's value. This takes linear time, plus a sort if the cut's nodes aren't in order.
+pub fn Network.check<N: Ordered + Copy + Owned>(self, flow: Flow, cut: Cut<N>) fails Flaw<N> {
+  checker.check_flow(@graph, @names, flow.amounts, flow.value)
+  var is_edge_cut = List.filled(@graph.edges.size, false)
+  for edge in cut.edges {
+    if not 0 <= edge < is_edge_cut.size { fail :unknown_edge(edge) }
+    is_edge_cut[edge] = true
+  }
+
+  is_node_cut = numbering.marks_for(@names, cut.nodes) catch e { fail :unknown_node(e.name) }
+  arrivals = search.from_sources(@graph, is_node_cut, is_edge_cut)
+  is_source_side = arrivals.map(arrival => arrival != :unreached)
+  marks = checker.Marks { is_edge_cut, is_node_cut, is_source_side }
+  if not checker.is_sealed(@graph, marks) { fail :not_separated }
+  if checker.cut_capacity(@graph, marks) != i128(flow.value) { fail :unequal_cut }
 }
 
 fn positions_of(marks: [Bool]) -> List<Int> {

@@ -33,3 +33,21 @@ pub fn marked<N: Copy + Owned>(names: [N], marks: [Bool]) -> List<N> {
 
   found
 }
+
+pub data Unknown<N: Owned> { name: N }
+
+// Says which of `names`, which ascend, are wanted. It takes linear time if the wanted ones ascend
+// too, and otherwise has to sort them first.
+pub fn marks_for<N: Ordered + Copy + Owned>(names: [N], wanted: [N]) -> List<Bool>
+    fails Unknown<N> {
+  if wanted.first_where(name => not is_ordered(name)) is some(name) { fail Unknown { name } }
+  var in_order = copy wanted, marks = List.filled(names.size, false), at: Size = 0
+  if not in_order.is_sorted() { in_order.sort() }
+  for name in in_order {
+    while at < names.size and names[at] < name { at += 1 }
+    if at == names.size or names[at] != name { fail Unknown { name } }
+    marks[at] = true
+  }
+
+  marks
+}
