@@ -1,4 +1,4 @@
-// Maximum flows and minimum cuts, over nodes of any ordered type.
+// Maximum flows, minimum cuts and best-value closed subsets, over nodes of any ordered type.
 //
 //     edges = [Edge { from: 1, to: 2, capacity: 5 }, Edge { from: 2, to: 3, capacity: 4 }]
 //     solution = Network.new(edges, sources: [1], sinks: [3]).solve()
@@ -7,6 +7,7 @@
 pub module
 
 import ./solver/checker
+import ./solver/closure
 import ./solver/flows
 import ./solver/numbered
 import ./solver/numbering
@@ -162,4 +163,50 @@ fn positions_of(marks: [Bool]) -> List<Int> {
   }
 
   positions
+}
+
+// Something that may be chosen, but only with all the items that it needs. A positive value is a
+// gain, and a negative one is a cost. Items that need each other are chosen together or not at all.
+pub data Item<N: Owned> { name: N, value: Int, needs: List<N> = [] }
+
+// `items` has the names of the chosen items, in ascending order.
+pub data Subset<N: Owned> { value: Int, items: List<N> }
+
+// `unknown_item` is a prerequisite that isn't among the items. Taking it to be free would let a
+// misspelled name hide a cost.
+pub type SubsetError<N: Owned> = repeated_item(N) | unknown_item(N) | unordered_item | overflow
+
+SubsetError<N: Owned + Shown> is Shown {
+  fn text(self) -> Text {
+    match self {
+      :repeated_item(name) => "two items are named {name}"
+      :unknown_item(name) => "{name} is needed, but isn't an item"
+      :unordered_item => "an item's name isn't equal to itself, as with a NaN"
+      :overflow => "the sum of the gains is too large for an Int"
+    }
+  }
+}
+
+// Finds the most valuable subset that has all of its own prerequisites, which may be the empty one.
+// Where several tie, it's the one that all the others contain.
+pub fn best_subset<N: Ordered + Copy + Owned>(items: [Item<N>]) -> Subset<N> fails SubsetError<N> {
+  var mentions = items.map(item => item.name)
+  for item in items { mentions.extend(item.needs) }
+  found = numbering.number(mentions) else fail :unordered_item
+
+  var values = List<Int?>.filled(found.names.size, none), needs = List<closure.Need>()
+  for at, item in items {
+    number = found.numbers[at]
+    if values[number] is not none { fail :repeated_item(item.name) }
+    values[number] = item.value
+    for _ in item.needs {
+      prerequisite = found.numbers[items.size + needs.size]
+      needs.push(closure.Need { item: number, prerequisite })
+    }
+  }
+
+  if values.find(none) is some(number) { fail :unknown_item(found.names[number]) }
+  problem = closure.Problem { values: values.filter_map(value => value), needs }
+  choice = closure.solve(problem) else fail :overflow
+  Subset { value: choice.value, items: numbering.marked(found.names, choice.is_chosen) }
 }
