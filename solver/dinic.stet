@@ -99,6 +99,7 @@ fn Phase.find_levels(edit self, residual: Residual, roles: [Role]) {
   while done < @queue.size {
     node = @queue[done]
     done += 1
+    residual.prefetch(@queue[done..])
     next_level = @levels[node] + 1
     for at in residual.starts[node]..residual.starts[node + 1] {
       arc = residual.arcs[at]
@@ -114,6 +115,16 @@ fn Phase.find_levels(edit self, residual: Residual, roles: [Role]) {
   }
 }
 
+// The search mostly waits for memory, so this asks early for the arcs of nodes that it will visit.
+fn Residual.prefetch(self, waiting: [Size]) {
+  if waiting.get(16) is some(later) { @starts.prefetch(later) }
+  if waiting.get(8) is some(soon) {
+    @arcs.prefetch(@starts[soon])
+    @arcs.prefetch(@starts[soon] + 3)
+    @arcs.prefetch(@starts[soon + 1] - 1)
+  }
+}
+
 // Returns how much was sent, or none if that doesn't fit in an Int.
 //
 // Paths are built backward from the sinks. Every node that has a level starts with a way back to a
@@ -122,7 +133,10 @@ fn Phase.send_blocking_flow(edit self, edit residual: Residual) -> Int? {
   @cursors.clear()
   @cursors.extend(residual.starts)
   var sent = 0
-  for at in 0..@exits.size {
+
+  // Any order gives a blocking flow. Farthest first was the quickest on the whole, in
+  // test/large.stet.
+  for at in reverse 0..@exits.size {
     @path.push(@exits[at])
     while @path.last() is some(newest) {
       node = residual.arcs[residual.arcs[newest].twin].to
