@@ -127,10 +127,10 @@ pub fn Network.solve<N: Ordered + Copy + Owned>(self) -> Solution<N> fails Solve
   solution = Solution {
     flow: Flow { value: answer.value, amounts: answer.flows },
     cut: Cut {
-      edges: positions_of(answer.is_edge_cut),
-      nodes: numbering.marked(@names, answer.is_node_cut),
+      edges: positions_of(answer.cut.is_edge_cut),
+      nodes: numbering.marked(@names, answer.cut.is_node_cut),
     },
-    source_side: numbering.marked(@names, answer.is_source_side),
+    source_side: numbering.marked(@names, answer.cut.is_source_side),
   }
 
   @check(solution.flow, solution.cut) catch _ { panic("the solver's own answer failed its check") }
@@ -151,7 +151,7 @@ pub fn Network.check<N: Ordered + Copy + Owned>(self, flow: Flow, cut: Cut<N>) f
   is_node_cut = numbering.marks_for(@names, cut.nodes) catch e { fail :unknown_node(e.name) }
   arrivals = search.from_sources(@graph, is_node_cut, is_edge_cut)
   is_source_side = arrivals.map(arrival => arrival != :unreached)
-  marks = checker.Marks { is_edge_cut, is_node_cut, is_source_side }
+  marks = numbered.Marks { is_edge_cut, is_node_cut, is_source_side }
   if not checker.is_sealed(@graph, marks) { fail :not_separated }
   if checker.cut_capacity(@graph, marks) != i128(flow.value) { fail :unequal_cut }
 }

@@ -1,6 +1,6 @@
 // Confirms a flow and a cut, in linear time. It shares no code with the solver. Sums are kept in an
 // i128, so that no answer can pass by overflowing.
-import ./numbered { Graph }
+import ./numbered { Graph, Marks }
 
 // Why a flow and a cut were refused. A number is an edge's position, and an N is a node.
 pub type Flaw<N: Owned> =
@@ -55,9 +55,6 @@ pub fn check_flow<N: Copy + Owned>(graph: Graph, names: [N], amounts: [Int], val
 
   if sent != value { fail :wrong_value }
 }
-
-// A cut, with an entry for each edge or node. `is_source_side` is the evidence that it separates.
-pub data Marks { is_edge_cut: List<Bool>, is_node_cut: List<Bool>, is_source_side: List<Bool> }
 
 // Whether the source side holds the sources and no sink, and the only way out of it is by the cut.
 pub fn is_sealed(graph: Graph, marks: Marks) -> Bool {

@@ -1,6 +1,6 @@
 // Turns a network into the plain links that Dinic's algorithm takes, and reads the answer back.
 import ./dinic { Link }
-import ./numbered { Answer, Graph }
+import ./numbered { Answer, Graph, Marks }
 
 // Returns a maximum flow and a minimum cut, or none if their value doesn't fit in an Int, or
 // has no bound.
@@ -8,19 +8,17 @@ pub fn solve(graph: Graph) -> Answer? {
   split = split_limited_nodes(graph)
   outcome = try dinic.solve(split.roles, split.links)
   is_reached = outcome.is_reached
-  is_cut = split.links[..graph.edges.size].map(link => {
-    is_reached[link.from] and not is_reached[link.to]
-  })
-
-  Answer {
-    value: outcome.value,
-    flows: outcome.flows[..graph.edges.size],
-    is_edge_cut: is_cut,
+  cut = Marks {
+    is_edge_cut: split.links[..graph.edges.size].map(link => {
+      is_reached[link.from] and not is_reached[link.to]
+    }),
     is_node_cut: List.filled_by(graph.nodes.size, node => {
       is_reached[node] and not is_reached[split.outlets[node]]
     }),
     is_source_side: split.outlets.map(outlet => is_reached[outlet]),
   }
+
+  Answer { value: outcome.value, flows: outcome.flows[..graph.edges.size], cut }
 }
 
 // Edges enter node n at n, and leave it from `outlets[n]`. If the node has a limit, its outlet is a
