@@ -11,6 +11,7 @@ import ./solver/closure
 import ./solver/flows
 import ./solver/numbered
 import ./solver/numbering
+import ./solver/rules
 import ./solver/search
 
 // A one-way edge. Results and failures refer to it by its position in the list of edges.
@@ -23,8 +24,9 @@ pub const unlimited: Int? = none
 pub data Limit<N: Owned> { node: N, capacity: Int }
 
 // Node number n in `graph` is `names[n]`, and the names are in ascending order.
-pub type Network<N: Owned> { names: List<N>, graph: numbered.Graph }
+pub type Network<N: Ordered + Owned> { names: List<N>, graph: numbered.Graph }
   where names.size == graph.nodes.size
+  claim numbering.ascends(@names)
 
 // `amounts` has what each edge carries. `value` is what leaves the sources, less what enters them.
 pub data Flow { value: Int, amounts: List<Int> }
@@ -119,6 +121,8 @@ pub fn Network.new<N: Ordered + Copy + Owned>(
 
 // Finds a maximum flow, and the minimum cut that's nearest to the sources.
 pub fn Network.solve<N: Ordered + Copy + Owned>(self) -> Solution<N> fails SolveError {
+  claim if succeeds { @is_certified(result.flow, result.cut) }
+
   answer = flows.solve(@graph) else {
     if search.unlimited_path(@graph) is some(path) { fail SolveError.unbounded(path) }
     fail SolveError.overflow
@@ -141,9 +145,15 @@ pub fn Network.solve<N: Ordered + Copy + Owned>(self) -> Solution<N> fails Solve
 // capacity and limit and balances, the cut separates the sources from the sinks, and its capacity
 // is the flow's value. This takes linear time, plus a sort if the cut's nodes aren't in order.
 pub fn Network.check<N: Ordered + Copy + Owned>(self, flow: Flow, cut: Cut<N>) fails Flaw<N> {
+  claim if succeeds { @is_certified(flow, cut) }
+
   checker.check_flow(@graph, @names, flow.amounts, flow.value)
   var is_edge_cut = List.filled(@graph.edges.size, false)
-  for edge in cut.edges {
+  for step, edge in cut.edges {
+    invariant is_edge_cut.size == @graph.edges.size
+    invariant every other, is_cut in is_edge_cut { is_cut == cut.edges[..step].has(other) }
+    invariant every done in 0..step { 0 <= cut.edges[done] < is_edge_cut.size }
+
     if not 0 <= edge < is_edge_cut.size { fail :unknown_edge(edge) }
     is_edge_cut[edge] = true
   }
@@ -154,6 +164,29 @@ pub fn Network.check<N: Ordered + Copy + Owned>(self, flow: Flow, cut: Cut<N>) f
   marks = numbered.Marks { is_edge_cut, is_node_cut, is_source_side }
   if not checker.is_sealed(@graph, marks) { fail :not_separated }
   if checker.cut_capacity(@graph, marks) != i128(flow.value) { fail :unequal_cut }
+  prove @describes(marks, cut)
+    and rules.is_cut(@graph, marks)
+    and rules.capacity_of(@graph, marks) == flow.value
+}
+
+// The flow is valid, and the cut is one whose capacity is the flow's value.
+pub spec fn Network.is_certified<N: Ordered + Owned>(self, flow: Flow, cut: Cut<N>) -> Bool {
+  rules.is_flow(@graph, flow.amounts)
+    and rules.value_of(@graph, flow.amounts) == flow.value
+    and any marks: numbered.Marks {
+      @describes(marks, cut)
+        and rules.is_cut(@graph, marks)
+        and rules.capacity_of(@graph, marks) == flow.value
+    }
+}
+
+// The marks are on the cut's edges and nodes, all of them and no others.
+spec fn Network.describes<N: Ordered + Owned>(self, marks: numbered.Marks, cut: Cut<N>) -> Bool {
+  rules.has_sizes(@graph, marks)
+    and (every edge, is_cut in marks.is_edge_cut { is_cut == cut.edges.has(edge) })
+    and (every node, is_cut in marks.is_node_cut { is_cut == cut.nodes.has(@names[node]) })
+    and (every edge in cut.edges { 0 <= edge < @graph.edges.size })
+    and every node in cut.nodes { @names.has(node) }
 }
 
 fn positions_of(marks: [Bool]) -> List<Int> {

@@ -1,6 +1,8 @@
 // Confirms a flow and a cut, in linear time. It shares no code with the solver. Sums are kept in an
 // i128, so that no answer can pass by overflowing.
 import ./numbered { Graph, Marks }
+import ./rules
+import ./sums
 
 // Why a flow and a cut were refused. A number is an edge's position, and an N is a node.
 pub type Flaw<N: Owned> =
@@ -33,10 +35,24 @@ Flaw<N: Owned + Shown> is Shown {
 // Confirms that `amounts` is a flow of this value. `names` is only for reporting a flaw.
 pub fn check_flow<N: Copy + Owned>(graph: Graph, names: [N], amounts: [Int], value: Int)
     fails Flaw<N> {
+  claim succeeds == (rules.is_flow(graph, amounts) and rules.value_of(graph, amounts) == value)
+
+  spec froms = graph.edges.map(edge => edge.from)
+  spec tos = graph.edges.map(edge => edge.to)
   if amounts.size != graph.edges.size { fail :wrong_amount_count }
   var entering = List<i128>.filled(graph.nodes.size, 0)
   var leaving = List<i128>.filled(graph.nodes.size, 0)
   for at, edge in graph.edges {
+    invariant entering.size == graph.nodes.size and leaving.size == graph.nodes.size
+    invariant every node in 0..graph.nodes.size {
+      entering[node] == sums.total_at(tos, amounts, at, node)
+        and leaving[node] == sums.total_at(froms, amounts, at, node)
+    }
+
+    invariant every done in 0..at {
+      amounts[done] >= 0 and rules.fits(amounts[done], graph.edges[done].capacity)
+    }
+
     amount = amounts[at]
     if amount < 0 or (edge.capacity is some(most) and amount > most) { fail :outside_capacity(at) }
     leaving[edge.from] += amount
@@ -45,6 +61,14 @@ pub fn check_flow<N: Copy + Owned>(graph: Graph, names: [N], amounts: [Int], val
 
   var sent: i128 = 0
   for at, node in graph.nodes {
+    invariant sent == range_list(0, at).sum(done => {
+      if graph.nodes[done].role == :source {
+        rules.outflow(graph, amounts, done) - rules.inflow(graph, amounts, done)
+      } else {
+        0
+      }
+    })
+
     if node.limit is some(most) and max(entering[at], leaving[at]) > most {
       fail :over_limit(names[at])
     }
@@ -58,6 +82,9 @@ pub fn check_flow<N: Copy + Owned>(graph: Graph, names: [N], amounts: [Int], val
 
 // Whether the source side holds the sources and no sink, and the only way out of it is by the cut.
 pub fn is_sealed(graph: Graph, marks: Marks) -> Bool {
+  proved require rules.has_sizes(graph, marks)
+  claim result == rules.divides(graph, marks)
+
   for at, node in graph.nodes {
     if node.role == :source and not marks.is_source_side[at] and not marks.is_node_cut[at] {
       return false
@@ -76,12 +103,24 @@ pub fn is_sealed(graph: Graph, marks: Marks) -> Bool {
 
 // Returns none if the cut has an unlimited edge, or a node with no limit.
 pub fn cut_capacity(graph: Graph, marks: Marks) -> i128? {
+  proved require rules.has_sizes(graph, marks)
+  claim (result is not none) == rules.is_finite(graph, marks)
+  claim if result is some(capacity) { capacity == rules.capacity_of(graph, marks) }
+
   var total: i128 = 0
   for at, edge in graph.edges {
+    invariant total == range_list(0, at)
+      .sum(done => if marks.is_edge_cut[done] { graph.edges[done].capacity else 0 } else { 0 })
+
     if marks.is_edge_cut[at] { total += try edge.capacity }
   }
 
+  spec of_edges = total
   for at, node in graph.nodes {
+    invariant total
+      == of_edges + range_list(0, at)
+        .sum(done => if marks.is_node_cut[done] { graph.nodes[done].limit else 0 } else { 0 })
+
     if marks.is_node_cut[at] { total += try node.limit }
   }
 

@@ -8,16 +8,57 @@ pub data Numbering<N: Owned> { names: List<N>, numbers: List<Size> }
 // Returns none if a mention isn't equal to itself, as with a NaN. It would have no place in the
 // order, and could leave two mentions of another value with different numbers.
 pub fn number<N: Ordered + Copy + Owned>(take mentions: List<N>) -> Numbering<N>? {
+  claim if result is some(found) {
+    ascends(found.names)
+      and found.numbers.size == (old mentions).size
+      and every at, mention in old mentions {
+        found.numbers[at] < found.names.size and found.names[found.numbers[at]] == mention
+      }
+  }
+
   if mentions.any(mention => not is_ordered(mention)) { return none }
   var names = List<N>(), numbers = List<Size>.filled(mentions.size, 0), placed = List<(N, Size)>()
-  for at, mention in take mentions { placed.push((mention, at)) }
+  spec given = mentions
+  for at, mention in take mentions {
+    invariant placed.size == at
+      and every done in 0..at { placed[done].0 == given[done] and placed[done].1 == done }
+
+    placed.push((mention, at))
+  }
+
+  spec unsorted = placed
   placed.sort_with((a, b) => a.0 < b.0)
-  for (name, at) in take placed {
+  spec in_order = placed
+  prove every pair in in_order { pair.1 < given.size and pair.0 == given[pair.1] }
+  prove every at in 0..given.size { in_order.has(unsorted[at]) }
+  prove every later in 0..in_order.size {
+    every earlier in 0..later { in_order[earlier].0 <= in_order[later].0 }
+  }
+
+  for step, (name, at) in take placed {
+    invariant ascends(names) and numbers.size == given.size
+    invariant if step == 0 {
+      names.size == 0
+    } else {
+      names.size > 0 and names[names.size - 1] == in_order[step - 1].0
+    }
+
+    invariant every done in 0..step {
+      numbers[in_order[done].1] < names.size
+        and names[numbers[in_order[done].1]] == in_order[done].0
+    }
+
     if names.is_empty() or names[names.size - 1] != name { names.push(name) }
     numbers[at] = names.size - 1
   }
 
   Numbering { names, numbers }
+}
+
+pub spec fn ascends<N: Ordered>(names: [N]) -> Bool {
+  every later in 0..names.size {
+    every earlier in 0..later { names[earlier] < names[later] }
+  }
 }
 
 fn is_ordered<N: Ordered>(name: N) -> Bool { name == name }
@@ -40,10 +81,23 @@ pub data Unknown<N: Owned> { name: N }
 // too, and otherwise has to sort them first.
 pub fn marks_for<N: Ordered + Copy + Owned>(names: [N], wanted: [N]) -> List<Bool>
     fails Unknown<N> {
+  proved require ascends(names)
+  claim if succeeds {
+    result.size == names.size
+      and (every at, name in names { result[at] == wanted.has(name) })
+      and every name in wanted { names.has(name) }
+  }
+
   if wanted.first_where(name => not is_ordered(name)) is some(name) { fail Unknown { name } }
   var in_order = copy wanted, marks = List.filled(names.size, false), at: Size = 0
   if not in_order.is_sorted() { in_order.sort() }
-  for name in in_order {
+  prove every name in wanted { in_order.has(name) }
+  prove every name in in_order { wanted.has(name) }
+  for step, name in in_order {
+    invariant marks.size == names.size and at <= names.size
+    invariant every other in 0..names.size { marks[other] == in_order[..step].has(names[other]) }
+    invariant every done in 0..step { names.has(in_order[done]) }
+
     while at < names.size and names[at] < name { at += 1 }
     if at == names.size or names[at] != name { fail Unknown { name } }
     marks[at] = true

@@ -10,6 +10,7 @@ pub fn from_sources(
   is_edge_blocked: [Bool],
 ) -> List<Arrival> {
   require is_node_blocked.size == graph.nodes.size, is_edge_blocked.size == graph.edges.size
+  claim result.size == graph.nodes.size
 
   // The open edges that leave each node, as a linked list.
   var first = List<Size?>.filled(graph.nodes.size, none)
