@@ -79,8 +79,15 @@ pub fn Network.new<N: Ordered + Copy + Owned>(
   sinks: [N],
   limits: [Limit<N>] = [],
 ) -> Network<N> fails NetworkError<N> {
+  claim if succeeds { result.stands_for(edges, sources, sinks, limits) }
+
   var mentions = List<N>()
-  for edge in edges {
+  for at, edge in edges {
+    invariant mentions.size == 2 * at
+    invariant every done in 0..at {
+      mentions[2 * done] == edges[done].from and mentions[2 * done + 1] == edges[done].to
+    }
+
     mentions.push(edge.from)
     mentions.push(edge.to)
   }
@@ -90,23 +97,38 @@ pub fn Network.new<N: Ordered + Copy + Owned>(
   first_sink = mentions.size
   mentions.extend(sinks)
   first_limit = mentions.size
-  for limit in limits { mentions.push(limit.node) }
+  mentions.append(limits.map(limit => limit.node))
   found = numbering.number(mentions) else fail NetworkError<N>.unordered_node
   numbers = found.numbers
-
-  var nodes = List.filled(found.names.size, numbered.Node {})
-  for at in 0..sources.size { nodes[numbers[first_source + at]].role = :source }
-  for at, sink in sinks {
-    edit node = nodes[numbers[first_sink + at]]
-    if node.role == :source { fail NetworkError<N>.source_is_sink(sink) }
-    node.role = :sink
+  spec names = found.names
+  prove every at, edge in edges {
+    numbers[2 * at] < names.size
+      and names[numbers[2 * at]] == edge.from
+      and numbers[2 * at + 1] < names.size
+      and names[numbers[2 * at + 1]] == edge.to
   }
 
-  for at, limit in limits {
-    capacity =
-      numbered.Capacity.of(limit.capacity) else fail NetworkError<N>.negative_limit(limit.node)
-    edit node = nodes[numbers[first_limit + at]]
-    node.limit = min(capacity, node.limit else capacity)
+  prove every at, source in sources {
+    numbers[first_source + at] < names.size and names[numbers[first_source + at]] == source
+  }
+
+  prove every at, sink in sinks {
+    numbers[first_sink + at] < names.size and names[numbers[first_sink + at]] == sink
+  }
+
+  prove every at, limit in limits {
+    numbers[first_limit + at] < names.size and names[numbers[first_limit + at]] == limit.node
+  }
+
+  roles = roles_of(found.names, numbers[first_source..first_sink], numbers[first_sink..first_limit])
+  smallest = smallest_limits(found.names, limits, numbers[first_limit..])
+  nodes = List.filled_by(roles.size, at => numbered.Node { role: roles[at], limit: smallest[at] })
+  prove every node, name in names {
+    numbers[first_source..first_sink].has(node) == sources.has(name)
+  }
+
+  prove every node, name in names {
+    numbers[first_sink..first_limit].has(node) == sinks.has(name)
   }
 
   var numbered_edges = List<numbered.Edge>()
@@ -119,9 +141,68 @@ pub fn Network.new<N: Ordered + Copy + Owned>(
   Network { names: found.names, graph: numbered.Graph { nodes, edges: numbered_edges } }
 }
 
+fn roles_of<N: Copy + Owned>(names: [N], sources: [Size], sinks: [Size]) -> List<numbered.Role>
+    fails NetworkError<N> {
+  claim if succeeds {
+    result.size == names.size and every node, role in result {
+      (role == :source) == sources.has(node) and (role == :sink) == sinks.has(node)
+    }
+  }
+
+  var roles = List.filled(names.size, numbered.Role.inner)
+  for step, source in sources {
+    invariant roles.size == names.size and every node, role in roles {
+      role != :sink and (role == :source) == sources[..step].has(node)
+    }
+
+    roles[source] = :source
+  }
+
+  for step, sink in sinks {
+    invariant roles.size == names.size and every node, role in roles {
+      (role == :source) == sources.has(node) and (role == :sink) == sinks[..step].has(node)
+    }
+
+    if roles[sink] == :source { fail :source_is_sink(names[sink]) }
+    roles[sink] = :sink
+  }
+
+  roles
+}
+
+// `numbers` has the number of each limit's node.
+fn smallest_limits<N: Ordered + Copy + Owned>(
+  names: [N],
+  limits: [Limit<N>],
+  numbers: [Size],
+) -> List<numbered.Capacity?> fails NetworkError<N> {
+  proved require numbering.ascends(names), numbers.size == limits.size
+  proved require every at, limit in limits {
+    numbers[at] < names.size and names[numbers[at]] == limit.node
+  }
+
+  claim if succeeds {
+    result.size == names.size
+      and every node, name in names { is_smallest_limit(result[node], name, limits) }
+  }
+
+  var smallest = List<numbered.Capacity?>.filled(names.size, none)
+  for at, limit in limits {
+    invariant smallest.size == names.size
+      and every node, name in names { is_smallest_limit(smallest[node], name, limits[..at]) }
+
+    capacity = numbered.Capacity.of(limit.capacity) else fail :negative_limit(limit.node)
+    smallest[numbers[at]] = min(capacity, smallest[numbers[at]] else capacity)
+  }
+
+  smallest
+}
+
 // Finds a maximum flow, and the minimum cut that's nearest to the sources.
 pub fn Network.solve<N: Ordered + Copy + Owned>(self) -> Solution<N> fails SolveError {
-  claim if succeeds { @is_certified(result.flow, result.cut) }
+  claim if succeeds {
+    @is_certified(result.flow, result.cut) and rules.is_optimal(@graph, result.flow.value)
+  }
 
   answer = flows.solve(@graph) else {
     if search.unlimited_path(@graph) is some(path) { fail SolveError.unbounded(path) }
@@ -145,7 +226,9 @@ pub fn Network.solve<N: Ordered + Copy + Owned>(self) -> Solution<N> fails Solve
 // capacity and limit and balances, the cut separates the sources from the sinks, and its capacity
 // is the flow's value. This takes linear time, plus a sort if the cut's nodes aren't in order.
 pub fn Network.check<N: Ordered + Copy + Owned>(self, flow: Flow, cut: Cut<N>) fails Flaw<N> {
-  claim if succeeds { @is_certified(flow, cut) }
+  claim if succeeds {
+    @is_certified(flow, cut) and rules.is_optimal(@graph, flow.value)
+  }
 
   checker.check_flow(@graph, @names, flow.amounts, flow.value)
   var is_edge_cut = List.filled(@graph.edges.size, false)
@@ -167,6 +250,46 @@ pub fn Network.check<N: Ordered + Copy + Owned>(self, flow: Flow, cut: Cut<N>) f
   prove @describes(marks, cut)
     and rules.is_cut(@graph, marks)
     and rules.capacity_of(@graph, marks) == flow.value
+  proof rules.an_equal_pair_is_optimal(@graph, flow.amounts, marks)
+}
+
+// The numbered graph is the one that was asked for, with a different name for each node.
+pub spec fn Network.stands_for<N: Ordered + Owned>(
+  self,
+  edges: [Edge<N>],
+  sources: [N],
+  sinks: [N],
+  limits: [Limit<N>],
+) -> Bool {
+  @graph.edges.size == edges.size
+    and (every at, edge in @graph.edges {
+      @names[edge.from] == edges[at].from
+        and @names[edge.to] == edges[at].to
+        and edge.capacity == edges[at].capacity
+    })
+    and (every source in sources { @names.has(source) })
+    and (every sink in sinks { @names.has(sink) })
+    and (every limit in limits { @names.has(limit.node) })
+    and every at, node in @graph.nodes {
+      (node.role == :source) == sources.has(@names[at])
+        and (node.role == :sink) == sinks.has(@names[at])
+        and is_smallest_limit(node.limit, @names[at], limits)
+    }
+}
+
+spec fn is_smallest_limit<N: Ordered + Owned>(
+  smallest: numbered.Capacity?,
+  node: N,
+  limits: [Limit<N>],
+) -> Bool {
+  if smallest is some(capacity) {
+    (any limit in limits { limit.node == node and limit.capacity == capacity })
+      and every limit in limits {
+        if limit.node == node { capacity <= limit.capacity }
+      }
+  } else {
+    every limit in limits { limit.node != node }
+  }
 }
 
 // The flow is valid, and the cut is one whose capacity is the flow's value.

@@ -87,6 +87,35 @@ pub spec fn capacity_of(graph: Graph, marks: Marks) -> Int {
       .sum(at => if marks.is_node_cut[at] { graph.nodes[at].limit else 0 } else { 0 })
 }
 
+// No flow has a larger value than this, and no cut a smaller capacity.
+pub spec fn is_optimal(graph: Graph, value: Int) -> Bool {
+  (every amounts: List<Int> {
+    if is_flow(graph, amounts) { value_of(graph, amounts) <= value }
+  })
+    and every marks: Marks {
+      if is_cut(graph, marks) { capacity_of(graph, marks) >= value }
+    }
+}
+
+pub proof fn an_equal_pair_is_optimal(graph: Graph, amounts: [Int], marks: Marks) {
+  require is_flow(graph, amounts), is_cut(graph, marks)
+  require value_of(graph, amounts) == capacity_of(graph, marks)
+
+  claim is_optimal(graph, value_of(graph, amounts))
+
+  prove every other: List<Int> {
+    if is_flow(graph, other) { value_of(graph, other) <= capacity_of(graph, marks) }
+  } by {
+    no_flow_exceeds_a_cut(graph, other, marks)
+  }
+
+  prove every other: Marks {
+    if is_cut(graph, other) { value_of(graph, amounts) <= capacity_of(graph, other) }
+  } by {
+    no_flow_exceeds_a_cut(graph, amounts, other)
+  }
+}
+
 // `path` is a list of edges that leads on from a source, and passes nothing that's removed.
 pub spec fn is_open_path(graph: Graph, marks: Marks, path: [Size]) -> Bool {
   has_sizes(graph, marks)
