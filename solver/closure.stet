@@ -5,6 +5,7 @@
 // cut's source side is closed. Its capacity is the gains that are left out plus the costs that are
 // taken on, so the smallest cut is the best subset.
 import ./dinic { Link }
+import ./sums
 
 pub data Need { item: Size, prerequisite: Size }
 
@@ -15,6 +16,8 @@ pub data Choice { value: Int, is_chosen: List<Bool> }
 
 // Returns the smallest of the best subsets, or none if the sum of the gains doesn't fit in an Int.
 pub fn solve(problem: Problem) -> Choice? {
+  claim if result is some(choice) { is_best(problem, choice) }
+
   count = problem.values.size
   (source, sink) = (count, count + 1)
   var roles = List.filled(count, dinic.Role.inner), gains = 0
@@ -47,10 +50,14 @@ pub fn solve(problem: Problem) -> Choice? {
 // least 0 and every other with at most 0, then no closed subset is worth more.
 fn confirms(problem: Problem, choice: Choice, payments: [Int]) -> Bool {
   require choice.is_chosen.size == problem.values.size, payments.size == problem.needs.size
+  claim if result { is_best(problem, choice) }
 
   is_chosen = choice.is_chosen
   var balances = problem.values.map(value => i128(value))
   for at, need in problem.needs {
+    invariant balances.size == problem.values.size
+    invariant every item, balance in balances { balance == balance_of(problem, payments, at, item) }
+
     payment = payments[at]
     if payment < 0 { return false }
     if is_chosen[need.item] and not is_chosen[need.prerequisite] { return false }
@@ -61,6 +68,9 @@ fn confirms(problem: Problem, choice: Choice, payments: [Int]) -> Bool {
 
   var worth: i128 = 0
   for item, value in problem.values {
+    invariant worth
+      == range_list(0, item).sum(done => if is_chosen[done] { problem.values[done] } else { 0 })
+
     if is_chosen[item] {
       if balances[item] < 0 { return false }
       worth += value
@@ -69,5 +79,85 @@ fn confirms(problem: Problem, choice: Choice, payments: [Int]) -> Bool {
     }
   }
 
+  prove every other: List<Bool> {
+    if is_closed(problem, other) { worth_of(problem, other) <= worth_of(problem, is_chosen) }
+  } by {
+    payments_bound_the_worth(problem, payments, is_chosen, other)
+  }
+
   worth == choice.value
+}
+
+// The subset has all of its own prerequisites.
+spec fn is_closed(problem: Problem, is_in: [Bool]) -> Bool {
+  is_in.size == problem.values.size and every need in problem.needs {
+    if is_in[need.item] { is_in[need.prerequisite] }
+  }
+}
+
+spec fn worth_of(problem: Problem, is_in: [Bool]) -> Int {
+  require is_in.size == problem.values.size
+
+  range_list(0, is_in.size).sum(item => if is_in[item] { problem.values[item] } else { 0 })
+}
+
+pub spec fn is_best(problem: Problem, choice: Choice) -> Bool {
+  is_closed(problem, choice.is_chosen)
+    and worth_of(problem, choice.is_chosen) == choice.value
+    and every other: List<Bool> {
+      if is_closed(problem, other) { worth_of(problem, other) <= choice.value }
+    }
+}
+
+// An item's value, once the first `count` payments are made.
+spec fn balance_of(problem: Problem, payments: [Int], count: Int, item: Int) -> Int {
+  require count <= payments.size, count <= problem.needs.size, 0 <= item < problem.values.size
+
+  problem.values[item]
+    + sums.total_at(problem.needs.map(need => need.prerequisite), payments, count, item)
+    - sums.total_at(problem.needs.map(need => need.item), payments, count, item)
+}
+
+// A subset's balances add up to its worth, plus what it's paid, less what it pays.
+proof fn sum_of_balances(problem: Problem, payments: [Int], is_in: [Bool]) {
+  require payments.size == problem.needs.size, is_in.size == problem.values.size
+
+  claim range_list(0, is_in.size)
+      .sum(item => if is_in[item] { balance_of(problem, payments, payments.size, item) } else { 0 })
+    == worth_of(problem, is_in)
+      + range_list(0, payments.size)
+        .sum(at => if is_in[problem.needs[at].prerequisite] { payments[at] } else { 0 })
+      - range_list(0, payments.size)
+        .sum(at => if is_in[problem.needs[at].item] { payments[at] } else { 0 })
+
+  sums.sum_by_node(problem.needs.map(need => need.prerequisite), payments, payments.size, is_in)
+  sums.sum_by_node(problem.needs.map(need => need.item), payments, payments.size, is_in)
+}
+
+proof fn payments_bound_the_worth(
+  problem: Problem,
+  payments: [Int],
+  is_chosen: [Bool],
+  other: [Bool],
+) {
+  require payments.size == problem.needs.size,
+    is_closed(problem, is_chosen),
+    is_closed(problem, other)
+  require every at, need in problem.needs {
+    payments[at] >= 0
+      and if is_chosen[need.item] != is_chosen[need.prerequisite] { payments[at] == 0 }
+  }
+
+  require every item in 0..problem.values.size {
+    if is_chosen[item] {
+      balance_of(problem, payments, payments.size, item) >= 0
+    } else {
+      balance_of(problem, payments, payments.size, item) <= 0
+    }
+  }
+
+  claim worth_of(problem, other) <= worth_of(problem, is_chosen)
+
+  sum_of_balances(problem, payments, is_chosen)
+  sum_of_balances(problem, payments, other)
 }
