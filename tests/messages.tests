@@ -1,0 +1,9 @@
+import maxflow { Flaw, NetworkError, SolveError, SubsetError }
+
+test "a failure's message names what's at fault" {
+  expect "{NetworkError<Text>.negative_capacity(3)}" == "edge 3 has a negative capacity"
+  expect "{NetworkError<Text>.source_is_sink("lake")}" == "lake is both a source and a sink"
+  expect "{SolveError.unbounded([2, 0])}" == "nothing limits the flow along edges [2, 0]"
+  expect "{Flaw<Text>.unbalanced("pump")}" == "what enters pump isn't what leaves it"
+  expect "{SubsetError<Text>.unknown_item("brige")}" == "brige is needed, but isn't an item"
+}
