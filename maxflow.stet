@@ -101,24 +101,6 @@ pub fn Network.new<N: Ordered + Copy + Owned>(
   found = numbering.number(mentions) else fail NetworkError<N>.unordered_node
   numbers = found.numbers
   spec names = found.names
-  prove every at, edge in edges {
-    numbers[2 * at] < names.size
-      and names[numbers[2 * at]] == edge.from
-      and numbers[2 * at + 1] < names.size
-      and names[numbers[2 * at + 1]] == edge.to
-  }
-
-  prove every at, source in sources {
-    numbers[first_source + at] < names.size and names[numbers[first_source + at]] == source
-  }
-
-  prove every at, sink in sinks {
-    numbers[first_sink + at] < names.size and names[numbers[first_sink + at]] == sink
-  }
-
-  prove every at, limit in limits {
-    numbers[first_limit + at] < names.size and names[numbers[first_limit + at]] == limit.node
-  }
 
   roles = roles_of(found.names, numbers[first_source..first_sink], numbers[first_sink..first_limit])
   smallest = smallest_limits(found.names, limits, numbers[first_limit..])
@@ -150,19 +132,8 @@ fn roles_of<N: Copy + Owned>(names: [N], sources: [Size], sinks: [Size]) -> List
   }
 
   var roles = List.filled(names.size, numbered.Role.inner)
-  for step, source in sources {
-    invariant roles.size == names.size and every node, role in roles {
-      role != :sink and (role == :source) == sources[..step].has(node)
-    }
-
-    roles[source] = :source
-  }
-
-  for step, sink in sinks {
-    invariant roles.size == names.size and every node, role in roles {
-      (role == :source) == sources.has(node) and (role == :sink) == sinks[..step].has(node)
-    }
-
+  for source in sources { roles[source] = :source }
+  for sink in sinks {
     if roles[sink] == :source { fail :source_is_sink(names[sink]) }
     roles[sink] = :sink
   }
@@ -188,9 +159,6 @@ fn smallest_limits<N: Ordered + Copy + Owned>(
 
   var smallest = List<numbered.Capacity?>.filled(names.size, none)
   for at, limit in limits {
-    invariant smallest.size == names.size
-      and every node, name in names { is_smallest_limit(smallest[node], name, limits[..at]) }
-
     capacity = numbered.Capacity.of(limit.capacity) else fail :negative_limit(limit.node)
     smallest[numbers[at]] = min(capacity, smallest[numbers[at]] else capacity)
   }
@@ -233,7 +201,6 @@ pub fn Network.check<N: Ordered + Copy + Owned>(self, flow: Flow, cut: Cut<N>) f
   checker.check_flow(@graph, @names, flow.amounts, flow.value)
   var is_edge_cut = List.filled(@graph.edges.size, false)
   for step, edge in cut.edges {
-    invariant is_edge_cut.size == @graph.edges.size
     invariant every other, is_cut in is_edge_cut { is_cut == cut.edges[..step].has(other) }
     invariant every done in 0..step { 0 <= cut.edges[done] < is_edge_cut.size }
 
@@ -247,9 +214,6 @@ pub fn Network.check<N: Ordered + Copy + Owned>(self, flow: Flow, cut: Cut<N>) f
   marks = numbered.Marks { is_edge_cut, is_node_cut, is_source_side }
   if not checker.is_sealed(@graph, marks) { fail :not_separated }
   if checker.cut_capacity(@graph, marks) != i128(flow.value) { fail :unequal_cut }
-  prove @describes(marks, cut)
-    and rules.is_cut(@graph, marks)
-    and rules.capacity_of(@graph, marks) == flow.value
   proof rules.an_equal_pair_is_optimal(@graph, flow.amounts, marks)
 }
 

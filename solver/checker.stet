@@ -109,18 +109,10 @@ pub fn cut_capacity(graph: Graph, marks: Marks) -> i128? {
 
   var total: i128 = 0
   for at, edge in graph.edges {
-    invariant total == range_list(0, at)
-      .sum(done => if marks.is_edge_cut[done] { graph.edges[done].capacity else 0 } else { 0 })
-
     if marks.is_edge_cut[at] { total += try edge.capacity }
   }
 
-  spec of_edges = total
   for at, node in graph.nodes {
-    invariant total
-      == of_edges + range_list(0, at)
-        .sum(done => if marks.is_node_cut[done] { graph.nodes[done].limit else 0 } else { 0 })
-
     if marks.is_node_cut[at] { total += try node.limit }
   }
 

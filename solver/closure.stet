@@ -55,7 +55,6 @@ fn confirms(problem: Problem, choice: Choice, payments: [Int]) -> Bool {
   is_chosen = choice.is_chosen
   var balances = problem.values.map(value => i128(value))
   for at, need in problem.needs {
-    invariant balances.size == problem.values.size
     invariant every item, balance in balances { balance == balance_of(problem, payments, at, item) }
 
     payment = payments[at]

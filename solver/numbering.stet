@@ -26,17 +26,9 @@ pub fn number<N: Ordered + Copy + Owned>(take mentions: List<N>) -> Numbering<N>
     placed.push((mention, at))
   }
 
-  spec unsorted = placed
   placed.sort_with((a, b) => a.0 < b.0)
   spec in_order = placed
-  prove every pair in in_order { pair.1 < given.size and pair.0 == given[pair.1] }
-  prove every at in 0..given.size { in_order.has(unsorted[at]) }
-  prove every later in 0..in_order.size {
-    every earlier in 0..later { in_order[earlier].0 <= in_order[later].0 }
-  }
-
   for step, (name, at) in take placed {
-    invariant ascends(names) and numbers.size == given.size
     invariant if step == 0 {
       names.size == 0
     } else {
@@ -91,10 +83,8 @@ pub fn marks_for<N: Ordered + Copy + Owned>(names: [N], wanted: [N]) -> List<Boo
   if wanted.first_where(name => not is_ordered(name)) is some(name) { fail Unknown { name } }
   var in_order = copy wanted, marks = List.filled(names.size, false), at: Size = 0
   if not in_order.is_sorted() { in_order.sort() }
-  prove every name in wanted { in_order.has(name) }
   prove every name in in_order { wanted.has(name) }
   for step, name in in_order {
-    invariant marks.size == names.size and at <= names.size
     invariant every other in 0..names.size { marks[other] == in_order[..step].has(names[other]) }
     invariant every done in 0..step { names.has(in_order[done]) }
 

@@ -103,12 +103,14 @@ pub proof fn an_equal_pair_is_optimal(graph: Graph, amounts: [Int], marks: Marks
 
   claim is_optimal(graph, value_of(graph, amounts))
 
+  // The cut bounds every other flow.
   prove every other: List<Int> {
     if is_flow(graph, other) { value_of(graph, other) <= capacity_of(graph, marks) }
   } by {
     no_flow_exceeds_a_cut(graph, other, marks)
   }
 
+  // And the flow bounds every other cut.
   prove every other: Marks {
     if is_cut(graph, other) { value_of(graph, amounts) <= capacity_of(graph, other) }
   } by {

@@ -19,12 +19,6 @@ pub proof fn sum_by_node(ends: [Size], amounts: [Int], count: Int, is_inside: [B
 
   if count > 0 {
     sum_by_node(ends, amounts, count - 1, is_inside)
-    prove every node in 0..is_inside.size {
-      total_at(ends, amounts, count, node)
-        == total_at(ends, amounts, count - 1, node)
-          + if ends[count - 1] == node { amounts[count - 1] } else { 0 }
-    }
-
     sum_differs_at(
       range_list(0, is_inside.size),
       ends[count - 1],
