@@ -12,3 +12,11 @@
 5. The chosen subset has all of its own prerequisites, and no other such subset is worth more.
 6. Results speak only of my own nodes and edges, and never of a helper.
 7. I get an exact answer in at worst nodes squared times edges, or am told that it's too large or unbounded. I never get a wrapped or clamped number.
+
+## Other rules
+- If a node has several limits, the smallest applies.
+- A source, a sink or a limit may name a node that has no edges, and may be repeated. With no sources or no sinks, the flow is 0.
+- Parallel edges and loops are allowed, and each has its own amount.
+- The cut includes any edge of capacity 0 that it needs in order to separate.
+- `check` takes a cut's edges and nodes in any order, and counts a repeat once. It allows flow into a source or out of a sink, and takes the value to be what leaves the sources less what enters them.
+- Items may need themselves or each other. Those in a cycle are chosen together or not at all.
