@@ -81,6 +81,19 @@ pub fn Network.new<N: Ordered + Copy + Owned>(
 ) -> Network<N> fails NetworkError<N> {
   claim if succeeds { result.stands_for(edges, sources, sinks, limits) }
 
+  // Bad input is refused, and nothing else is. The failure names something that's really at fault.
+  claim if succeeds {
+    (every edge in edges { (edge.capacity else 0) >= 0 })
+      and (every limit in limits { limit.capacity >= 0 })
+      and every source in sources { not sinks.has(source) }
+  }
+
+  claim if fails :negative_capacity(at) { 0 <= at < edges.size and (edges[at].capacity else 0) < 0 }
+  claim if fails :negative_limit(node) { has_negative_limit(node, limits) }
+  claim if fails :source_is_sink(node) { sources.has(node) and sinks.has(node) }
+  claim (fails :unordered_node)
+    == any node in mentioned(edges, sources, sinks, limits) { node != node }
+
   var mentions = List<N>()
   for at, edge in edges {
     invariant mentions.size == 2 * at
@@ -98,6 +111,8 @@ pub fn Network.new<N: Ordered + Copy + Owned>(
   mentions.extend(sinks)
   first_limit = mentions.size
   mentions.append(limits.map(limit => limit.node))
+  prove every node in mentions { mentioned(edges, sources, sinks, limits).has(node) }
+  prove every node in mentioned(edges, sources, sinks, limits) { mentions.has(node) }
   found = numbering.number(mentions) else fail NetworkError<N>.unordered_node
   numbers = found.numbers
   spec names = found.names
@@ -131,6 +146,12 @@ fn roles_of<N: Copy + Owned>(names: [N], sources: [Size], sinks: [Size]) -> List
     }
   }
 
+  claim if fails error {
+    error is :source_is_sink(name) and any node in sinks {
+      node < names.size and sources.has(node) and names[node] == name
+    }
+  }
+
   var roles = List.filled(names.size, numbered.Role.inner)
   for source in sources { roles[source] = :source }
   for sink in sinks {
@@ -155,6 +176,14 @@ fn smallest_limits<N: Ordered + Copy + Owned>(
   claim if succeeds {
     result.size == names.size
       and every node, name in names { is_smallest_limit(result[node], name, limits) }
+  }
+
+  claim if succeeds {
+    every limit in limits { limit.capacity >= 0 }
+  }
+
+  claim if fails error {
+    error is :negative_limit(node) and has_negative_limit(node, limits)
   }
 
   var smallest = List<numbered.Capacity?>.filled(names.size, none)
@@ -217,8 +246,9 @@ pub fn Network.check<N: Ordered + Copy + Owned>(self, flow: Flow, cut: Cut<N>) f
   proof rules.an_equal_pair_is_optimal(@graph, flow.amounts, marks)
 }
 
-// The numbered graph is the one that was asked for, with a different name for each node.
-pub spec fn Network.stands_for<N: Ordered + Owned>(
+// The numbered graph is the one that was asked for, with a different name for each node, and no
+// node that wasn't mentioned.
+pub spec fn Network.stands_for<N: Ordered + Copy + Owned>(
   self,
   edges: [Edge<N>],
   sources: [N],
@@ -231,6 +261,7 @@ pub spec fn Network.stands_for<N: Ordered + Owned>(
         and @names[edge.to] == edges[at].to
         and edge.capacity == edges[at].capacity
     })
+    and (every name in @names { mentioned(edges, sources, sinks, limits).has(name) })
     and (every source in sources { @names.has(source) })
     and (every sink in sinks { @names.has(sink) })
     and (every limit in limits { @names.has(limit.node) })
@@ -239,6 +270,23 @@ pub spec fn Network.stands_for<N: Ordered + Owned>(
         and (node.role == :sink) == sinks.has(@names[at])
         and is_smallest_limit(node.limit, @names[at], limits)
     }
+}
+
+spec fn mentioned<N: Copy + Owned>(
+  edges: [Edge<N>],
+  sources: [N],
+  sinks: [N],
+  limits: [Limit<N>],
+) -> [N] {
+  edges.map(edge => edge.from)
+    + edges.map(edge => edge.to)
+    + sources
+    + sinks
+    + limits.map(limit => limit.node)
+}
+
+spec fn has_negative_limit<N: Ordered + Owned>(node: N, limits: [Limit<N>]) -> Bool {
+  any limit in limits { limit.node == node and limit.capacity < 0 }
 }
 
 spec fn is_smallest_limit<N: Ordered + Owned>(

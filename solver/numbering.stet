@@ -8,6 +8,11 @@ pub data Numbering<N: Owned> { names: List<N>, numbers: List<Size> }
 // Returns none if a mention isn't equal to itself, as with a NaN. It would have no place in the
 // order, and could leave two mentions of another value with different numbers.
 pub fn number<N: Ordered + Copy + Owned>(take mentions: List<N>) -> Numbering<N>? {
+  claim (result is none) == any mention in old mentions { mention != mention }
+  claim if result is some(found) {
+    every name in found.names { (old mentions).has(name) }
+  }
+
   claim if result is some(found) {
     ascends(found.names)
       and found.numbers.size == (old mentions).size
