@@ -201,30 +201,53 @@ pub fn Network.solve<N: Ordered + Copy + Owned>(self) -> Solution<N> fails Solve
     @is_certified(result.flow, result.cut) and rules.is_optimal(@graph, result.flow.value)
   }
 
+  // The source side is just what a source still reaches, and has no helper in it.
+  claim if succeeds {
+    (every node, name in @names {
+      result.source_side.has(name) == rules.is_reached(@graph, @marks_of(result.cut), node)
+    }) and every name in result.source_side { @names.has(name) }
+  }
+
+  claim if succeeds {
+    numbering.ascends(result.source_side)
+      and numbering.ascends(result.cut.nodes)
+      and numbering.ascends(result.cut.edges)
+  }
+
   answer = flows.solve(@graph) else {
     if search.unlimited_path(@graph) is some(path) { fail SolveError.unbounded(path) }
     fail SolveError.overflow
   }
 
-  solution = Solution {
-    flow: Flow { value: answer.value, amounts: answer.flows },
-    cut: Cut {
-      edges: positions_of(answer.cut.is_edge_cut),
-      nodes: numbering.marked(@names, answer.cut.is_node_cut),
-    },
-    source_side: numbering.marked(@names, answer.cut.is_source_side),
+  flow = Flow { value: answer.value, amounts: answer.flows }
+  cut = Cut {
+    edges: positions_of(answer.cut.is_edge_cut),
+    nodes: numbering.marked(@names, answer.cut.is_node_cut),
   }
 
-  @check(solution.flow, solution.cut) catch _ { panic("the solver's own answer failed its check") }
-  solution
+  is_source_side = @confirm(flow, cut) catch _ { panic("the solver's own answer failed its check") }
+  Solution { flow, cut, source_side: numbering.marked(@names, is_source_side) }
 }
 
 // Confirms that a flow and a cut, from anywhere, prove each other optimal: the flow is within every
 // capacity and limit and balances, the cut separates the sources from the sinks, and its capacity
 // is the flow's value. This takes linear time, plus a sort if the cut's nodes aren't in order.
 pub fn Network.check<N: Ordered + Copy + Owned>(self, flow: Flow, cut: Cut<N>) fails Flaw<N> {
+  claim succeeds == @is_certified(flow, cut)
+  claim if succeeds { rules.is_optimal(@graph, flow.value) }
+
+  _ = @confirm(flow, cut)
+}
+
+// Makes the check, and says which nodes a source still reaches when the cut is removed.
+fn Network.confirm<N: Ordered + Copy + Owned>(self, flow: Flow, cut: Cut<N>) -> List<Bool>
+    fails Flaw<N> {
+  claim succeeds == @is_certified(flow, cut)
+  claim if succeeds { rules.is_optimal(@graph, flow.value) }
   claim if succeeds {
-    @is_certified(flow, cut) and rules.is_optimal(@graph, flow.value)
+    result.size == @names.size and every node, is_reached in result {
+      is_reached == rules.is_reached(@graph, @marks_of(cut), node)
+    }
   }
 
   checker.check_flow(@graph, @names, flow.amounts, flow.value)
@@ -238,12 +261,16 @@ pub fn Network.check<N: Ordered + Copy + Owned>(self, flow: Flow, cut: Cut<N>) f
   }
 
   is_node_cut = numbering.marks_for(@names, cut.nodes) catch e { fail :unknown_node(e.name) }
-  arrivals = search.from_sources(@graph, is_node_cut, is_edge_cut)
-  is_source_side = arrivals.map(arrival => arrival != :unreached)
-  marks = numbered.Marks { is_edge_cut, is_node_cut, is_source_side }
-  if not checker.is_sealed(@graph, marks) { fail :not_separated }
+  marks = numbered.Marks { is_edge_cut, is_node_cut }
+  prove marks == @marks_of(cut)
+  is_source_side = search.from_sources(@graph, marks).map(arrival => arrival != :unreached)
+  for at, node in @graph.nodes {
+    if node.role == :sink and is_source_side[at] { fail :not_separated }
+  }
+
   if checker.cut_capacity(@graph, marks) != i128(flow.value) { fail :unequal_cut }
   proof rules.an_equal_pair_is_optimal(@graph, flow.amounts, marks)
+  is_source_side
 }
 
 // The numbered graph is the one that was asked for, with a different name for each node, and no
@@ -308,23 +335,23 @@ spec fn is_smallest_limit<N: Ordered + Owned>(
 pub spec fn Network.is_certified<N: Ordered + Owned>(self, flow: Flow, cut: Cut<N>) -> Bool {
   rules.is_flow(@graph, flow.amounts)
     and rules.value_of(@graph, flow.amounts) == flow.value
-    and any marks: numbered.Marks {
-      @describes(marks, cut)
-        and rules.is_cut(@graph, marks)
-        and rules.capacity_of(@graph, marks) == flow.value
-    }
+    and (every edge in cut.edges { 0 <= edge < @graph.edges.size })
+    and (every node in cut.nodes { @names.has(node) })
+    and rules.is_cut(@graph, @marks_of(cut))
+    and rules.capacity_of(@graph, @marks_of(cut)) == flow.value
 }
 
 // The marks are on the cut's edges and nodes, all of them and no others.
-spec fn Network.describes<N: Ordered + Owned>(self, marks: numbered.Marks, cut: Cut<N>) -> Bool {
-  rules.has_sizes(@graph, marks)
-    and (every edge, is_cut in marks.is_edge_cut { is_cut == cut.edges.has(edge) })
-    and (every node, is_cut in marks.is_node_cut { is_cut == cut.nodes.has(@names[node]) })
-    and (every edge in cut.edges { 0 <= edge < @graph.edges.size })
-    and every node in cut.nodes { @names.has(node) }
+spec fn Network.marks_of<N: Ordered + Owned>(self, cut: Cut<N>) -> numbered.Marks {
+  numbered.Marks {
+    is_edge_cut: range_list(0, @graph.edges.size).map(edge => cut.edges.has(edge)),
+    is_node_cut: @names.map(name => cut.nodes.has(name)),
+  }
 }
 
 fn positions_of(marks: [Bool]) -> List<Int> {
+  claim numbering.ascends(result)
+
   var positions = List<Int>()
   for at, is_marked in marks {
     if is_marked { positions.push(at) }

@@ -80,27 +80,6 @@ pub fn check_flow<N: Copy + Owned>(graph: Graph, names: [N], amounts: [Int], val
   if sent != value { fail :wrong_value }
 }
 
-// Whether the source side holds the sources and no sink, and the only way out of it is by the cut.
-pub fn is_sealed(graph: Graph, marks: Marks) -> Bool {
-  proved require rules.has_sizes(graph, marks)
-  claim result == rules.divides(graph, marks)
-
-  for at, node in graph.nodes {
-    if node.role == :source and not marks.is_source_side[at] and not marks.is_node_cut[at] {
-      return false
-    }
-
-    if node.role == :sink and marks.is_source_side[at] { return false }
-  }
-
-  for at, edge in graph.edges {
-    leaves = marks.is_source_side[edge.from] and not marks.is_source_side[edge.to]
-    if leaves and not marks.is_edge_cut[at] and not marks.is_node_cut[edge.to] { return false }
-  }
-
-  true
-}
-
 // Returns none if the cut has an unlimited edge, or a node with no limit.
 pub fn cut_capacity(graph: Graph, marks: Marks) -> i128? {
   proved require rules.has_sizes(graph, marks)

@@ -15,7 +15,6 @@ pub fn solve(graph: Graph) -> Answer? {
     is_node_cut: List.filled_by(graph.nodes.size, node => {
       is_reached[node] and not is_reached[split.outlets[node]]
     }),
-    is_source_side: split.outlets.map(outlet => is_reached[outlet]),
   }
 
   Answer { value: outcome.value, flows: outcome.flows[..graph.edges.size], cut }

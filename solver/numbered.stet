@@ -11,8 +11,8 @@ pub data Edge { from: Size, to: Size, capacity: Capacity? }
 pub data Graph { nodes: List<Node>, edges: List<Edge> }
   where every edge in edges { edge.from < nodes.size and edge.to < nodes.size }
 
-// A cut, with an entry for each edge or node. `is_source_side` is the evidence that it separates.
-pub data Marks { is_edge_cut: List<Bool>, is_node_cut: List<Bool>, is_source_side: List<Bool> }
+// What's removed from a graph, with an entry for each edge or node.
+pub data Marks { is_edge_cut: List<Bool>, is_node_cut: List<Bool> }
 
 // `flows` has an amount for each edge.
 pub data Answer { value: Int, flows: List<Int>, cut: Marks }

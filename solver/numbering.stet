@@ -61,11 +61,18 @@ pub spec fn ascends<N: Ordered>(names: [N]) -> Bool {
 fn is_ordered<N: Ordered>(name: N) -> Bool { name == name }
 
 // Returns the names that are marked, in their order.
-pub fn marked<N: Copy + Owned>(names: [N], marks: [Bool]) -> List<N> {
+pub fn marked<N: Ordered + Copy + Owned>(names: [N], marks: [Bool]) -> List<N> {
   require marks.size == names.size
+  proved require ascends(names)
+  claim ascends(result), every name in result { names.has(name) }
+  claim every at, name in names { result.has(name) == marks[at] }
 
   var found = List<N>()
   for at, name in names {
+    invariant ascends(found)
+    invariant every earlier in found { names[..at].has(earlier) }
+    invariant every done in 0..at { found.has(names[done]) == marks[done] }
+
     if marks[at] { found.push(name) }
   }
 
@@ -85,6 +92,8 @@ pub fn marks_for<N: Ordered + Copy + Owned>(names: [N], wanted: [N]) -> List<Boo
       and every name in wanted { names.has(name) }
   }
 
+  claim if fails unknown { wanted.has(unknown.name) and not names.has(unknown.name) }
+
   if wanted.first_where(name => not is_ordered(name)) is some(name) { fail Unknown { name } }
   var in_order = copy wanted, marks = List.filled(names.size, false), at: Size = 0
   if not in_order.is_sorted() { in_order.sort() }
@@ -92,6 +101,7 @@ pub fn marks_for<N: Ordered + Copy + Owned>(names: [N], wanted: [N]) -> List<Boo
   for step, name in in_order {
     invariant every other in 0..names.size { marks[other] == in_order[..step].has(names[other]) }
     invariant every done in 0..step { names.has(in_order[done]) }
+    invariant if step == 0 { at == 0 } else { at < names.size and names[at] == in_order[step - 1] }
 
     while at < names.size and names[at] < name { at += 1 }
     if at == names.size or names[at] != name { fail Unknown { name } }

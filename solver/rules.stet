@@ -43,24 +43,53 @@ pub spec fn value_of(graph: Graph, amounts: [Int]) -> Int {
 }
 
 pub spec fn has_sizes(graph: Graph, marks: Marks) -> Bool {
-  marks.is_edge_cut.size == graph.edges.size
-    and marks.is_node_cut.size == graph.nodes.size
-    and marks.is_source_side.size == graph.nodes.size
+  marks.is_edge_cut.size == graph.edges.size and marks.is_node_cut.size == graph.nodes.size
 }
 
-// The source side has every source that isn't removed, and no sink, and can only be left by the
-// cut.
-pub spec fn divides(graph: Graph, marks: Marks) -> Bool {
-  has_sizes(graph, marks)
-    and (every at, node in graph.nodes {
-      (if node.role == :source { marks.is_source_side[at] or marks.is_node_cut[at] })
-        and if node.role == :sink { not marks.is_source_side[at] }
+pub spec fn is_open_source(graph: Graph, marks: Marks, node: Int) -> Bool {
+  require has_sizes(graph, marks)
+
+  0 <= node < graph.nodes.size and graph.nodes[node].role == :source and not marks.is_node_cut[node]
+}
+
+// Neither this edge nor the node that it leads to is removed.
+pub spec fn is_open(graph: Graph, marks: Marks, at: Int) -> Bool {
+  require has_sizes(graph, marks)
+
+  0 <= at < graph.edges.size
+    and not marks.is_edge_cut[at]
+    and not marks.is_node_cut[graph.edges[at].to]
+}
+
+// `path` is a list of edges that leads from a source to `end`, and passes nothing that's removed.
+pub spec fn leads_to(graph: Graph, marks: Marks, path: [Int], end: Int) -> Bool {
+  require has_sizes(graph, marks)
+
+  if path.size == 0 { return is_open_source(graph, marks, end) }
+  (every at in path { is_open(graph, marks, at) })
+    and is_open_source(graph, marks, graph.edges[path[0]].from)
+    and (every step in 1..path.size {
+      graph.edges[path[step]].from == graph.edges[path[step - 1]].to
     })
-    and every at, edge in graph.edges {
-      if marks.is_source_side[edge.from] {
-        marks.is_source_side[edge.to] or marks.is_edge_cut[at] or marks.is_node_cut[edge.to]
-      }
-    }
+    and graph.edges[path[path.size - 1]].to == end
+}
+
+// Unlike one of code's lists, this can be of any length.
+spec data Path { edges: List<Int> }
+
+// A source still reaches this node when the marked edges and nodes are removed.
+pub spec fn is_reached(graph: Graph, marks: Marks, node: Int) -> Bool {
+  opaque
+
+  require has_sizes(graph, marks)
+
+  any path: Path { leads_to(graph, marks, path.edges, node) }
+}
+
+pub spec fn separates(graph: Graph, marks: Marks) -> Bool {
+  has_sizes(graph, marks) and every at, node in graph.nodes {
+    if node.role == :sink { not is_reached(graph, marks, at) }
+  }
 }
 
 // Nothing in the cut is unlimited.
@@ -75,7 +104,7 @@ pub spec fn is_finite(graph: Graph, marks: Marks) -> Bool {
 }
 
 pub spec fn is_cut(graph: Graph, marks: Marks) -> Bool {
-  divides(graph, marks) and is_finite(graph, marks)
+  separates(graph, marks) and is_finite(graph, marks)
 }
 
 pub spec fn capacity_of(graph: Graph, marks: Marks) -> Int {
@@ -118,29 +147,62 @@ pub proof fn an_equal_pair_is_optimal(graph: Graph, amounts: [Int], marks: Marks
   }
 }
 
-// `path` is a list of edges that leads on from a source, and passes nothing that's removed.
-pub spec fn is_open_path(graph: Graph, marks: Marks, path: [Size]) -> Bool {
+// Whatever an open edge leads to from a reached node is reached too.
+pub proof fn an_open_edge_leads_on(graph: Graph, marks: Marks, at: Int) {
+  require has_sizes(graph, marks), is_open(graph, marks, at)
+  require is_reached(graph, marks, graph.edges[at].from)
+
+  claim is_reached(graph, marks, graph.edges[at].to)
+
+  edge = graph.edges[at]
+  unfold is_reached(graph, marks, edge.from)
+  prove every path: Path {
+    if leads_to(graph, marks, path.edges, edge.from) { is_reached(graph, marks, edge.to) }
+  } by {
+    a_path_reaches_its_end(graph, marks, path.edges + [at], edge.to)
+  }
+}
+
+pub proof fn a_path_reaches_its_end(graph: Graph, marks: Marks, path: [Int], end: Int) {
+  require has_sizes(graph, marks), leads_to(graph, marks, path, end)
+
+  claim is_reached(graph, marks, end)
+
+  witness = Path { edges: path }
+  prove leads_to(graph, marks, witness.edges, end)
+}
+
+// If a side has the sources, and no open edge leaves it, then nothing outside it is reached.
+pub spec fn is_sealed(graph: Graph, marks: Marks, side: [Bool]) -> Bool {
   has_sizes(graph, marks)
-    and path.size > 0
-    and (every at in path { at < graph.edges.size })
-    and graph.nodes[graph.edges[path[0]].from].role == :source
-    and not marks.is_node_cut[graph.edges[path[0]].from]
-    and (every at in path {
-      not marks.is_edge_cut[at] and not marks.is_node_cut[graph.edges[at].to]
+    and side.size == graph.nodes.size
+    and (every node in 0..side.size {
+      if is_open_source(graph, marks, node) { side[node] }
     })
-    and every step in 1..path.size {
-      graph.edges[path[step]].from == graph.edges[path[step - 1]].to
+    and every at, edge in graph.edges {
+      if side[edge.from] and is_open(graph, marks, at) { side[edge.to] }
     }
 }
 
-pub proof fn no_path_gets_past_a_cut(graph: Graph, marks: Marks, path: [Size]) {
-  require divides(graph, marks), is_open_path(graph, marks, path)
+pub proof fn nothing_outside_is_reached(graph: Graph, marks: Marks, side: [Bool], node: Int) {
+  require is_sealed(graph, marks, side), 0 <= node < side.size, not side[node]
 
-  claim marks.is_source_side[graph.edges[path[path.size - 1]].to]
-  claim graph.nodes[graph.edges[path[path.size - 1]].to].role != :sink
+  claim not is_reached(graph, marks, node)
+
+  prove every path: Path { not leads_to(graph, marks, path.edges, node) } by {
+    no_path_leaves(graph, marks, side, path.edges, node)
+  }
+}
+
+proof fn no_path_leaves(graph: Graph, marks: Marks, side: [Bool], path: [Int], end: Int) {
+  require is_sealed(graph, marks, side), leads_to(graph, marks, path, end)
+
+  claim side[end]
   decreases path.size
 
-  if path.size > 1 { no_path_gets_past_a_cut(graph, marks, path[..path.size - 1]) }
+  if path.last() is some(last) {
+    no_path_leaves(graph, marks, side, path[..path.size - 1], graph.edges[last].from)
+  }
 }
 
 // All that the sources send has to leave the source side, by a cut edge or through a cut node.
@@ -152,7 +214,19 @@ pub proof fn no_flow_exceeds_a_cut(graph: Graph, amounts: [Int], marks: Marks) {
   nodes = range_list(0, graph.nodes.size)
   edges = range_list(0, graph.edges.size)
   is_removed = marks.is_node_cut
-  is_inside = nodes.map(node => marks.is_source_side[node] and not is_removed[node])
+  is_inside = nodes.map(node => is_reached(graph, marks, node) and not is_removed[node])
+  prove every node in 0..graph.nodes.size {
+    if is_open_source(graph, marks, node) { is_inside[node] }
+  } by {
+    a_path_reaches_its_end(graph, marks, [], node)
+  }
+
+  prove every at, edge in graph.edges {
+    if is_inside[edge.from] and is_open(graph, marks, at) { is_inside[edge.to] }
+  } by {
+    an_open_edge_leads_on(graph, marks, at)
+  }
+
   prove nodes.sum(node => if is_inside[node] { outflow(graph, amounts, node) } else { 0 })
       == edges.sum(at => if is_inside[graph.edges[at].from] { amounts[at] } else { 0 }) by {
     sums.sum_by_node(graph.edges.map(edge => edge.from), amounts, edges.size, is_inside)

@@ -1,58 +1,204 @@
-// Finds where the sources lead when some nodes and edges are blocked, in linear time.
-import ./numbered { Graph }
+// Finds where the sources lead when some nodes and edges are removed, in linear time.
+import ./numbered { Graph, Marks }
+import ./rules
 
 pub type Arrival = unreached | at_source | by_edge(Size)
 
-// Says how each node was first reached. A blocked node is never reached, even if it's a source.
-pub fn from_sources(
-  graph: Graph,
-  is_node_blocked: [Bool],
-  is_edge_blocked: [Bool],
-) -> List<Arrival> {
-  require is_node_blocked.size == graph.nodes.size, is_edge_blocked.size == graph.edges.size
+// Says how each node was first reached. A removed node is never reached, even if it's a source.
+pub fn from_sources(graph: Graph, marks: Marks) -> List<Arrival> {
+  proved require rules.has_sizes(graph, marks)
   claim result.size == graph.nodes.size
-
-  // The open edges that leave each node, as a linked list.
-  var first = List<Size?>.filled(graph.nodes.size, none)
-  var next = List<Size?>.filled(graph.edges.size, none)
-  for at, edge in reverse graph.edges {
-    if is_edge_blocked[at] or is_node_blocked[edge.to] { continue }
-    next[at] = first[edge.from]
-    first[edge.from] = at
+  claim every node, arrival in result {
+    (arrival != :unreached) == rules.is_reached(graph, marks, node)
   }
 
-  var arrivals = List.filled(graph.nodes.size, Arrival.unreached), queue = Deque<Size>()
+  exits = exits_of(graph, marks)
+  var arrivals = List.filled(graph.nodes.size, Arrival.unreached), queue = List<Size>()
+  spec var places = graph.nodes.map(_ => 0)
   for at, node in graph.nodes {
-    if node.role == :source and not is_node_blocked[at] {
+    invariant is_tree(graph, marks, arrivals, queue, places)
+    invariant every other, arrival in arrivals {
+      (arrival != :unreached) == (other < at and rules.is_open_source(graph, marks, other))
+    }
+
+    if node.role == :source and not marks.is_node_cut[at] {
       arrivals[at] = :at_source
-      queue.push_back(at)
+      spec places = places.with_item_at(at, queue.size)
+      queue.push(at)
     }
   }
 
-  while queue.pop_front() is some(node) {
-    var remaining = first[node]
+  var done = 0
+  while done < queue.size {
+    invariant 0 <= done <= queue.size and is_tree(graph, marks, arrivals, queue, places)
+    invariant every other, arrival in arrivals {
+      if rules.is_open_source(graph, marks, other) { arrival != :unreached }
+    }
+
+    invariant every at, edge in graph.edges {
+      if rules.is_open(graph, marks, at)
+          and arrivals[edge.from] != :unreached
+          and places[edge.from] < done {
+        arrivals[edge.to] != :unreached
+      }
+    }
+
+    node = queue[done]
+    var remaining = exits.first[node]
     while remaining is some(edge) {
+      invariant done < queue.size
+        and queue[done] == node
+        and is_tree(graph, marks, arrivals, queue, places)
+      invariant if remaining is some(at) { is_exit(graph, marks, at, node) }
+      invariant every other, arrival in arrivals {
+        if rules.is_open_source(graph, marks, other) { arrival != :unreached }
+      }
+
+      invariant every at, other in graph.edges {
+        if rules.is_open(graph, marks, at)
+            and arrivals[other.from] != :unreached
+            and (places[other.from] < done
+              or (other.from == node and at < (remaining else graph.edges.size))) {
+          arrivals[other.to] != :unreached
+        }
+      }
+
       to = graph.edges[edge].to
       if arrivals[to] == :unreached {
         arrivals[to] = :by_edge(edge)
-        queue.push_back(to)
+        spec places = places.with_item_at(to, queue.size)
+        queue.push(to)
       }
 
-      remaining = next[edge]
+      remaining = exits.next[edge]
+    }
+
+    done += 1
+  }
+
+  prove every node, arrival in arrivals {
+    (arrival != :unreached) == rules.is_reached(graph, marks, node)
+  } by {
+    if arrival == :unreached {
+      rules.nothing_outside_is_reached(
+        graph,
+        marks,
+        arrivals.map(other => other != :unreached),
+        node,
+      )
+    } else {
+      the_tree_is_reached(graph, marks, arrivals, queue, places, node)
     }
   }
 
   arrivals
 }
 
+// The queue has each reached node once, at its entry in `places`. Each is a source, or was reached
+// by an open edge from a node that's earlier in the queue.
+spec fn is_tree(
+  graph: Graph,
+  marks: Marks,
+  arrivals: [Arrival],
+  queue: [Size],
+  places: [Int],
+) -> Bool {
+  rules.has_sizes(graph, marks)
+    and arrivals.size == graph.nodes.size
+    and places.size == graph.nodes.size
+    and (every place, node in queue {
+      node < arrivals.size and arrivals[node] != :unreached and places[node] == place
+    })
+    and (every node, arrival in arrivals {
+      if arrival != :unreached {
+        0 <= places[node] < queue.size and queue[places[node]] == node
+      }
+    })
+    and every node, arrival in arrivals {
+      match arrival {
+        :unreached => true
+        :at_source => rules.is_open_source(graph, marks, node)
+        :by_edge(at) => rules.is_open(graph, marks, at)
+          and graph.edges[at].to == node
+          and arrivals[graph.edges[at].from] != :unreached
+          and places[graph.edges[at].from] < places[node]
+      }
+    }
+}
+
+proof fn the_tree_is_reached(
+  graph: Graph,
+  marks: Marks,
+  arrivals: [Arrival],
+  queue: [Size],
+  places: [Int],
+  node: Int,
+) {
+  require is_tree(graph, marks, arrivals, queue, places),
+    0 <= node < arrivals.size,
+    arrivals[node] != :unreached
+
+  claim rules.is_reached(graph, marks, node)
+  decreases places[node]
+
+  if arrivals[node] is :by_edge(at) {
+    the_tree_is_reached(graph, marks, arrivals, queue, places, graph.edges[at].from)
+    rules.an_open_edge_leads_on(graph, marks, at)
+  } else {
+    rules.a_path_reaches_its_end(graph, marks, [], node)
+  }
+}
+
+// The open edges that leave each node, as a linked list in ascending order.
+type Exits { first: List<Size?>, next: List<Size?> }
+
+fn exits_of(graph: Graph, marks: Marks) -> Exits {
+  proved require rules.has_sizes(graph, marks)
+  claim result.first.size == graph.nodes.size and result.next.size == graph.edges.size
+  claim every node, first in result.first { is_first_exit(graph, marks, first, node, 0) }
+  claim every at, edge in graph.edges {
+    if rules.is_open(graph, marks, at) {
+      is_first_exit(graph, marks, result.next[at], edge.from, at + 1)
+    }
+  }
+
+  var first = List<Size?>.filled(graph.nodes.size, none)
+  var next = List<Size?>.filled(graph.edges.size, none)
+  for at, edge in reverse graph.edges {
+    invariant first.size == graph.nodes.size and next.size == graph.edges.size
+    invariant every node in 0..first.size { is_first_exit(graph, marks, first[node], node, at) }
+    invariant every done in at..next.size {
+      if rules.is_open(graph, marks, done) {
+        is_first_exit(graph, marks, next[done], graph.edges[done].from, done + 1)
+      }
+    }
+
+    if marks.is_edge_cut[at] or marks.is_node_cut[edge.to] { continue }
+    next[at] = first[edge.from]
+    first[edge.from] = at
+  }
+
+  Exits { first, next }
+}
+
+spec fn is_exit(graph: Graph, marks: Marks, at: Int, node: Int) -> Bool {
+  rules.has_sizes(graph, marks) and rules.is_open(graph, marks, at) and graph.edges[at].from == node
+}
+
+// Of the open edges from `start` on, `exit` is the first that leaves this node, or none if none
+// does.
+spec fn is_first_exit(graph: Graph, marks: Marks, exit: Size?, node: Int, start: Int) -> Bool {
+  (if exit is some(at) { start <= at and is_exit(graph, marks, at, node) })
+    and every at in start..(exit else graph.edges.size) { not is_exit(graph, marks, at, node) }
+}
+
 // Returns the edges of a path from a source to a sink on which nothing has a limit, if there is
 // one.
 pub fn unlimited_path(graph: Graph) -> List<Int>? {
-  arrivals = from_sources(
-    graph,
-    is_node_blocked: graph.nodes.map(node => node.limit is not none),
-    is_edge_blocked: graph.edges.map(edge => edge.capacity is not none),
-  )
+  arrivals = from_sources(graph, Marks {
+    is_edge_cut: graph.edges.map(edge => edge.capacity is not none),
+    is_node_cut: graph.nodes.map(node => node.limit is not none),
+  })
 
   for at, node in graph.nodes {
     if node.role == :sink and arrivals[at] != :unreached { return path_to(at, graph, arrivals) }
