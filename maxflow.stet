@@ -6,6 +6,8 @@
 
 pub module
 
+part proofs/subsets
+
 import ./solver/checker
 import ./solver/closure
 import ./solver/flows
@@ -13,6 +15,7 @@ import ./solver/numbered
 import ./solver/numbering
 import ./solver/rules
 import ./solver/search
+import ./solver/sums
 
 // A one-way edge. Results and failures refer to it by its position in the list of edges.
 pub data Edge<N: Owned> { from: N, to: N, capacity: Int? }
@@ -385,23 +388,165 @@ SubsetError<N: Owned + Shown> is Shown {
 // Finds the most valuable subset that has all of its own prerequisites, which may be the empty one.
 // Where several tie, it's the one that all the others contain.
 pub fn best_subset<N: Ordered + Copy + Owned>(items: [Item<N>]) -> Subset<N> fails SubsetError<N> {
-  var mentions = items.map(item => item.name)
-  for item in items { mentions.extend(item.needs) }
-  found = numbering.number(mentions) else fail :unordered_item
+  claim if succeeds { is_best(items, result) and numbering.ascends(result.items) }
 
-  var values = List<Int?>.filled(found.names.size, none), needs = List<closure.Need>()
+  // Bad input is refused, and nothing else is. The failure names something that's really at fault.
+  claim if succeeds { is_well_formed(items) and gains_of(items) <= Int.max_value() }
+  claim if fails :repeated_item(name) { is_repeated(items, name) }
+  claim if fails :unknown_item(name) { is_needed(items, name) and not is_item(items, name) }
+  claim (fails :unordered_item) == has_unordered_name(items)
+  claim if fails :overflow { gains_of(items) > Int.max_value() }
+
+  listed = number_items(items)
+  proof numbered_items_are_well_formed(items, listed)
+  proof the_gains_are_the_same(items, listed)
+  choice = closure.solve(listed.problem) else fail :overflow
+  subset = Subset { value: choice.value, items: numbering.marked(listed.names, choice.is_chosen) }
+  proof the_best_by_number_is_best_by_name(items, listed, choice, subset)
+  subset
+}
+
+// Item number n in `problem` is `names[n]`, and the user's item at position p is number
+// `numbers[p]`.
+type NumberedItems<N: Owned> {
+  names: List<N>,
+  problem: closure.Problem,
+  numbers: ProofOnly<List<Size>>,
+}
+
+fn number_items<N: Ordered + Copy + Owned>(items: [Item<N>]) -> NumberedItems<N>
+    fails SubsetError<N> {
+  claim if succeeds { result.stands_for(items) }
+  claim if fails :repeated_item(name) { is_repeated(items, name) }
+  claim if fails :unknown_item(name) { is_needed(items, name) and not is_item(items, name) }
+  claim (fails :unordered_item) == has_unordered_name(items)
+  claim never fails :overflow
+
+  found = numbering.number(mentions_in(items)) else fail :unordered_item
+  var values = List<Int?>.filled(found.names.size, none)
   for at, item in items {
+    invariant values.size == found.names.size
+    invariant every done in 0..at { values[found.numbers[done]] == items[done].value }
+    invariant found.numbers[..at].all_distinct(number => number)
+    invariant every number, value in values {
+      if value is not none {
+        any done in 0..at { found.numbers[done] == number }
+      }
+    }
+
     number = found.numbers[at]
     if values[number] is not none { fail :repeated_item(item.name) }
     values[number] = item.value
-    for _ in item.needs {
-      prerequisite = found.numbers[items.size + needs.size]
-      needs.push(closure.Need { item: number, prerequisite })
-    }
   }
 
   if values.find(none) is some(number) { fail :unknown_item(found.names[number]) }
-  problem = closure.Problem { values: values.filter_map(value => value), needs }
-  choice = closure.solve(problem) else fail :overflow
-  Subset { value: choice.value, items: numbering.marked(found.names, choice.is_chosen) }
+  spec numbers = found.numbers[..items.size]
+  prove sums.is_renumbering(numbers, found.names.size)
+  problem = closure.Problem {
+    values: values.map(value => value else panic("each has a value")),
+    needs: needs_of(items, found),
+  }
+
+  NumberedItems { names: found.names, problem, numbers: proof_only(numbers) }
+}
+
+// The items' names, and then the needs of each item in turn.
+fn mentions_in<N: Ordered + Copy + Owned>(items: [Item<N>]) -> List<N> {
+  claim has_mentions(items, items.size, result)
+  claim every name in result { is_item(items, name) or is_needed(items, name) }
+
+  var mentions = items.map(item => item.name)
+  for at, item in items {
+    invariant has_mentions(items, at, mentions)
+    invariant every name in mentions { is_item(items, name) or is_needed(items, name) }
+
+    mentions.extend(item.needs)
+  }
+
+  mentions
+}
+
+fn needs_of<N: Ordered + Owned>(
+  items: [Item<N>],
+  found: numbering.Numbering<N>,
+) -> List<closure.Need> {
+  proved require every number in found.numbers { number < found.names.size }
+  proved require has_mentions(items, items.size, found.numbers.map(number => found.names[number]))
+  claim are_needs_of(items, found.names, result)
+
+  var needs = List<closure.Need>()
+  for at, item in items {
+    invariant needs.size == needs_before(items, at)
+    invariant every need in needs { is_need_of(items, found.names, need) }
+    invariant every done in 0..at {
+      every name in items[done].needs { has_need(found.names, needs, items[done].name, name) }
+    }
+
+    for step, _ in item.needs {
+      invariant needs.size == needs_before(items, at) + step
+      invariant every need in needs { is_need_of(items, found.names, need) }
+      invariant every done in 0..at {
+        every name in items[done].needs { has_need(found.names, needs, items[done].name, name) }
+      }
+
+      invariant every done in 0..step { has_need(found.names, needs, item.name, item.needs[done]) }
+
+      prerequisite = found.numbers[items.size + needs.size]
+      needs.push(closure.Need { item: found.numbers[at], prerequisite })
+    }
+  }
+
+  needs
+}
+
+// The subset is of the user's items, has all of its own prerequisites, and is worth what it says.
+// No other subset that has its prerequisites is worth more.
+pub spec fn is_best<N: Ordered + Owned>(items: [Item<N>], subset: Subset<N>) -> Bool {
+  (every name in subset.items { is_item(items, name) })
+    and is_closed(items, subset.items)
+    and worth_of(items, subset.items) == subset.value
+    and every other: List<N> {
+      if is_closed(items, other) { worth_of(items, other) <= subset.value }
+    }
+}
+
+pub spec fn is_closed<N: Ordered + Owned>(items: [Item<N>], chosen: [N]) -> Bool {
+  every item in items {
+    if chosen.has(item.name) {
+      every need in item.needs { chosen.has(need) }
+    }
+  }
+}
+
+pub spec fn worth_of<N: Ordered + Owned>(items: [Item<N>], chosen: [N]) -> Int {
+  items.sum(item => if chosen.has(item.name) { item.value } else { 0 })
+}
+
+spec fn gains_of<N: Owned>(items: [Item<N>]) -> Int { items.sum(item => max(item.value, 0)) }
+
+// No two items have the same name, and each prerequisite is an item.
+spec fn is_well_formed<N: Ordered + Owned>(items: [Item<N>]) -> Bool {
+  every item in items {
+    not is_repeated(items, item.name) and every need in item.needs { is_item(items, need) }
+  }
+}
+
+spec fn is_item<N: Ordered + Owned>(items: [Item<N>], name: N) -> Bool {
+  any item in items { item.name == name }
+}
+
+spec fn is_needed<N: Ordered + Owned>(items: [Item<N>], name: N) -> Bool {
+  any item in items { item.needs.has(name) }
+}
+
+spec fn is_repeated<N: Ordered + Owned>(items: [Item<N>], name: N) -> Bool {
+  any later in 0..items.size {
+    items[later].name == name and any earlier in 0..later { items[earlier].name == name }
+  }
+}
+
+spec fn has_unordered_name<N: Ordered + Owned>(items: [Item<N>]) -> Bool {
+  any item in items {
+    item.name != item.name or any need in item.needs { need != need }
+  }
 }

@@ -17,6 +17,7 @@ pub data Choice { value: Int, is_chosen: List<Bool> }
 // Returns the smallest of the best subsets, or none if the sum of the gains doesn't fit in an Int.
 pub fn solve(problem: Problem) -> Choice? {
   claim if result is some(choice) { is_best(problem, choice) }
+  claim (result is none) == (gains_of(problem) > Int.max_value())
 
   count = problem.values.size
   (source, sink) = (count, count + 1)
@@ -88,13 +89,15 @@ fn confirms(problem: Problem, choice: Choice, payments: [Int]) -> Bool {
 }
 
 // The subset has all of its own prerequisites.
-spec fn is_closed(problem: Problem, is_in: [Bool]) -> Bool {
+pub spec fn is_closed(problem: Problem, is_in: [Bool]) -> Bool {
   is_in.size == problem.values.size and every need in problem.needs {
     if is_in[need.item] { is_in[need.prerequisite] }
   }
 }
 
-spec fn worth_of(problem: Problem, is_in: [Bool]) -> Int {
+pub spec fn gains_of(problem: Problem) -> Int { problem.values.sum(value => max(value, 0)) }
+
+pub spec fn worth_of(problem: Problem, is_in: [Bool]) -> Int {
   require is_in.size == problem.values.size
 
   range_list(0, is_in.size).sum(item => if is_in[item] { problem.values[item] } else { 0 })

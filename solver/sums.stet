@@ -27,3 +27,36 @@ pub proof fn sum_by_node(ends: [Size], amounts: [Int], count: Int, is_inside: [B
     )
   }
 }
+
+// `numbers` has each number below `count` once.
+pub spec fn is_renumbering(numbers: [Size], count: Int) -> Bool {
+  (every number in numbers { number < count })
+    and numbers.all_distinct(number => number)
+    and every number in 0..count {
+      any other in numbers { other == number }
+    }
+}
+
+// Putting each amount at its new number doesn't change the total.
+pub proof fn sum_renumbered(numbers: [Size], amounts: [Int], moved: [Int]) {
+  require is_renumbering(numbers, moved.size), amounts.size == numbers.size
+  require every at, number in numbers { moved[number] == amounts[at] }
+
+  claim moved.sum() == amounts.sum()
+
+  sum_by_node(numbers, amounts, numbers.size, moved.map(_ => true))
+  prove every at, number in numbers {
+    total_at(numbers, amounts, numbers.size, number) == amounts[at]
+  } by {
+    sum_differs_at(
+      range_list(0, numbers.size),
+      at,
+      other => if numbers[other] == number { amounts[other] } else { 0 },
+      _ => 0,
+    )
+  }
+
+  prove every number in 0..moved.size {
+    total_at(numbers, amounts, numbers.size, number) == moved[number]
+  }
+}
