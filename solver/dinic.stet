@@ -8,6 +8,10 @@
 // has room to a sink is further from the sources, so there are no more phases than nodes, and each
 // takes at most nodes times links steps.
 
+part proofs/residual
+
+import cost
+
 pub type Role = source | sink | inner
 
 // Each link becomes two arcs. Sending flow along one moves that much room to its twin.
@@ -24,7 +28,16 @@ type Arc { to: Size, twin: Size, room: u64 }
 
 // The arcs that leave node n are `arcs[starts[n]..starts[n + 1]]`. Each link has an entry in
 // `backward_arcs`, and that arc's room is the link's flow.
-type Residual { starts: List<Size>, arcs: List<Arc>, backward_arcs: List<Size> }
+type Residual {
+  starts: List<Size>,
+  arcs: List<Arc>,
+  backward_arcs: List<Size>,
+  links: ProofOnly<List<Link>>,
+  // For each arc, the position of its link.
+  owners: ProofOnly<List<Size>>,
+}
+  claim is_grouped(@starts, @arcs)
+  claim are_paired(@arcs, @backward_arcs, @links, @owners)
 
 // These stand in for a level. Sources are at level 0.
 const unreached = -1
@@ -44,6 +57,8 @@ type Phase {
 
 // Returns a maximum flow, or none if its value doesn't fit in an Int.
 pub fn solve(roles: [Role], links: [Link]) -> Outcome? {
+  proved require are_within(links, roles.size)
+
   var residual = residual_of(roles.size, links), phase = Phase {}, value = 0
   loop {
     phase.find_levels(residual, roles)
@@ -57,17 +72,38 @@ pub fn solve(roles: [Role], links: [Link]) -> Outcome? {
 }
 
 fn residual_of(node_count: Size, links: [Link]) -> Residual {
-  var starts = List<Size>.filled(node_count + 1, 0)
-  for link in links {
-    starts[link.from + 1] += 1
-    starts[link.to + 1] += 1
-  }
+  proved require are_within(links, node_count)
+  claim result.starts.size == node_count + 1 and result.links == links
+  claim every arc in result.backward_arcs { result.arcs[arc].room == 0 }
+  claim cost.steps() <= 20 * (node_count + links.size + 1)
+  claim never panics
 
-  for node in 0..node_count { starts[node + 1] += starts[node] }
-
+  starts = starts_of(node_count, links)
   var free = copy starts, backward_arcs = List<Size>()
   var arcs = List.filled(2 * links.size, Arc { to: 0, twin: 0, room: 0 })
-  for link in links {
+  spec var owners = arcs.map(_ => Size(0))
+  for at, link in links {
+    invariant free.size == starts.size
+      and arcs.size == 2 * links.size
+      and owners.size == arcs.size
+      and backward_arcs.size == at
+    invariant every node in 0..node_count { free[node] == starts[node] + ends_at(links, at, node) }
+    invariant every node in 0..node_count { starts[node] <= free[node] <= starts[node + 1] }
+    invariant every done, backward in backward_arcs {
+      backward < arcs.size
+        and arcs[backward].room == 0
+        and owners[backward] == done
+        and is_pair(arcs, backward, links[done])
+        and starts[links[done].to] <= backward < free[links[done].to]
+        and starts[links[done].from] <= arcs[backward].twin < free[links[done].from]
+    }
+
+    invariant every node in 0..node_count {
+      every arc in starts[node]..free[node] { is_owned(arcs, backward_arcs, owners, arc) }
+    }
+
+    proof ends_only_add_up(links, at + 1, links.size, link.from)
+    proof ends_only_add_up(links, at + 1, links.size, link.to)
     forward = free[link.from]
     free[link.from] += 1
     backward = free[link.to]
@@ -75,9 +111,51 @@ fn residual_of(node_count: Size, links: [Link]) -> Residual {
     arcs[forward] = Arc { to: link.to, twin: backward, room: link.capacity }
     arcs[backward] = Arc { to: link.from, twin: forward, room: 0 }
     backward_arcs.push(backward)
+    spec owners = owners.with_item_at(forward, at).with_item_at(backward, at)
   }
 
-  Residual { starts, arcs, backward_arcs }
+  prove every arc in 0..arcs.size { is_owned(arcs, backward_arcs, owners, arc) } by {
+    some_node_has_the_arc(starts, node_count, arc)
+  }
+
+  Residual { starts, arcs, backward_arcs, links: proof_only(links), owners: proof_only(owners) }
+}
+
+// Leaves each node room for an arc for every end of a link that it has.
+fn starts_of(node_count: Size, links: [Link]) -> List<Size> {
+  proved require are_within(links, node_count)
+  claim result.size == node_count + 1 and are_starts(result, 2 * links.size)
+  claim every node in 0..node_count {
+    result[node + 1] == result[node] + ends_at(links, links.size, node)
+  }
+
+  claim cost.steps() <= 4 * (node_count + links.size + 1)
+
+  var starts = List<Size>.filled(node_count + 1, 0)
+  for at, link in links {
+    invariant starts.size == node_count + 1 and starts[0] == 0 and starts.sum() == 2 * at
+    invariant every node in 0..node_count { starts[node + 1] == ends_at(links, at, node) }
+
+    starts[link.from + 1] += 1
+    starts[link.to + 1] += 1
+  }
+
+  spec counts = starts
+  for node in 0..node_count {
+    invariant starts.size == counts.size
+      and starts[0] == 0
+      and starts[node] == counts[..=node].sum()
+    invariant every done in 0..node { starts[done + 1] == starts[done] + counts[done + 1] }
+    invariant every later in 0..=node {
+      every earlier in 0..later { starts[earlier] <= starts[later] }
+    }
+
+    invariant every later in node + 1..starts.size { starts[later] == counts[later] }
+
+    starts[node + 1] += starts[node]
+  }
+
+  starts
 }
 
 // Searches breadth first from all the sources at once, and never goes on through a sink.
