@@ -8,7 +8,7 @@
 // has room to a sink is further from the sources, so there are no more phases than nodes, and each
 // takes at most nodes times links steps.
 
-part proofs/residual
+part proofs/levels, proofs/residual
 
 import cost
 
@@ -36,7 +36,7 @@ type Residual {
   // For each arc, the position of its link.
   owners: ProofOnly<List<Size>>,
 }
-  claim is_grouped(@starts, @arcs)
+  claim is_grouped(@starts, @arcs) and are_twinned(@arcs)
   claim are_paired(@arcs, @backward_arcs, @links, @owners)
 
 // These stand in for a level. Sources are at level 0.
@@ -160,37 +160,71 @@ fn starts_of(node_count: Size, links: [Link]) -> List<Size> {
 
 // Searches breadth first from all the sources at once, and never goes on through a sink.
 fn Phase.find_levels(edit self, residual: Residual, roles: [Role]) {
+  proved require residual.starts.size == roles.size + 1
+  claim are_distances(@levels, residual, roles) and are_exits(@exits, @levels, residual)
+  claim @exits.size <= residual.arcs.size and @path == old @path
+  claim cost.steps() <= 4 * (roles.size + 1) * (residual.arcs.size + 2)
+  claim never panics
+
   @levels.clear()
   @queue.clear()
   @exits.clear()
+  spec var places = roles.map(_ => 0)
   for node, role in roles {
+    invariant @levels.size == node and places.size == roles.size and is_queue(@queue, places, @levels)
+    invariant every done, level in @levels { level <= 0 and suits(level, roles[done]) }
+    invariant cost.steps() <= 2 * node + 2
+
     @levels.push(match role {
       :source => 0
       :sink => at_sink
       :inner => unreached
     })
 
-    if role == :source { @queue.push(node) }
+    if role == :source {
+      spec places = places.with_item_at(node, @queue.size)
+      @queue.push(node)
+    }
   }
 
   var done = 0
   while done < @queue.size {
+    invariant 0 <= done <= @queue.size and is_search(@queue, places, @levels, residual, roles)
+    invariant if done < @queue.size { @levels[@queue[@queue.size - 1]] <= @levels[@queue[done]] + 1 }
+    invariant has_followed(done, 0, places, @levels, @exits, residual)
+    invariant cost.steps() <= 2 * roles.size + 2 + done * (2 * residual.arcs.size + 2)
+    decreases roles.size - done
+
+    proof the_queue_is_short(@queue, places, @levels)
     node = @queue[done]
-    done += 1
-    residual.prefetch(@queue[done..])
+    residual.prefetch(@queue[done + 1..])
     next_level = @levels[node] + 1
     for at in residual.starts[node]..residual.starts[node + 1] {
+      invariant done < @queue.size and @queue[done] == node and next_level == @levels[node] + 1
+      invariant is_search(@queue, places, @levels, residual, roles)
+      invariant @levels[@queue[@queue.size - 1]] <= next_level
+      invariant has_followed(done, at, places, @levels, @exits, residual)
+      invariant cost.steps() <= 2 * roles.size + 4 + done * (2 * residual.arcs.size + 2) + 2 * at
+
+      prove residual.tail(at) == node
       arc = residual.arcs[at]
       if arc.room == 0 { continue }
       level = @levels[arc.to]
       if level == unreached {
         @levels[arc.to] = next_level
+        spec places = places.with_item_at(arc.to, @queue.size)
         @queue.push(arc.to)
       } else if level == at_sink {
         @exits.push(at)
       }
     }
+
+    done += 1
+    proof the_queue_is_short(@queue, places, @levels)
   }
+
+  proof the_queue_is_short(@queue, places, @levels)
+  proof pigeonhole_in_range(@exits, exit => exit, 0, residual.arcs.size)
 }
 
 // The search mostly waits for memory, so this asks early for the arcs of nodes that it will visit.

@@ -22,6 +22,11 @@ spec fn is_grouped(starts: [Size], arcs: [Arc]) -> Bool {
   }
 }
 
+// Each arc's twin is another arc, whose twin is the first.
+spec fn are_twinned(arcs: [Arc]) -> Bool {
+  every at, arc in arcs { arc.twin < arcs.size and arc.twin != at and arcs[arc.twin].twin == at }
+}
+
 // Each link has two arcs of its own, and there are no others.
 spec fn are_paired(arcs: [Arc], backward_arcs: [Size], links: [Link], owners: [Size]) -> Bool {
   arcs.size == 2 * links.size
@@ -75,4 +80,11 @@ proof fn some_node_has_the_arc(starts: [Size], node_count: Int, arc: Int) {
   decreases node_count
 
   if arc < starts[node_count - 1] { some_node_has_the_arc(starts, node_count - 1, arc) }
+}
+
+// The node that an arc leaves.
+spec fn Residual.tail(self, arc: Int) -> Size {
+  require 0 <= arc < @arcs.size
+
+  @arcs[@arcs[arc].twin].to
 }
