@@ -8,9 +8,10 @@
 // has room to a sink is further from the sources, so there are no more phases than nodes, and each
 // takes at most nodes times links steps.
 
-part proofs/levels, proofs/residual
+part proofs/levels, proofs/paths, proofs/phases, proofs/residual
 
 import cost
+import ./sums
 
 pub type Role = source | sink | inner
 
@@ -60,10 +61,17 @@ pub fn solve(roles: [Role], links: [Link]) -> Outcome? {
   proved require are_within(links, roles.size)
 
   var residual = residual_of(roles.size, links), phase = Phase {}, value = 0
+  proof nothing_is_a_flow(roles, residual)
   loop {
+    invariant residual.links == links
+      and residual.has_flow(roles)
+      and residual.value(roles) == value
+    invariant phase.path.is_empty() and value >= 0
+
     phase.find_levels(residual, roles)
     if phase.exits.is_empty() { break }
-    value = try value.checked_add(try phase.send_blocking_flow(edit residual))
+    sent = phase.send_blocking_flow(edit residual, proof_only(roles))
+    value = try value.checked_add(try sent)
   }
 
   // No path uses a link twice, so no link carries more than `value`.
@@ -94,6 +102,7 @@ fn residual_of(node_count: Size, links: [Link]) -> Residual {
         and arcs[backward].room == 0
         and owners[backward] == done
         and is_pair(arcs, backward, links[done])
+        and owners[arcs[backward].twin] == done
         and starts[links[done].to] <= backward < free[links[done].to]
         and starts[links[done].from] <= arcs[backward].twin < free[links[done].from]
     }
@@ -171,7 +180,9 @@ fn Phase.find_levels(edit self, residual: Residual, roles: [Role]) {
   @exits.clear()
   spec var places = roles.map(_ => 0)
   for node, role in roles {
-    invariant @levels.size == node and places.size == roles.size and is_queue(@queue, places, @levels)
+    invariant @levels.size == node
+      and places.size == roles.size
+      and is_queue(@queue, places, @levels)
     invariant every done, level in @levels { level <= 0 and suits(level, roles[done]) }
     invariant cost.steps() <= 2 * node + 2
 
@@ -190,7 +201,10 @@ fn Phase.find_levels(edit self, residual: Residual, roles: [Role]) {
   var done = 0
   while done < @queue.size {
     invariant 0 <= done <= @queue.size and is_search(@queue, places, @levels, residual, roles)
-    invariant if done < @queue.size { @levels[@queue[@queue.size - 1]] <= @levels[@queue[done]] + 1 }
+    invariant if done < @queue.size {
+      @levels[@queue[@queue.size - 1]] <= @levels[@queue[done]] + 1
+    }
+
     invariant has_followed(done, 0, places, @levels, @exits, residual)
     invariant cost.steps() <= 2 * roles.size + 2 + done * (2 * residual.arcs.size + 2)
     decreases roles.size - done
@@ -241,7 +255,23 @@ fn Residual.prefetch(self, waiting: [Size]) {
 //
 // Paths are built backward from the sinks. Every node that has a level starts with a way back to a
 // source, while most have no way on to a sink, so this meets far fewer dead ends.
-fn Phase.send_blocking_flow(edit self, edit residual: Residual) -> Int? {
+fn Phase.send_blocking_flow(
+  edit self,
+  edit residual: Residual,
+  roles: ProofOnly<List<Role>>,
+) -> Int? {
+  proved require are_distances(@levels, residual, roles) and are_exits(@exits, @levels, residual)
+  proved require @path.is_empty() and residual.has_flow(roles)
+  claim residual.has_layout_of(old residual) and residual.has_flow(roles)
+  claim if result is some(sent) {
+    sent >= 0 and residual.value(roles) == (old residual).value(roles) + sent and @path.is_empty()
+  } else {
+    residual.value(roles) > (old residual).value(roles) + Int.max_value()
+  }
+
+  claim if result is not none { is_blocked(old @levels, @levels, old @exits, residual) }
+
+  spec distances = @levels
   @cursors.clear()
   @cursors.extend(residual.starts)
   var sent = 0
@@ -249,14 +279,45 @@ fn Phase.send_blocking_flow(edit self, edit residual: Residual) -> Int? {
   // Any order gives a blocking flow. Farthest first was the quickest on the whole, in
   // test/large.stet.
   for at in reverse 0..@exits.size {
+    invariant @path.is_empty() and residual.has_layout_of(old residual) and residual.has_flow(roles)
+    invariant sent >= 0 and residual.value(roles) == (old residual).value(roles) + sent
+    invariant is_partway(distances, @levels, @cursors, residual)
+    invariant are_pending(@exits, at, at, distances, @levels, residual)
+
     @path.push(@exits[at])
     while @path.last() is some(newest) {
+      invariant residual.has_layout_of(old residual) and residual.has_flow(roles)
+      invariant sent >= 0 and residual.value(roles) == (old residual).value(roles) + sent
+      invariant is_partway(distances, @levels, @cursors, residual)
+      invariant are_pending(
+        @exits,
+        at,
+        if @path.is_empty() { at } else { at + 1 },
+        distances,
+        @levels,
+        residual,
+      )
+      invariant @path.is_empty()
+        or (@path[0] == @exits[at] and descends(@path, distances, @levels, residual))
+
       node = residual.arcs[residual.arcs[newest].twin].to
       if @levels[node] == 0 {
-        sent = try sent.checked_add(try Int.of(residual.augment(edit @path)))
+        spec before = residual
+        spec path = @path
+        proof a_descent_is_a_path(path, distances, @levels, residual)
+        amount = residual.augment(edit @path)
+        proof sending_leaves_a_descent(before, residual, distances, @levels, path, @path.size)
+        proof sending_keeps_a_flow(before, residual, roles, distances, @levels, path, amount)
+        proof sending_opens_no_way_up(before, residual, distances, @levels, @cursors, path, amount)
+        proof sending_leaves_other_exits(
+          before, residual, distances, @levels, @exits, at, path, amount,
+        )
+        sent = try sent.checked_add(try Int.of(amount))
       } else if @next_arc_into(node, residual) is some(arc) {
+        proof a_descent_goes_on(@path, arc, distances, @levels, residual)
         @path.push(arc)
       } else {
+        proof a_descent_turns_back(@path, distances, @levels, residual)
         @levels[node] = unreached  // It's a dead end, so no other path should try it.
         @path.pop()
       }
@@ -268,6 +329,31 @@ fn Phase.send_blocking_flow(edit self, edit residual: Residual) -> Int? {
 
 // Finds an arc that has room, and comes from the level below the node's.
 fn Phase.next_arc_into(edit self, node: Size, residual: Residual) -> Size? {
+  proved require node < @levels.size and @levels.size + 1 == residual.starts.size
+  proved require are_cursors(@cursors, residual)
+    and (@levels[node] == unreached or @levels[node] > 0)
+  claim @levels == old @levels and @path == old @path and @exits == old @exits
+  claim if result is some(arc) {
+    arc < residual.arcs.size
+      and @levels[node] > 0
+      and residual.arcs[arc].to == node
+      and is_way_in(@levels, residual, arc)
+      and @cursors == (old @cursors).with_item_at(node, residual.arcs[arc].twin)
+      and (old @cursors)[node] <= @cursors[node]
+  } else {
+    @cursors == old @cursors
+  }
+
+  // No such arc is passed over.
+  claim every at, arc in residual.arcs {
+    if arc.to == node
+        and @levels[node] > 0
+        and is_way_in(@levels, residual, at)
+        and (old @cursors)[node] <= arc.twin {
+      result is not none and @cursors[node] <= arc.twin
+    }
+  }
+
   if @levels[node] == unreached { return none }
   below = @levels[node] - 1
   for at in @cursors[node]..residual.starts[node + 1] {
@@ -284,16 +370,56 @@ fn Phase.next_arc_into(edit self, node: Size, residual: Residual) -> Size? {
 // Sends all that fits along a path, and returns that amount. The path is cut back to the part
 // before its first full arc, where the search goes on.
 fn Residual.augment(edit self, edit path: List<Size>) -> u64 {
+  proved require @is_path(path)
+  claim @has_sent(old self, old path, result)
+  claim path.size < old path.size and path == (old path)[..path.size]
+  claim @arcs[(old path)[path.size]].room == 0 and every arc in path { @arcs[arc].room > 0 }
+  claim cost.steps() <= 2 * old path.size + 2
+  claim never panics
+
   var amount = @arcs[path[0]].room, first_full = 0
   for step, arc in path {
+    invariant 0 <= first_full < path.size and amount == @arcs[path[first_full]].room
+    invariant every done in 0..step { amount <= @arcs[path[done]].room }
+    invariant every earlier in 0..first_full { amount < @arcs[path[earlier]].room }
+
     if @arcs[arc].room < amount { (amount, first_full) = (@arcs[arc].room, step) }
   }
 
-  for arc in path {
-    @arcs[arc].room -= amount
-    @arcs[@arcs[arc].twin].room += amount
+  for step, arc in path {
+    invariant @has_sent(old self, path[..step], amount)
+
+    @send(arc, amount)
   }
 
   path.truncate(first_full)
   amount
+}
+
+inline fn Residual.send(edit self, arc: Size, amount: u64) {
+  proved require arc < @arcs.size and amount <= @arcs[arc].room
+  claim @has_sent(old self, [arc], amount)
+
+  spec link = @owners[arc]
+  spec change: Int = if arc == @backward_arcs[link] { 0 - amount } else { amount }
+  spec before = @flows()
+  @arcs[arc].room -= amount
+  @arcs[@arcs[arc].twin].room += amount
+  prove arc == @backward_arcs[link] or @arcs[arc].twin == @backward_arcs[link]
+  prove every other, backward in @backward_arcs {
+    if other != link { backward != arc and backward != @arcs[arc].twin }
+  }
+
+  prove every other, flow in @flows() {
+    flow == before[other] + if other == link { change } else { 0 }
+  }
+
+  prove @flows() == before.with_item_at(link, before[link] + change)
+  prove every node in 0..@starts.size - 1 {
+    net_outflow(@links, @flows(), node)
+      == net_outflow(@links, before, node) + share(node, @links[link].from, @links[link].to, change)
+  } by {
+    sums.total_after_a_change(@links.map(each => each.from), before, link, change, node)
+    sums.total_after_a_change(@links.map(each => each.to), before, link, change, node)
+  }
 }

@@ -60,3 +60,18 @@ pub proof fn sum_renumbered(numbers: [Size], amounts: [Int], moved: [Int]) {
     total_at(numbers, amounts, numbers.size, number) == moved[number]
   }
 }
+
+pub proof fn total_after_a_change(ends: [Size], amounts: [Int], at: Int, change: Int, node: Int) {
+  require ends.size == amounts.size, 0 <= at < amounts.size
+
+  claim total_at(ends, amounts.with_item_at(at, amounts[at] + change), amounts.size, node)
+    == total_at(ends, amounts, amounts.size, node) + if ends[at] == node { change } else { 0 }
+
+  changed = amounts.with_item_at(at, amounts[at] + change)
+  sum_differs_at(
+    range_list(0, amounts.size),
+    at,
+    other => if ends[other] == node { changed[other] } else { 0 },
+    other => if ends[other] == node { amounts[other] } else { 0 },
+  )
+}

@@ -24,7 +24,9 @@ spec fn is_grouped(starts: [Size], arcs: [Arc]) -> Bool {
 
 // Each arc's twin is another arc, whose twin is the first.
 spec fn are_twinned(arcs: [Arc]) -> Bool {
-  every at, arc in arcs { arc.twin < arcs.size and arc.twin != at and arcs[arc.twin].twin == at }
+  every at, arc in arcs {
+    arc.twin < arcs.size and arc.twin != at and arcs[arc.twin].twin == at
+  }
 }
 
 // Each link has two arcs of its own, and there are no others.
@@ -33,7 +35,9 @@ spec fn are_paired(arcs: [Arc], backward_arcs: [Size], links: [Link], owners: [S
     and backward_arcs.size == links.size
     and owners.size == arcs.size
     and (every at, backward in backward_arcs {
-      is_pair(arcs, backward, links[at]) and owners[backward] == at
+      is_pair(arcs, backward, links[at])
+        and owners[backward] == at
+        and owners[arcs[backward].twin] == at
     })
     and every arc in 0..arcs.size { is_owned(arcs, backward_arcs, owners, arc) }
 }
