@@ -6,9 +6,9 @@
 // A path's last arc may enter a sink from any level, and not only from the lowest that has one, so
 // one phase does the work of many. The usual bound still holds. After a phase, each node that still
 // has room to a sink is further from the sources, so there are no more phases than nodes, and each
-// takes at most nodes times links steps.
+// takes at most nodes times links steps. proofs/time.stet proves that.
 
-part proofs/levels, proofs/paths, proofs/phases, proofs/residual
+part proofs/levels, proofs/paths, proofs/phases, proofs/residual, proofs/time
 
 import cost
 import ./sums
@@ -59,22 +59,39 @@ type Phase {
 // Returns a maximum flow, or none if its value doesn't fit in an Int.
 pub fn solve(roles: [Role], links: [Link]) -> Outcome? {
   proved require are_within(links, roles.size)
+  claim cost.steps() <= 100 * (roles.size + 1) * (roles.size + 1) * (links.size + 1)
+  claim never panics
 
   var residual = residual_of(roles.size, links), phase = Phase {}, value = 0
   proof nothing_is_a_flow(roles, residual)
+  spec per_phase = 68 * (roles.size + 1) * (links.size + 1)
+  spec var phases = 0
+  spec var floors = roles.map(_ => 0)
   loop {
     invariant residual.links == links
       and residual.has_flow(roles)
       and residual.value(roles) == value
     invariant phase.path.is_empty() and value >= 0
+    invariant 0 <= phases <= roles.size and are_floors(floors, phases, residual, roles)
+    invariant cost.steps() <= 20 * (roles.size + links.size + 1) + 2 + phases * per_phase
+    decreases roles.size - phases
 
     phase.find_levels(residual, roles)
     if phase.exits.is_empty() { break }
+    spec distances = phase.levels
+    spec exits = phase.exits
+    spec before = residual
+    proof exits_are_far(floors, phases, distances, exits, residual, roles)
     sent = phase.send_blocking_flow(edit residual, proof_only(roles))
     value = try value.checked_add(try sent)
+    proof a_phase_raises_the_floors(phases, distances, phase.levels, exits, before, residual, roles)
+    spec floors = floors_after(distances, phase.levels)
+    spec phases += 1
   }
 
   // No path uses a link twice, so no link carries more than `value`.
+  prove every flow in residual.flows() { flow <= value } by { unfold residual.has_flow(roles) }
+  prove every at, arc in residual.backward_arcs { residual.arcs[arc].room == residual.flows()[at] }
   flows = residual.backward_arcs.map(arc => Int(residual.arcs[arc].room))
   Outcome { value, flows, is_reached: phase.levels.map(level => level >= 0) }
 }
@@ -261,7 +278,7 @@ fn Phase.send_blocking_flow(
   roles: ProofOnly<List<Role>>,
 ) -> Int? {
   proved require are_distances(@levels, residual, roles) and are_exits(@exits, @levels, residual)
-  proved require @path.is_empty() and residual.has_flow(roles)
+  proved require @path.is_empty() and @exits.size <= residual.arcs.size and residual.has_flow(roles)
   claim residual.has_layout_of(old residual) and residual.has_flow(roles)
   claim if result is some(sent) {
     sent >= 0 and residual.value(roles) == (old residual).value(roles) + sent and @path.is_empty()
@@ -270,11 +287,22 @@ fn Phase.send_blocking_flow(
   }
 
   claim if result is not none { is_blocked(old @levels, @levels, old @exits, residual) }
+  claim cost.steps() <= 30 * (roles.size + 1) * (residual.arcs.size + 1)
+  claim never panics
 
   spec distances = @levels
   @cursors.clear()
   @cursors.extend(residual.starts)
   var sent = 0
+
+  // Each path fills an arc for the rest of the phase. Any other step moves a cursor, finds a dead
+  // end, or makes the path longer.
+  spec var paths = 0
+  spec per_path = 6 * roles.size + 6
+  spec budget = roles.size + 4 + 8 * unexplored(@levels, @cursors, residual.starts)
+  prove budget <= roles.size + 4 + 8 * roles.size * (residual.arcs.size + 1) by {
+    little_is_unexplored(@levels, @cursors, residual)
+  }
 
   // Any order gives a blocking flow. Farthest first was the quickest on the whole, in
   // test/large.stet.
@@ -283,6 +311,9 @@ fn Phase.send_blocking_flow(
     invariant sent >= 0 and residual.value(roles) == (old residual).value(roles) + sent
     invariant is_partway(distances, @levels, @cursors, residual)
     invariant are_pending(@exits, at, at, distances, @levels, residual)
+    invariant paths >= 0 and paths + open_ahead(distances, residual) <= residual.arcs.size
+    invariant cost.steps() + 8 * unexplored(@levels, @cursors, residual.starts)
+      <= budget + paths * per_path + 12 * (@exits.size - at)
 
     @path.push(@exits[at])
     while @path.last() is some(newest) {
@@ -299,7 +330,19 @@ fn Phase.send_blocking_flow(
       )
       invariant @path.is_empty()
         or (@path[0] == @exits[at] and descends(@path, distances, @levels, residual))
+      invariant paths >= 0 and paths + open_ahead(distances, residual) <= residual.arcs.size
+      invariant cost.steps() + 8 * unexplored(@levels, @cursors, residual.starts)
+        <= budget
+          + paths * per_path
+          + 12 * (@exits.size - at)
+          + if @path.is_empty() { 0 } else { 4 * @path.size - 8 }
+      decreases (
+        open_ahead(distances, residual),
+        unexplored(@levels, @cursors, residual.starts),
+        if @path.is_empty() { 0 } else { roles.size + 1 - @path.size },
+      )
 
+      spec cursors = @cursors
       node = residual.arcs[residual.arcs[newest].twin].to
       if @levels[node] == 0 {
         spec before = residual
@@ -312,18 +355,25 @@ fn Phase.send_blocking_flow(
         proof sending_leaves_other_exits(
           before, residual, distances, @levels, @exits, at, path, amount,
         )
+        proof sending_fills_an_arc(before, residual, distances, @levels, path, @path.size, amount)
+        spec paths += 1
+        prove cost.steps() <= budget + paths * per_path + 12 * @exits.size
+        proof a_phase_is_short(roles.size, residual.arcs.size, paths)
         sent = try sent.checked_add(try Int.of(amount))
       } else if @next_arc_into(node, residual) is some(arc) {
         proof a_descent_goes_on(@path, arc, distances, @levels, residual)
+        proof a_cursor_explores(@levels, cursors, residual.starts, node, @cursors[node])
         @path.push(arc)
       } else {
         proof a_descent_turns_back(@path, distances, @levels, residual)
+        proof a_dead_end_is_explored(@levels, @cursors, residual.starts, node)
         @levels[node] = unreached  // It's a dead end, so no other path should try it.
         @path.pop()
       }
     }
   }
 
+  proof a_phase_is_short(roles.size, residual.arcs.size, paths)
   sent
 }
 
@@ -343,6 +393,15 @@ fn Phase.next_arc_into(edit self, node: Size, residual: Residual) -> Size? {
   } else {
     @cursors == old @cursors
   }
+
+  claim cost.steps()
+    <= if @levels[node] == unreached {
+      0
+    } else {
+      1
+        + (if result is none { residual.starts[node + 1] } else { @cursors[node] })
+        - (old @cursors)[node]
+    }
 
   // No such arc is passed over.
   claim every at, arc in residual.arcs {
