@@ -8,7 +8,7 @@
 // has room to a sink is further from the sources, so there are no more phases than nodes, and each
 // takes at most nodes times links steps. proofs/time.stet proves that.
 
-part proofs/levels, proofs/paths, proofs/phases, proofs/residual, proofs/time
+part proofs/cuts, proofs/levels, proofs/paths, proofs/phases, proofs/residual, proofs/time
 
 import cost
 import ./sums
@@ -59,6 +59,12 @@ type Phase {
 // Returns a maximum flow, or none if its value doesn't fit in an Int.
 pub fn solve(roles: [Role], links: [Link]) -> Outcome? {
   proved require are_within(links, roles.size)
+  claim if result is some(outcome) {
+    outcome.is_right(roles, links)
+  } else {
+    is_too_wide(roles, links)
+  }
+
   claim cost.steps() <= 100 * (roles.size + 1) * (roles.size + 1) * (links.size + 1)
   claim never panics
 
@@ -83,6 +89,10 @@ pub fn solve(roles: [Role], links: [Link]) -> Outcome? {
     spec before = residual
     proof exits_are_far(floors, phases, distances, exits, residual, roles)
     sent = phase.send_blocking_flow(edit residual, proof_only(roles))
+    proof if residual.value(roles) > Int.max_value() {
+      a_large_flow_needs_wide_cuts(residual, roles)
+    }
+
     value = try value.checked_add(try sent)
     proof a_phase_raises_the_floors(phases, distances, phase.levels, exits, before, residual, roles)
     spec floors = floors_after(distances, phase.levels)
@@ -93,7 +103,10 @@ pub fn solve(roles: [Role], links: [Link]) -> Outcome? {
   prove every flow in residual.flows() { flow <= value } by { unfold residual.has_flow(roles) }
   prove every at, arc in residual.backward_arcs { residual.arcs[arc].room == residual.flows()[at] }
   flows = residual.backward_arcs.map(arc => Int(residual.arcs[arc].room))
-  Outcome { value, flows, is_reached: phase.levels.map(level => level >= 0) }
+  prove flows == residual.flows()
+  outcome = Outcome { value, flows, is_reached: phase.levels.map(level => level >= 0) }
+  proof with_no_exit_the_flow_is_maximum(outcome, phase.levels, residual, roles)
+  outcome
 }
 
 fn residual_of(node_count: Size, links: [Link]) -> Residual {
