@@ -1,12 +1,26 @@
 // Turns a network into the plain links that Dinic's algorithm takes, and reads the answer back.
+part proofs/split
+
+import cost
 import ./dinic { Link }
 import ./numbered { Answer, Graph, Marks }
+import ./rules
+import ./sums
 
 // Returns a maximum flow and a minimum cut, or none if their value doesn't fit in an Int, or
 // has no bound.
 pub fn solve(graph: Graph) -> Answer? {
+  claim if result is some(answer) { is_right(graph, answer) } else { rules.is_too_wide(graph) }
+  claim cost.steps()
+    <= 500 * (graph.nodes.size + 1) * (graph.nodes.size + 1) * (rules.link_count(graph) + 1)
+  claim never panics
+
   split = split_limited_nodes(graph)
-  outcome = try dinic.solve(split.roles, split.links)
+  outcome = dinic.solve(split.roles, split.links) else {
+    proof wide_links_are_wide_cuts(graph, split)
+    return none
+  }
+
   is_reached = outcome.is_reached
   cut = Marks {
     is_edge_cut: split.links[..graph.edges.size].map(link => {
@@ -17,7 +31,19 @@ pub fn solve(graph: Graph) -> Answer? {
     }),
   }
 
-  Answer { value: outcome.value, flows: outcome.flows[..graph.edges.size], cut }
+  answer = Answer { value: outcome.value, flows: outcome.flows[..graph.edges.size], cut }
+  proof a_right_outcome_is_a_right_answer(graph, split, outcome, answer)
+  answer
+}
+
+// The flow is valid, and the cut's capacity is its value. No other such cut is nearer to the
+// sources.
+pub spec fn is_right(graph: Graph, answer: Answer) -> Bool {
+  rules.is_flow(graph, answer.flows)
+    and rules.value_of(graph, answer.flows) == answer.value
+    and rules.is_cut(graph, answer.cut)
+    and rules.capacity_of(graph, answer.cut) == answer.value
+    and rules.is_nearest(graph, answer.cut)
 }
 
 // Edges enter node n at n, and leave it from `outlets[n]`. If the node has a limit, its outlet is a
@@ -26,8 +52,16 @@ pub fn solve(graph: Graph) -> Answer? {
 type Split { roles: List<dinic.Role>, links: List<Link>, outlets: List<Size> }
 
 fn split_limited_nodes(graph: Graph) -> Split {
+  claim result.stands_for(graph)
+  claim result.links.size == rules.link_count(graph) and result.roles.size <= 2 * graph.nodes.size
+  claim cost.steps() <= 10 * (graph.nodes.size + graph.edges.size + 1)
+
   var roles = graph.nodes.map(node => node.role), outlets = List<Size>(), limits = List<Link>()
   for at, node in graph.nodes {
+    invariant outlets.size == at and has_helpers(graph, roles, limits, outlets)
+    invariant limits.size == graph.nodes[..at].count(done => done.limit is not none)
+    invariant every later in at..graph.nodes.size { roles[later] == graph.nodes[later].role }
+
     limit = node.limit else {
       outlets.push(at)
       continue

@@ -126,6 +126,35 @@ pub spec fn is_optimal(graph: Graph, value: Int) -> Bool {
     }
 }
 
+// Any cut that's as small leaves the sources with all the nodes that this one does.
+pub spec fn is_nearest(graph: Graph, marks: Marks) -> Bool {
+  opaque
+
+  require has_sizes(graph, marks)
+
+  every other: Marks {
+    if is_cut(graph, other) and capacity_of(graph, other) <= capacity_of(graph, marks) {
+      every node in 0..graph.nodes.size {
+        if is_reached(graph, marks, node) { is_reached(graph, other, node) }
+      }
+    }
+  }
+}
+
+// No cut has a capacity that fits in an Int.
+pub spec fn is_too_wide(graph: Graph) -> Bool {
+  opaque
+
+  every marks: Marks {
+    if is_cut(graph, marks) { capacity_of(graph, marks) > Int.max_value() }
+  }
+}
+
+// In a bound on time, a node's limit counts as an edge.
+pub spec fn link_count(graph: Graph) -> Int {
+  graph.edges.size + graph.nodes.count(node => node.limit is not none)
+}
+
 pub proof fn an_equal_pair_is_optimal(graph: Graph, amounts: [Int], marks: Marks) {
   require is_flow(graph, amounts), is_cut(graph, marks)
   require value_of(graph, amounts) == capacity_of(graph, marks)

@@ -75,3 +75,27 @@ pub proof fn total_after_a_change(ends: [Size], amounts: [Int], at: Int, change:
     other => if ends[other] == node { amounts[other] } else { 0 },
   )
 }
+
+// If only one edge from `start` on can end at this node, it's all that they add to the total.
+pub proof fn total_with_one_more(
+  ends: [Size],
+  amounts: [Int],
+  start: Int,
+  count: Int,
+  only: Int,
+  node: Int,
+) {
+  require 0 <= start <= count, count <= ends.size, count <= amounts.size
+  require every at in start..count {
+    if ends[at] == node { at == only }
+  }
+
+  claim total_at(ends, amounts, count, node)
+    == total_at(ends, amounts, start, node)
+      + if start <= only < count and ends[only] == node { amounts[only] } else { 0 }
+  decreases count
+
+  if count > start {
+    total_with_one_more(ends, amounts, start, count - 1, only, node)
+  }
+}
