@@ -204,6 +204,13 @@ pub fn Network.solve<N: Ordered + Copy + Owned>(self) -> Solution<N> fails Solve
     @is_certified(result.flow, result.cut) and rules.is_optimal(@graph, result.flow.value)
   }
 
+  // It only fails if there's no answer to give, and then says truly why.
+  claim if fails :unbounded(path) { rules.is_unlimited_path(@graph, path) }
+  claim if fails :overflow { rules.has_a_cut(@graph) and rules.is_too_wide(@graph) }
+  claim never panics
+
+  claim if succeeds { rules.is_nearest(@graph, @marks_of(result.cut)) }
+
   // The source side is just what a source still reaches, and has no helper in it.
   claim if succeeds {
     (every node, name in @names {
@@ -222,12 +229,15 @@ pub fn Network.solve<N: Ordered + Copy + Owned>(self) -> Solution<N> fails Solve
     fail SolveError.overflow
   }
 
+  spec marks = answer.cut
   flow = Flow { value: answer.value, amounts: answer.flows }
   cut = Cut {
     edges: positions_of(answer.cut.is_edge_cut),
     nodes: numbering.marked(@names, answer.cut.is_node_cut),
   }
 
+  prove @marks_of(cut) == marks
+  prove @is_certified(flow, cut)
   is_source_side = @confirm(flow, cut) catch _ { panic("the solver's own answer failed its check") }
   Solution { flow, cut, source_side: numbering.marked(@names, is_source_side) }
 }
@@ -238,6 +248,7 @@ pub fn Network.solve<N: Ordered + Copy + Owned>(self) -> Solution<N> fails Solve
 pub fn Network.check<N: Ordered + Copy + Owned>(self, flow: Flow, cut: Cut<N>) fails Flaw<N> {
   claim succeeds == @is_certified(flow, cut)
   claim if succeeds { rules.is_optimal(@graph, flow.value) }
+  claim never panics
 
   _ = @confirm(flow, cut)
 }
@@ -253,6 +264,8 @@ fn Network.confirm<N: Ordered + Copy + Owned>(self, flow: Flow, cut: Cut<N>) -> 
     }
   }
 
+  claim never panics
+
   checker.check_flow(@graph, @names, flow.amounts, flow.value)
   var is_edge_cut = List.filled(@graph.edges.size, false)
   for step, edge in cut.edges {
@@ -266,7 +279,7 @@ fn Network.confirm<N: Ordered + Copy + Owned>(self, flow: Flow, cut: Cut<N>) -> 
   is_node_cut = numbering.marks_for(@names, cut.nodes) catch e { fail :unknown_node(e.name) }
   marks = numbered.Marks { is_edge_cut, is_node_cut }
   prove marks == @marks_of(cut)
-  is_source_side = search.from_sources(@graph, marks).map(arrival => arrival != :unreached)
+  is_source_side = search.from_sources(@graph, marks).arrivals.map(arrival => arrival != :unreached)
   for at, node in @graph.nodes {
     if node.role == :sink and is_source_side[at] { fail :not_separated }
   }
@@ -353,7 +366,8 @@ spec fn Network.marks_of<N: Ordered + Owned>(self, cut: Cut<N>) -> numbered.Mark
 }
 
 fn positions_of(marks: [Bool]) -> List<Int> {
-  claim numbering.ascends(result)
+  claim numbering.ascends(result), every at in result { 0 <= at < marks.size }
+  claim every at, is_marked in marks { result.has(at) == is_marked }
 
   var positions = List<Int>()
   for at, is_marked in marks {

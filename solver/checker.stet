@@ -35,7 +35,9 @@ Flaw<N: Owned + Shown> is Shown {
 // Confirms that `amounts` is a flow of this value. `names` is only for reporting a flaw.
 pub fn check_flow<N: Copy + Owned>(graph: Graph, names: [N], amounts: [Int], value: Int)
     fails Flaw<N> {
+  proved require names.size == graph.nodes.size
   claim succeeds == (rules.is_flow(graph, amounts) and rules.value_of(graph, amounts) == value)
+  claim never panics
 
   spec froms = graph.edges.map(edge => edge.from)
   spec tos = graph.edges.map(edge => edge.to)
@@ -53,6 +55,9 @@ pub fn check_flow<N: Copy + Owned>(graph: Graph, names: [N], amounts: [Int], val
       amounts[done] >= 0 and rules.fits(amounts[done], graph.edges[done].capacity)
     }
 
+    invariant every node in 0..graph.nodes.size { entering[node] >= 0 and leaving[node] >= 0 }
+    invariant entering.sum() <= at * Int.max_value() and leaving.sum() <= at * Int.max_value()
+
     amount = amounts[at]
     if amount < 0 or (edge.capacity is some(most) and amount > most) { fail :outside_capacity(at) }
     leaving[edge.from] += amount
@@ -69,6 +74,9 @@ pub fn check_flow<N: Copy + Owned>(graph: Graph, names: [N], amounts: [Int], val
       }
     })
 
+    invariant -entering[..at].sum() <= sent <= leaving[..at].sum()
+
+    prove entering[..=at].sum() <= entering.sum() and leaving[..=at].sum() <= leaving.sum()
     if node.limit is some(most) and max(entering[at], leaving[at]) > most {
       fail :over_limit(names[at])
     }

@@ -150,6 +150,39 @@ pub spec fn is_too_wide(graph: Graph) -> Bool {
   }
 }
 
+pub spec fn has_a_cut(graph: Graph) -> Bool {
+  any marks: Marks { is_cut(graph, marks) }
+}
+
+// `path` is a list of edges that leads from a source to a sink, and nothing on it has a limit.
+pub spec fn is_unlimited_path(graph: Graph, path: [Int]) -> Bool {
+  path.size > 0
+    and (every at in path {
+      0 <= at < graph.edges.size
+        and graph.edges[at].capacity is none
+        and graph.nodes[graph.edges[at].to].limit is none
+    })
+    and graph.nodes[graph.edges[path[0]].from].limit is none
+    and graph.nodes[graph.edges[path[0]].from].role == :source
+    and graph.nodes[graph.edges[path[path.size - 1]].to].role == :sink
+    and every step in 1..path.size {
+      graph.edges[path[step]].from == graph.edges[path[step - 1]].to
+    }
+}
+
+// So a network that has such a path is never solved, or said to overflow.
+pub proof fn no_cut_stops_an_unlimited_path(graph: Graph, path: [Int]) {
+  require is_unlimited_path(graph, path)
+
+  claim not has_a_cut(graph)
+
+  prove every marks: Marks {
+    if is_finite(graph, marks) { not separates(graph, marks) }
+  } by {
+    a_path_reaches_its_end(graph, marks, path, graph.edges[path[path.size - 1]].to)
+  }
+}
+
 // In a bound on time, a node's limit counts as an edge.
 pub spec fn link_count(graph: Graph) -> Int {
   graph.edges.size + graph.nodes.count(node => node.limit is not none)

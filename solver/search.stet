@@ -1,16 +1,27 @@
 // Finds where the sources lead when some nodes and edges are removed, in linear time.
+import cost
 import ./numbered { Graph, Marks }
 import ./rules
 
 pub type Arrival = unreached | at_source | by_edge(Size)
 
-// Says how each node was first reached. A removed node is never reached, even if it's a source.
-pub fn from_sources(graph: Graph, marks: Marks) -> List<Arrival> {
+// `arrivals` says how each node was first reached.
+pub type Tree {
+  pub readonly arrivals: List<Arrival>,
+  queue: ProofOnly<List<Size>>,
+  places: ProofOnly<List<Int>>,
+}
+
+// A removed node is never reached, even if it's a source.
+pub fn from_sources(graph: Graph, marks: Marks) -> Tree {
   proved require rules.has_sizes(graph, marks)
-  claim result.size == graph.nodes.size
-  claim every node, arrival in result {
+  claim is_tree(graph, marks, result.arrivals, result.queue, result.places)
+  claim every node, arrival in result.arrivals {
     (arrival != :unreached) == rules.is_reached(graph, marks, node)
   }
+
+  claim cost.steps() <= 10 * (graph.nodes.size + graph.edges.size + 1)
+  claim never panics
 
   exits = exits_of(graph, marks)
   var arrivals = List.filled(graph.nodes.size, Arrival.unreached), queue = List<Size>()
@@ -29,7 +40,16 @@ pub fn from_sources(graph: Graph, marks: Marks) -> List<Arrival> {
   }
 
   var done = 0
+  spec var is_followed = graph.edges.map(_ => false)
+  spec setup = 7 * (graph.nodes.size + graph.edges.size + 1)
   while done < queue.size {
+    invariant is_followed.size == graph.edges.size and every at, edge in graph.edges {
+      if is_followed[at] {
+        arrivals[edge.from] != :unreached and places[edge.from] < done
+      }
+    }
+
+    invariant cost.steps() <= setup + 2 * done + 2 * is_followed.count(is_done => is_done)
     invariant 0 <= done <= queue.size and is_tree(graph, marks, arrivals, queue, places)
     invariant every other, arrival in arrivals {
       if rules.is_open_source(graph, marks, other) { arrival != :unreached }
@@ -43,9 +63,21 @@ pub fn from_sources(graph: Graph, marks: Marks) -> List<Arrival> {
       }
     }
 
+    decreases graph.nodes.size - done
+
+    proof pigeonhole_in_range(queue, node => node, 0, graph.nodes.size)
     node = queue[done]
     var remaining = exits.first[node]
     while remaining is some(edge) {
+      invariant is_followed.size == graph.edges.size and every at, other in graph.edges {
+        if is_followed[at] {
+          arrivals[other.from] != :unreached
+            and (places[other.from] < done
+              or (other.from == node and at < (remaining else graph.edges.size)))
+        }
+      }
+
+      invariant cost.steps() <= setup + 2 * done + 2 + 2 * is_followed.count(is_done => is_done)
       invariant done < queue.size
         and queue[done] == node
         and is_tree(graph, marks, arrivals, queue, places)
@@ -63,6 +95,9 @@ pub fn from_sources(graph: Graph, marks: Marks) -> List<Arrival> {
         }
       }
 
+      decreases graph.edges.size - (remaining else graph.edges.size)
+
+      spec is_followed = is_followed.with_item_at(edge, true)
       to = graph.edges[edge].to
       if arrivals[to] == :unreached {
         arrivals[to] = :by_edge(edge)
@@ -91,7 +126,8 @@ pub fn from_sources(graph: Graph, marks: Marks) -> List<Arrival> {
     }
   }
 
-  arrivals
+  proof pigeonhole_in_range(queue, node => node, 0, graph.nodes.size)
+  Tree { arrivals, queue: proof_only(queue), places: proof_only(places) }
 }
 
 // The queue has each reached node once, at its entry in `places`. Each is a source, or was reached
@@ -154,6 +190,7 @@ type Exits { first: List<Size?>, next: List<Size?> }
 
 fn exits_of(graph: Graph, marks: Marks) -> Exits {
   proved require rules.has_sizes(graph, marks)
+  claim cost.steps() <= 2 * (graph.nodes.size + graph.edges.size + 1)
   claim result.first.size == graph.nodes.size and result.next.size == graph.edges.size
   claim every node, first in result.first { is_first_exit(graph, marks, first, node, 0) }
   claim every at, edge in graph.edges {
@@ -195,21 +232,55 @@ spec fn is_first_exit(graph: Graph, marks: Marks, exit: Size?, node: Int, start:
 // Returns the edges of a path from a source to a sink on which nothing has a limit, if there is
 // one.
 pub fn unlimited_path(graph: Graph) -> List<Int>? {
-  arrivals = from_sources(graph, Marks {
-    is_edge_cut: graph.edges.map(edge => edge.capacity is not none),
-    is_node_cut: graph.nodes.map(node => node.limit is not none),
-  })
-
-  for at, node in graph.nodes {
-    if node.role == :sink and arrivals[at] != :unreached { return path_to(at, graph, arrivals) }
+  claim if result is some(path) {
+    rules.is_unlimited_path(graph, path)
+  } else {
+    rules.has_a_cut(graph)
   }
 
+  claim cost.steps() <= 20 * (graph.nodes.size + graph.edges.size + 1)
+  claim never panics
+
+  limited = Marks {
+    is_edge_cut: graph.edges.map(edge => edge.capacity is not none),
+    is_node_cut: graph.nodes.map(node => node.limit is not none),
+  }
+
+  tree = from_sources(graph, limited)
+  for at, node in graph.nodes {
+    if node.role == :sink and tree.arrivals[at] != :unreached {
+      return tree.path_to(at, graph, proof_only(limited))
+    }
+  }
+
+  prove rules.is_cut(graph, limited)
   none
 }
 
-fn path_to(end: Size, graph: Graph, arrivals: [Arrival]) -> List<Int> {
+fn Tree.path_to(self, end: Size, graph: Graph, marks: ProofOnly<Marks>) -> List<Int> {
+  proved require is_tree(graph, marks, @arrivals, @queue, @places)
+  proved require end < @arrivals.size and @arrivals[end] != :unreached
+  claim rules.leads_to(graph, marks, result, end)
+  claim cost.steps() <= 4 * (graph.nodes.size + 1)
+
+  proof pigeonhole_in_range(@queue, node => node, 0, graph.nodes.size)
   var path = List<Int>(), node = end
-  while arrivals[node] is :by_edge(edge) {
+  while @arrivals[node] is :by_edge(edge) {
+    invariant node < @arrivals.size and @arrivals[node] != :unreached
+    invariant every at in path { rules.is_open(graph, marks, at) }
+    invariant if path.is_empty() {
+      node == end
+    } else {
+      graph.edges[path[0]].to == end and graph.edges[path[path.size - 1]].from == node
+    }
+
+    invariant every step in 1..path.size {
+      graph.edges[path[step]].to == graph.edges[path[step - 1]].from
+    }
+
+    invariant path.size + @places[node] <= @places[end] and cost.steps() <= 2 * path.size
+    decreases @places[node]
+
     path.push(edge)
     node = graph.edges[edge].from
   }
