@@ -83,6 +83,7 @@ pub fn Network.new<N: Ordered + Copy + Owned>(
   limits: [Limit<N>] = [],
 ) -> Network<N> fails NetworkError<N> {
   claim if succeeds { result.stands_for(edges, sources, sinks, limits) }
+  claim never panics
 
   // Bad input is refused, and nothing else is. The failure names something that's really at fault.
   claim if succeeds {
@@ -402,7 +403,11 @@ SubsetError<N: Owned + Shown> is Shown {
 // Finds the most valuable subset that has all of its own prerequisites, which may be the empty one.
 // Where several tie, it's the one that all the others contain.
 pub fn best_subset<N: Ordered + Copy + Owned>(items: [Item<N>]) -> Subset<N> fails SubsetError<N> {
-  claim if succeeds { is_best(items, result) and numbering.ascends(result.items) }
+  claim if succeeds {
+    is_best(items, result) and is_smallest(items, result) and numbering.ascends(result.items)
+  }
+
+  claim never panics
 
   // Bad input is refused, and nothing else is. The failure names something that's really at fault.
   claim if succeeds { is_well_formed(items) and gains_of(items) <= Int.max_value() }
@@ -522,6 +527,15 @@ pub spec fn is_best<N: Ordered + Owned>(items: [Item<N>], subset: Subset<N>) -> 
     and every other: List<N> {
       if is_closed(items, other) { worth_of(items, other) <= subset.value }
     }
+}
+
+// Every other subset that's as good contains this one.
+pub spec fn is_smallest<N: Ordered + Owned>(items: [Item<N>], subset: Subset<N>) -> Bool {
+  every other: List<N> {
+    if is_closed(items, other) and worth_of(items, other) >= subset.value {
+      every name in subset.items { other.has(name) }
+    }
+  }
 }
 
 pub spec fn is_closed<N: Ordered + Owned>(items: [Item<N>], chosen: [N]) -> Bool {

@@ -118,14 +118,19 @@ proof fn the_best_by_number_is_best_by_name<N: Ordered + Owned>(
   require listed.stands_for(items),
     closure.is_best(listed.problem, choice),
     subset.value == choice.value
+  require closure.is_smallest(listed.problem, choice)
   require every name in subset.items { listed.names.has(name) }
   require every number, name in listed.names { choice.is_chosen[number] == subset.items.has(name) }
 
-  claim is_best(items, subset)
+  claim is_best(items, subset) and is_smallest(items, subset)
 
   a_subset_is_the_same(items, listed, subset.items, choice.is_chosen)
   prove every other: List<N> {
-    if is_closed(items, other) { worth_of(items, other) <= subset.value }
+    if is_closed(items, other) {
+      worth_of(items, other) < subset.value
+        or (worth_of(items, other) == subset.value
+          and every name in subset.items { other.has(name) })
+    }
   } by {
     a_subset_is_the_same(items, listed, other, listed.names.map(name => other.has(name)))
   }

@@ -4,6 +4,9 @@
 // unlimited link leads from an item to each of its prerequisites. No cut can have such a link, so a
 // cut's source side is closed. Its capacity is the gains that are left out plus the costs that are
 // taken on, so the smallest cut is the best subset.
+part proofs/reduction
+
+import cost
 import ./dinic { Link }
 import ./sums
 
@@ -16,8 +19,12 @@ pub data Choice { value: Int, is_chosen: List<Bool> }
 
 // Returns the smallest of the best subsets, or none if the sum of the gains doesn't fit in an Int.
 pub fn solve(problem: Problem) -> Choice? {
-  claim if result is some(choice) { is_best(problem, choice) }
+  claim if result is some(choice) { is_best(problem, choice) and is_smallest(problem, choice) }
   claim (result is none) == (gains_of(problem) > Int.max_value())
+  claim cost.steps()
+    <= 1000 * (problem.values.size + 1) * (problem.values.size + 1)
+      * (problem.values.size + problem.needs.size + 1)
+  claim never panics
 
   count = problem.values.size
   (source, sink) = (count, count + 1)
@@ -27,7 +34,12 @@ pub fn solve(problem: Problem) -> Choice? {
     Link { from: need.item, to: need.prerequisite, capacity: dinic.unlimited }
   })
 
+  spec var spots: [Size] = []
   for item, value in problem.values {
+    invariant gains == problem.values[..item].sum(done => max(done, 0))
+    invariant spots.size == item and are_links_of(problem, links, spots)
+
+    spec spots = spots + [links.size]
     if value > 0 {
       gains = try gains.checked_add(value)
       links.push(Link { from: source, to: item, capacity: u64(value) })
@@ -36,8 +48,10 @@ pub fn solve(problem: Problem) -> Choice? {
     }
   }
 
+  proof the_empty_subset_is_a_narrow_cut(problem, roles, links, spots)
   outcome = dinic.solve(roles, links) else panic("the flow is at most the gains")
   choice = Choice { value: gains - outcome.value, is_chosen: outcome.is_reached[..count] }
+  proof a_right_outcome_is_the_best_choice(problem, roles, links, spots, outcome, choice)
   if not confirms(problem, choice, outcome.flows[..problem.needs.size]) {
     panic("the solver's own subset failed its check")
   }
@@ -52,11 +66,16 @@ pub fn solve(problem: Problem) -> Choice? {
 fn confirms(problem: Problem, choice: Choice, payments: [Int]) -> Bool {
   require choice.is_chosen.size == problem.values.size, payments.size == problem.needs.size
   claim if result { is_best(problem, choice) }
+  claim result == is_paid_for(problem, choice, payments)
+  claim cost.steps() <= 4 * (problem.values.size + problem.needs.size + 1)
+  claim never panics
 
   is_chosen = choice.is_chosen
   var balances = problem.values.map(value => i128(value))
   for at, need in problem.needs {
     invariant every item, balance in balances { balance == balance_of(problem, payments, at, item) }
+    invariant every balance in balances { balance.abs() <= (at + 2) * Int.max_value() }
+    invariant every done in 0..at { is_fair(problem.needs[done], payments[done], is_chosen) }
 
     payment = payments[at]
     if payment < 0 { return false }
@@ -109,6 +128,40 @@ pub spec fn is_best(problem: Problem, choice: Choice) -> Bool {
     and every other: List<Bool> {
       if is_closed(problem, other) { worth_of(problem, other) <= choice.value }
     }
+}
+
+// Every other subset that's as good contains this one.
+pub spec fn is_smallest(problem: Problem, choice: Choice) -> Bool {
+  every other: List<Bool> {
+    if is_closed(problem, other) and worth_of(problem, other) >= choice.value {
+      every item in 0..other.size {
+        if choice.is_chosen.get(item) == true { other[item] }
+      }
+    }
+  }
+}
+
+// All that `confirms` asks for.
+spec fn is_paid_for(problem: Problem, choice: Choice, payments: [Int]) -> Bool {
+  require choice.is_chosen.size == problem.values.size, payments.size == problem.needs.size
+
+  (every at, need in problem.needs { is_fair(need, payments[at], choice.is_chosen) })
+    and (every item, is_chosen in choice.is_chosen {
+      if is_chosen {
+        balance_of(problem, payments, payments.size, item) >= 0
+      } else {
+        balance_of(problem, payments, payments.size, item) <= 0
+      }
+    })
+    and worth_of(problem, choice.is_chosen) == choice.value
+}
+
+spec fn is_fair(need: Need, payment: Int, is_chosen: [Bool]) -> Bool {
+  require need.item < is_chosen.size, need.prerequisite < is_chosen.size
+
+  payment >= 0
+    and (if is_chosen[need.item] { is_chosen[need.prerequisite] })
+    and if is_chosen[need.item] != is_chosen[need.prerequisite] { payment == 0 }
 }
 
 // An item's value, once the first `count` payments are made.
