@@ -8,6 +8,7 @@ pub module
 
 part proofs/subsets
 
+import cost
 import ./solver/checker
 import ./solver/closure
 import ./solver/flows
@@ -210,6 +211,7 @@ pub fn Network.solve<N: Ordered + Copy + Owned>(self) -> Solution<N> fails Solve
   claim if fails :overflow { rules.has_a_cut(@graph) and rules.is_too_wide(@graph) }
   claim never panics
 
+  claim if numbering.are_light(@names) { cost.steps() <= @steps_to_solve() }
   claim if succeeds { rules.is_nearest(@graph, @marks_of(result.cut)) }
 
   // The source side is just what a source still reaches, and has no helper in it.
@@ -250,6 +252,9 @@ pub fn Network.check<N: Ordered + Copy + Owned>(self, flow: Flow, cut: Cut<N>) f
   claim succeeds == @is_certified(flow, cut)
   claim if succeeds { rules.is_optimal(@graph, flow.value) }
   claim never panics
+  claim if numbering.are_light(@names) and numbering.are_light(cut.nodes) {
+    cost.steps() <= @steps_to_check(cut)
+  }
 
   _ = @confirm(flow, cut)
 }
@@ -266,6 +271,9 @@ fn Network.confirm<N: Ordered + Copy + Owned>(self, flow: Flow, cut: Cut<N>) -> 
   }
 
   claim never panics
+  claim if numbering.are_light(@names) and numbering.are_light(cut.nodes) {
+    cost.steps() <= @steps_to_check(cut)
+  }
 
   checker.check_flow(@graph, @names, flow.amounts, flow.value)
   var is_edge_cut = List.filled(@graph.edges.size, false)
@@ -358,6 +366,17 @@ pub spec fn Network.is_certified<N: Ordered + Owned>(self, flow: Flow, cut: Cut<
     and rules.capacity_of(@graph, @marks_of(cut)) == flow.value
 }
 
+// Nodes squared times edges, where a node's limit counts as an edge.
+pub spec fn Network.steps_to_solve<N: Ordered + Owned>(self) -> Int {
+  1000 * (@names.size + 1) * (@names.size + 1) * (rules.link_count(@graph) + 1)
+}
+
+// Linear time, plus a sort if the cut's nodes aren't in order.
+pub spec fn Network.steps_to_check<N: Ordered + Owned>(self, cut: Cut<N>) -> Int {
+  50 * (@names.size + @graph.edges.size + cut.edges.size + cut.nodes.size + 1)
+    + numbering.steps_to_order(cut.nodes)
+}
+
 // The marks are on the cut's edges and nodes, all of them and no others.
 spec fn Network.marks_of<N: Ordered + Owned>(self, cut: Cut<N>) -> numbered.Marks {
   numbered.Marks {
@@ -368,6 +387,7 @@ spec fn Network.marks_of<N: Ordered + Owned>(self, cut: Cut<N>) -> numbered.Mark
 
 fn positions_of(marks: [Bool]) -> List<Int> {
   claim numbering.ascends(result), every at in result { 0 <= at < marks.size }
+  claim result.size <= marks.size
   claim every at, is_marked in marks { result.has(at) == is_marked }
 
   var positions = List<Int>()
