@@ -103,7 +103,8 @@ pub fn Network.new<N: Ordered + Copy + Owned>(
   for at, edge in edges {
     invariant mentions.size == 2 * at
     invariant every done in 0..at {
-      mentions[2 * done] == edges[done].from and mentions[2 * done + 1] == edges[done].to
+      identical(mentions[2 * done], edges[done].from)
+        and identical(mentions[2 * done + 1], edges[done].to)
     }
 
     mentions.push(edge.from)
@@ -116,8 +117,14 @@ pub fn Network.new<N: Ordered + Copy + Owned>(
   mentions.extend(sinks)
   first_limit = mentions.size
   mentions.append(limits.map(limit => limit.node))
-  prove every node in mentions { mentioned(edges, sources, sinks, limits).has(node) }
-  prove every node in mentioned(edges, sources, sinks, limits) { mentions.has(node) }
+  prove every node in mentions {
+    any other in mentioned(edges, sources, sinks, limits) { identical(node, other) }
+  }
+
+  prove every node in mentioned(edges, sources, sinks, limits) {
+    any other in mentions { identical(node, other) }
+  }
+
   found = numbering.number(mentions) else fail NetworkError<N>.unordered_node
   numbers = found.numbers
   spec names = found.names
@@ -153,7 +160,7 @@ fn roles_of<N: Copy + Owned>(names: [N], sources: [Size], sinks: [Size]) -> List
 
   claim if fails error {
     error is :source_is_sink(name) and any node in sinks {
-      node < names.size and sources.has(node) and names[node] == name
+      node < names.size and sources.has(node) and identical(names[node], name)
     }
   }
 
@@ -492,12 +499,12 @@ fn number_items<N: Ordered + Copy + Owned>(items: [Item<N>]) -> NumberedItems<N>
 // The items' names, and then the needs of each item in turn.
 fn mentions_in<N: Ordered + Copy + Owned>(items: [Item<N>]) -> List<N> {
   claim has_mentions(items, items.size, result)
-  claim every name in result { is_item(items, name) or is_needed(items, name) }
+  claim every name in result { is_mentioned(items, name) }
 
   var mentions = items.map(item => item.name)
   for at, item in items {
     invariant has_mentions(items, at, mentions)
-    invariant every name in mentions { is_item(items, name) or is_needed(items, name) }
+    invariant every name in mentions { is_mentioned(items, name) }
 
     mentions.extend(item.needs)
   }
@@ -509,7 +516,8 @@ fn needs_of<N: Ordered + Owned>(
   items: [Item<N>],
   found: numbering.Numbering<N>,
 ) -> List<closure.Need> {
-  proved require every number in found.numbers { number < found.names.size }
+  proved require numbering.ascends(found.names),
+    every number in found.numbers { number < found.names.size }
   proved require has_mentions(items, items.size, found.numbers.map(number => found.names[number]))
   claim are_needs_of(items, found.names, result)
 

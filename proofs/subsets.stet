@@ -18,13 +18,24 @@ spec fn NumberedItems.stands_for<N: Ordered + Owned>(self, items: [Item<N>]) -> 
 spec fn has_mentions<N: Ordered + Owned>(items: [Item<N>], count: Int, mentions: [N]) -> Bool {
   0 <= count <= items.size
     and mentions.size == items.size + needs_before(items, count)
-    and (every at, item in items { identical(mentions[at], item.name) })
+    and (every at, item in items { is_alike(mentions[at], item.name) })
     and every at in 0..count {
       needs_before(items, at) + items[at].needs.size <= needs_before(items, count)
         and every step, name in items[at].needs {
-          identical(mentions[items.size + needs_before(items, at) + step], name)
+          is_alike(mentions[items.size + needs_before(items, at) + step], name)
         }
     }
+}
+
+// A NaN is only identical to itself, and 0 is only equal to -0.
+spec fn is_alike<N: Ordered>(a: N, b: N) -> Bool { a == b or identical(a, b) }
+
+spec fn is_mentioned<N: Ordered + Owned>(items: [Item<N>], name: N) -> Bool {
+  if name == name {
+    is_item(items, name) or is_needed(items, name)
+  } else {
+    has_unordered_name(items)
+  }
 }
 
 spec fn needs_before<N: Owned>(items: [Item<N>], count: Int) -> Int {

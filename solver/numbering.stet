@@ -55,7 +55,7 @@ pub fn number<N: Ordered + Copy + Owned>(take mentions: List<N>) -> Numbering<N>
 
 pub spec fn ascends<N: Ordered>(names: [N]) -> Bool {
   every later in 0..names.size {
-    every earlier in 0..later { names[earlier] < names[later] }
+    names[later] == names[later] and every earlier in 0..later { names[earlier] < names[later] }
   }
 }
 
@@ -114,7 +114,10 @@ pub fn marks_for<N: Ordered + Copy + Owned>(names: [N], wanted: [N]) -> List<Boo
       and every name in wanted { names.has(name) }
   }
 
-  claim if fails unknown { wanted.has(unknown.name) and not names.has(unknown.name) }
+  claim if fails unknown {
+    (any name in wanted { identical(name, unknown.name) }) and not names.has(unknown.name)
+  }
+
   claim if is_light { cost.steps() <= setup + 4 * (names.size + wanted.size + 1) }
 
   if wanted.first_where(name => not is_ordered(name)) is some(name) { fail Unknown { name } }
