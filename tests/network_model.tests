@@ -1,4 +1,5 @@
-// Compares the package with the spec's own words, by trying every cut of a small network.
+// Compares the package with the spec's own words, by trying every cut of a small network, and with
+// a textbook solver on larger ones.
 import maxflow { Cut, Edge, Flow, Limit, Network, unlimited }
 import random
 
@@ -77,12 +78,14 @@ fn Case.separates(self, cut: Cut<Int>) -> Bool {
   not @reached_without(cut).any(node => @sinks.has(node))
 }
 
+fn Case.limit_of(self, node: Int) -> Int? {
+  @limits.filter(limit => limit.node == node).map(limit => limit.capacity).min()
+}
+
 fn Case.capacity(self, cut: Cut<Int>) -> i128? {
   var total: i128 = 0
   for at in cut.edges { total += try @edges[at].capacity }
-  for node in cut.nodes {
-    total += (try @limits.first_where(limit => limit.node == node)).capacity
-  }
+  for node in cut.nodes { total += try @limit_of(node) }
 
   total
 }
@@ -158,5 +161,149 @@ test "the checker accepts exactly the valid flows and cuts of equal value" (seed
     }
 
     expect accepts(network, flow, solution.cut) == case.is_flow(flow)
+  }
+}
+
+// Up to 40 nodes and 200 edges. Most edges join nodes that are close in the list, and the sources
+// and the sinks are in its two halves, so that paths are long and of many lengths. A node may have
+// several limits.
+fn larger_case(edit rng: random.Rng) -> Case {
+  count = rng.between(10, 40)
+  var nodes = List.filled_by(count, at => 3 * at - 50)
+  rng.shuffle(edit nodes)
+  largest = [1, 9, 1000, most - 1][rng.below(4)]
+  unlimited_share = [0.0, 0.1, 0.5][rng.below(3)]
+  edges = List.filled_by(rng.between(2 * count, 5 * count), _ => {
+    from = rng.below(count)
+    to = if rng.chance(0.95) {
+      (from + rng.between(-2, 4)).clamp(0, count - 1)
+    } else {
+      rng.below(count)
+    }
+
+    capacity = if rng.chance(unlimited_share) { unlimited } else { rng.between(0, largest) }
+    Edge { from: nodes[from], to: nodes[to], capacity }
+  })
+
+  Case {
+    edges,
+    sources: rng.sample(nodes[..count / 2], rng.between(1, 3)),
+    sinks: rng.sample(nodes[count / 2..], rng.between(1, 3)),
+    limits: List.filled_by(rng.below(count), _ => Limit {
+      node: nodes[rng.below(count)],
+      capacity: rng.between(0, largest),
+    }),
+    nodes,
+  }
+}
+
+// More than all the capacities of a case together.
+const endless: i128 = 1000 * i128(most)
+
+// Edmonds and Karp's method, on a matrix. Node n is split into 2n and 2n + 1, and one more source
+// and sink come last.
+type Textbook { room: List<List<i128>>, value: i128 = 0 }
+
+fn Case.place(self, node: Int) -> Int { 2 * (@nodes.find(node) else panic("it's a node")) }
+
+fn Case.textbook(self) -> Textbook {
+  (source, sink) = (2 * @nodes.size, 2 * @nodes.size + 1)
+  var book = Textbook { room: List.filled(sink + 1, List<i128>.filled(sink + 1, 0)) }
+  for edge in @edges {
+    book.join(@place(edge.from) + 1, @place(edge.to), edge.capacity)
+  }
+
+  for node in @nodes { book.join(@place(node), @place(node) + 1, @limit_of(node)) }
+  for node in @sources { book.join(source, @place(node), unlimited) }
+  for node in @sinks { book.join(@place(node) + 1, sink, unlimited) }
+  while book.value < endless and book.paths_from(source)[sink] is some(path) {
+    steps = List.filled_by(path.size - 1, at => (path[at], path[at + 1]))
+    amount = steps.map(((from, to)) => book.room[from][to]).min() else panic("a path has a step")
+    for (from, to) in steps {
+      book.room[from][to] -= amount
+      book.room[to][from] += amount
+    }
+
+    book.value += amount
+  }
+
+  book
+}
+
+fn Textbook.join(edit self, from: Int, to: Int, capacity: Int?) {
+  @room[from][to] += if capacity is some(amount) { i128(amount) } else { endless }
+}
+
+// A shortest path that has room, to each node that has one.
+fn Textbook.paths_from(self, start: Int) -> List<List<Int>?> {
+  var paths = List<List<Int>?>.filled(@room.size, none), queue = Deque<List<Int>>()
+  paths[start] = [start]
+  queue.push_back([start])
+  while queue.pop_front() is some(path) {
+    for to, room in @room[path[path.size - 1]] {
+      if room > 0 and paths[to] is none {
+        paths[to] = path + [to]
+        queue.push_back(path + [to])
+      }
+    }
+  }
+
+  paths
+}
+
+// The edges and nodes that lead out of a side of the textbook's split nodes.
+fn Case.cut_around(self, side: [Bool]) -> Cut<Int> {
+  var edges = List<Int>()
+  for at, edge in @edges {
+    if side[@place(edge.from) + 1] and not side[@place(edge.to)] { edges.push(at) }
+  }
+
+  Cut {
+    edges,
+    nodes: @nodes.filter(node => side[@place(node)] and not side[@place(node) + 1]).sorted(),
+  }
+}
+
+test "a larger network has the textbook's value, cut and source side" (seed: u64) {
+  var rng = random.new(seed)
+  case = larger_case(edit rng)
+  book = case.textbook()
+  network = case.network()
+  solution = network.solve() catch e {
+    match e {
+      :overflow => expect most < book.value < endless
+      :unbounded(path) => expect book.value >= endless and case.is_unlimited_path(path)
+    }
+
+    return
+  }
+
+  expect solution.flow.value == book.value and case.is_flow(solution.flow)
+  nearest = book.paths_from(2 * case.nodes.size).map(path => path is not none)
+  expect solution.cut == case.cut_around(nearest)
+  expect solution.source_side == case.nodes.filter(node => nearest[case.place(node) + 1]).sorted()
+  expect solution.source_side == case.reached_without(solution.cut)
+}
+
+test "on a larger network, the checker takes another minimum cut, but no wrong one" (seed: u64) {
+  var rng = random.new(seed)
+  case = larger_case(edit rng)
+  network = case.network()
+  solution = network.solve() catch _ { return }
+
+  // This cut is the nearest to the sinks.
+  room = case.textbook().room
+  backward = Textbook { room: List.filled_by(room.size, to => room.map(row => row[to])) }
+  var cut = case.cut_around(backward.paths_from(room.size - 1).map(path => path is none))
+  rng.shuffle(edit cut.edges)
+  rng.shuffle(edit cut.nodes)
+  expect network.check(solution.flow, cut) succeeds
+
+  for at in 0..cut.edges.size {
+    var other = copy cut
+    other.edges[at] = rng.below(case.edges.size)
+    other.edges = Set.of(other.edges).keys()
+    is_minimum = case.separates(other) and case.capacity(other) == i128(solution.flow.value)
+    expect accepts(network, solution.flow, other) == is_minimum
   }
 }
