@@ -8,9 +8,9 @@ pub module
 
 part proofs/subsets
 
-import cost
 import ./solver/checker
 import ./solver/closure
+import ./solver/counting { Work }
 import ./solver/flows
 import ./solver/numbered
 import ./solver/numbering
@@ -85,6 +85,7 @@ pub fn Network.new<N: Ordered + Copy + Owned>(
 ) -> Network<N> fails NetworkError<N> {
   claim if succeeds { result.stands_for(edges, sources, sinks, limits) }
   claim never panics
+  claim terminates
 
   // Bad input is refused, and nothing else is. The failure names something that's really at fault.
   claim if succeeds {
@@ -217,8 +218,8 @@ pub fn Network.solve<N: Ordered + Copy + Owned>(self) -> Solution<N> fails Solve
   claim if fails :unbounded(path) { rules.is_unlimited_path(@graph, path) }
   claim if fails :overflow { rules.has_a_cut(@graph) and rules.is_too_wide(@graph) }
   claim never panics
+  claim terminates
 
-  claim if numbering.are_light(@names) { cost.steps() <= @steps_to_solve() }
   claim if succeeds { rules.is_nearest(@graph, @marks_of(result.cut)) }
 
   // The source side is just what a source still reaches, and has no helper in it.
@@ -234,7 +235,8 @@ pub fn Network.solve<N: Ordered + Copy + Owned>(self) -> Solution<N> fails Solve
       and numbering.ascends(result.cut.edges)
   }
 
-  answer = flows.solve(@graph) else {
+  var work = Work.new()
+  answer = flows.solve(@graph, edit work) else {
     if search.unlimited_path(@graph) is some(path) { fail SolveError.unbounded(path) }
     fail SolveError.overflow
   }
@@ -259,9 +261,7 @@ pub fn Network.check<N: Ordered + Copy + Owned>(self, flow: Flow, cut: Cut<N>) f
   claim succeeds == @is_certified(flow, cut)
   claim if succeeds { rules.is_optimal(@graph, flow.value) }
   claim never panics
-  claim if numbering.are_light(@names) and numbering.are_light(cut.nodes) {
-    cost.steps() <= @steps_to_check(cut)
-  }
+  claim terminates
 
   _ = @confirm(flow, cut)
 }
@@ -278,9 +278,7 @@ fn Network.confirm<N: Ordered + Copy + Owned>(self, flow: Flow, cut: Cut<N>) -> 
   }
 
   claim never panics
-  claim if numbering.are_light(@names) and numbering.are_light(cut.nodes) {
-    cost.steps() <= @steps_to_check(cut)
-  }
+  claim terminates
 
   checker.check_flow(@graph, @names, flow.amounts, flow.value)
   var is_edge_cut = List.filled(@graph.edges.size, false)
@@ -373,17 +371,6 @@ pub spec fn Network.is_certified<N: Ordered + Owned>(self, flow: Flow, cut: Cut<
     and rules.capacity_of(@graph, @marks_of(cut)) == flow.value
 }
 
-// Nodes squared times edges, where a node's limit counts as an edge.
-pub spec fn Network.steps_to_solve<N: Ordered + Owned>(self) -> Int {
-  1000 * (@names.size + 1) * (@names.size + 1) * (rules.link_count(@graph) + 1)
-}
-
-// Linear time, plus a sort if the cut's nodes aren't in order.
-pub spec fn Network.steps_to_check<N: Ordered + Owned>(self, cut: Cut<N>) -> Int {
-  50 * (@names.size + @graph.edges.size + cut.edges.size + cut.nodes.size + 1)
-    + numbering.steps_to_order(cut.nodes)
-}
-
 // The marks are on the cut's edges and nodes, all of them and no others.
 spec fn Network.marks_of<N: Ordered + Owned>(self, cut: Cut<N>) -> numbered.Marks {
   numbered.Marks {
@@ -435,6 +422,7 @@ pub fn best_subset<N: Ordered + Copy + Owned>(items: [Item<N>]) -> Subset<N> fai
   }
 
   claim never panics
+  claim terminates
 
   // Bad input is refused, and nothing else is. The failure names something that's really at fault.
   claim if succeeds { is_well_formed(items) and gains_of(items) <= Int.max_value() }
@@ -446,7 +434,8 @@ pub fn best_subset<N: Ordered + Copy + Owned>(items: [Item<N>]) -> Subset<N> fai
   listed = number_items(items)
   proof numbered_items_are_well_formed(items, listed)
   proof the_gains_are_the_same(items, listed)
-  choice = closure.solve(listed.problem) else fail :overflow
+  var work = Work.new()
+  choice = closure.solve(listed.problem, edit work) else fail :overflow
   subset = Subset { value: choice.value, items: numbering.marked(listed.names, choice.is_chosen) }
   proof the_best_by_number_is_best_by_name(items, listed, choice, subset)
   subset

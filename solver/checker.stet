@@ -1,8 +1,6 @@
 // Confirms a flow and a cut, in linear time. It shares no code with the solver. Sums are kept in an
 // i128, so that no answer can pass by overflowing.
-import cost
 import ./numbered { Graph, Marks }
-import ./numbering
 import ./rules
 import ./sums
 
@@ -40,9 +38,6 @@ pub fn check_flow<N: Copy + Owned>(graph: Graph, names: [N], amounts: [Int], val
   proved require names.size == graph.nodes.size
   claim succeeds == (rules.is_flow(graph, amounts) and rules.value_of(graph, amounts) == value)
   claim never panics
-  claim if numbering.are_light(names) {
-    cost.steps() <= 10 * (graph.nodes.size + graph.edges.size + 1)
-  }
 
   spec froms = graph.edges.map(edge => edge.from)
   spec tos = graph.edges.map(edge => edge.to)

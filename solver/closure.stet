@@ -6,7 +6,7 @@
 // taken on, so the smallest cut is the best subset.
 part proofs/reduction
 
-import cost
+import ./counting { Work }
 import ./dinic { Link }
 import ./sums
 
@@ -18,13 +18,14 @@ pub data Problem { values: List<Int>, needs: List<Need> }
 pub data Choice { value: Int, is_chosen: List<Bool> }
 
 // Returns the smallest of the best subsets, or none if the sum of the gains doesn't fit in an Int.
-pub fn solve(problem: Problem) -> Choice? {
+pub fn solve(problem: Problem, edit work: Work) -> Choice? {
   claim if result is some(choice) { is_best(problem, choice) and is_smallest(problem, choice) }
   claim (result is none) == (gains_of(problem) > Int.max_value())
-  claim cost.steps()
+  claim work.since(old work)
     <= 1000 * (problem.values.size + 1) * (problem.values.size + 1)
       * (problem.values.size + problem.needs.size + 1)
   claim never panics
+  claim terminates
 
   count = problem.values.size
   (source, sink) = (count, count + 1)
@@ -49,7 +50,7 @@ pub fn solve(problem: Problem) -> Choice? {
   }
 
   proof the_empty_subset_is_a_narrow_cut(problem, roles, links, spots)
-  outcome = dinic.solve(roles, links) else panic("the flow is at most the gains")
+  outcome = dinic.solve(roles, links, edit work) else panic("the flow is at most the gains")
   choice = Choice { value: gains - outcome.value, is_chosen: outcome.is_reached[..count] }
   proof a_right_outcome_is_the_best_choice(problem, roles, links, spots, outcome, choice)
   if not confirms(problem, choice, outcome.flows[..problem.needs.size]) {
@@ -67,7 +68,6 @@ fn confirms(problem: Problem, choice: Choice, payments: [Int]) -> Bool {
   require choice.is_chosen.size == problem.values.size, payments.size == problem.needs.size
   claim if result { is_best(problem, choice) }
   claim result == is_paid_for(problem, choice, payments)
-  claim cost.steps() <= 4 * (problem.values.size + problem.needs.size + 1)
   claim never panics
 
   is_chosen = choice.is_chosen

@@ -6,11 +6,12 @@
 // A path's last arc may enter a sink from any level, and not only from the lowest that has one, so
 // one phase does the work of many. The usual bound still holds. After a phase, each node that still
 // has room to a sink is further from the sources, so there are no more phases than nodes, and each
-// takes at most nodes times links steps. proofs/time.stet proves that.
+// takes at most nodes times links steps. proofs/time.stet proves that. It counts the calls of
+// `work.step`, so every loop in a phase has to make one on each pass.
 
 part proofs/cuts, proofs/levels, proofs/paths, proofs/phases, proofs/residual, proofs/time
 
-import cost
+import ./counting { Work }
 import ./sums
 
 pub type Role = source | sink | inner
@@ -57,7 +58,7 @@ type Phase {
 }
 
 // Returns a maximum flow, or none if its value doesn't fit in an Int.
-pub fn solve(roles: [Role], links: [Link]) -> Outcome? {
+pub fn solve(roles: [Role], links: [Link], edit work: Work) -> Outcome? {
   proved require are_within(links, roles.size)
   claim if result is some(outcome) {
     outcome.is_right(roles, links)
@@ -65,8 +66,9 @@ pub fn solve(roles: [Role], links: [Link]) -> Outcome? {
     is_too_wide(roles, links)
   }
 
-  claim cost.steps() <= 100 * (roles.size + 1) * (roles.size + 1) * (links.size + 1)
+  claim work.since(old work) <= 100 * (roles.size + 1) * (roles.size + 1) * (links.size + 1)
   claim never panics
+  claim terminates
 
   var residual = residual_of(roles.size, links), phase = Phase {}, value = 0
   proof nothing_is_a_flow(roles, residual)
@@ -79,16 +81,17 @@ pub fn solve(roles: [Role], links: [Link]) -> Outcome? {
       and residual.value(roles) == value
     invariant phase.path.is_empty() and value >= 0
     invariant 0 <= phases <= roles.size and are_floors(floors, phases, residual, roles)
-    invariant cost.steps() <= 20 * (roles.size + links.size + 1) + 2 + phases * per_phase
+    invariant work.since(old work) <= phases * per_phase
     decreases roles.size - phases
 
-    phase.find_levels(residual, roles)
+    work.step()
+    phase.find_levels(residual, roles, edit work)
     if phase.exits.is_empty() { break }
     spec distances = phase.levels
     spec exits = phase.exits
     spec before = residual
     proof exits_are_far(floors, phases, distances, exits, residual, roles)
-    sent = phase.send_blocking_flow(edit residual, proof_only(roles))
+    sent = phase.send_blocking_flow(edit residual, proof_only(roles), edit work)
     proof if residual.value(roles) > Int.max_value() {
       a_large_flow_needs_wide_cuts(residual, roles)
     }
@@ -113,7 +116,6 @@ fn residual_of(node_count: Size, links: [Link]) -> Residual {
   proved require are_within(links, node_count)
   claim result.starts.size == node_count + 1 and result.links == links
   claim every arc in result.backward_arcs { result.arcs[arc].room == 0 }
-  claim cost.steps() <= 20 * (node_count + links.size + 1)
   claim never panics
 
   starts = starts_of(node_count, links)
@@ -168,8 +170,6 @@ fn starts_of(node_count: Size, links: [Link]) -> List<Size> {
     result[node + 1] == result[node] + ends_at(links, links.size, node)
   }
 
-  claim cost.steps() <= 4 * (node_count + links.size + 1)
-
   var starts = List<Size>.filled(node_count + 1, 0)
   for at, link in links {
     invariant starts.size == node_count + 1 and starts[0] == 0 and starts.sum() == 2 * at
@@ -198,11 +198,11 @@ fn starts_of(node_count: Size, links: [Link]) -> List<Size> {
 }
 
 // Searches breadth first from all the sources at once, and never goes on through a sink.
-fn Phase.find_levels(edit self, residual: Residual, roles: [Role]) {
+fn Phase.find_levels(edit self, residual: Residual, roles: [Role], edit work: Work) {
   proved require residual.starts.size == roles.size + 1
   claim are_distances(@levels, residual, roles) and are_exits(@exits, @levels, residual)
   claim @exits.size <= residual.arcs.size and @path == old @path
-  claim cost.steps() <= 4 * (roles.size + 1) * (residual.arcs.size + 2)
+  claim work.since(old work) <= 4 * (roles.size + 1) * (residual.arcs.size + 2)
   claim never panics
 
   @levels.clear()
@@ -214,8 +214,9 @@ fn Phase.find_levels(edit self, residual: Residual, roles: [Role]) {
       and places.size == roles.size
       and is_queue(@queue, places, @levels)
     invariant every done, level in @levels { level <= 0 and suits(level, roles[done]) }
-    invariant cost.steps() <= 2 * node + 2
+    invariant work.since(old work) <= 2 * node + 2
 
+    work.step()
     @levels.push(match role {
       :source => 0
       :sink => at_sink
@@ -236,10 +237,11 @@ fn Phase.find_levels(edit self, residual: Residual, roles: [Role]) {
     }
 
     invariant has_followed(done, 0, places, @levels, @exits, residual)
-    invariant cost.steps() <= 2 * roles.size + 2 + done * (2 * residual.arcs.size + 2)
+    invariant work.since(old work) <= 2 * roles.size + 2 + done * (2 * residual.arcs.size + 2)
     decreases roles.size - done
 
     proof the_queue_is_short(@queue, places, @levels)
+    work.step()
     node = @queue[done]
     residual.prefetch(@queue[done + 1..])
     next_level = @levels[node] + 1
@@ -248,9 +250,11 @@ fn Phase.find_levels(edit self, residual: Residual, roles: [Role]) {
       invariant is_search(@queue, places, @levels, residual, roles)
       invariant @levels[@queue[@queue.size - 1]] <= next_level
       invariant has_followed(done, at, places, @levels, @exits, residual)
-      invariant cost.steps() <= 2 * roles.size + 4 + done * (2 * residual.arcs.size + 2) + 2 * at
+      invariant work.since(old work)
+        <= 2 * roles.size + 4 + done * (2 * residual.arcs.size + 2) + 2 * at
 
       prove residual.tail(at) == node
+      work.step()
       arc = residual.arcs[at]
       if arc.room == 0 { continue }
       level = @levels[arc.to]
@@ -289,6 +293,7 @@ fn Phase.send_blocking_flow(
   edit self,
   edit residual: Residual,
   roles: ProofOnly<List<Role>>,
+  edit work: Work,
 ) -> Int? {
   proved require are_distances(@levels, residual, roles) and are_exits(@exits, @levels, residual)
   proved require @path.is_empty() and @exits.size <= residual.arcs.size and residual.has_flow(roles)
@@ -300,7 +305,7 @@ fn Phase.send_blocking_flow(
   }
 
   claim if result is not none { is_blocked(old @levels, @levels, old @exits, residual) }
-  claim cost.steps() <= 30 * (roles.size + 1) * (residual.arcs.size + 1)
+  claim work.since(old work) <= 30 * (roles.size + 1) * (residual.arcs.size + 1)
   claim never panics
 
   spec distances = @levels
@@ -325,9 +330,10 @@ fn Phase.send_blocking_flow(
     invariant is_partway(distances, @levels, @cursors, residual)
     invariant are_pending(@exits, at, at, distances, @levels, residual)
     invariant paths >= 0 and paths + open_ahead(distances, residual) <= residual.arcs.size
-    invariant cost.steps() + 8 * unexplored(@levels, @cursors, residual.starts)
+    invariant work.since(old work) + 8 * unexplored(@levels, @cursors, residual.starts)
       <= budget + paths * per_path + 12 * (@exits.size - at)
 
+    work.step()
     @path.push(@exits[at])
     while @path.last() is some(newest) {
       invariant residual.has_layout_of(old residual) and residual.has_flow(roles)
@@ -344,7 +350,7 @@ fn Phase.send_blocking_flow(
       invariant @path.is_empty()
         or (@path[0] == @exits[at] and descends(@path, distances, @levels, residual))
       invariant paths >= 0 and paths + open_ahead(distances, residual) <= residual.arcs.size
-      invariant cost.steps() + 8 * unexplored(@levels, @cursors, residual.starts)
+      invariant work.since(old work) + 8 * unexplored(@levels, @cursors, residual.starts)
         <= budget
           + paths * per_path
           + 12 * (@exits.size - at)
@@ -355,13 +361,14 @@ fn Phase.send_blocking_flow(
         if @path.is_empty() { 0 } else { roles.size + 1 - @path.size },
       )
 
+      work.step()
       spec cursors = @cursors
       node = residual.arcs[residual.arcs[newest].twin].to
       if @levels[node] == 0 {
         spec before = residual
         spec path = @path
         proof a_descent_is_a_path(path, distances, @levels, residual)
-        amount = residual.augment(edit @path)
+        amount = residual.augment(edit @path, edit work)
         proof sending_leaves_a_descent(before, residual, distances, @levels, path, @path.size)
         proof sending_keeps_a_flow(before, residual, roles, distances, @levels, path, amount)
         proof sending_opens_no_way_up(before, residual, distances, @levels, @cursors, path, amount)
@@ -370,10 +377,10 @@ fn Phase.send_blocking_flow(
         )
         proof sending_fills_an_arc(before, residual, distances, @levels, path, @path.size, amount)
         spec paths += 1
-        prove cost.steps() <= budget + paths * per_path + 12 * @exits.size
+        prove work.since(old work) <= budget + paths * per_path + 12 * @exits.size
         proof a_phase_is_short(roles.size, residual.arcs.size, paths)
         sent = try sent.checked_add(try Int.of(amount))
-      } else if @next_arc_into(node, residual) is some(arc) {
+      } else if @next_arc_into(node, residual, edit work) is some(arc) {
         proof a_descent_goes_on(@path, arc, distances, @levels, residual)
         proof a_cursor_explores(@levels, cursors, residual.starts, node, @cursors[node])
         @path.push(arc)
@@ -391,7 +398,7 @@ fn Phase.send_blocking_flow(
 }
 
 // Finds an arc that has room, and comes from the level below the node's.
-fn Phase.next_arc_into(edit self, node: Size, residual: Residual) -> Size? {
+fn Phase.next_arc_into(edit self, node: Size, residual: Residual, edit work: Work) -> Size? {
   proved require node < @levels.size and @levels.size + 1 == residual.starts.size
   proved require are_cursors(@cursors, residual)
     and (@levels[node] == unreached or @levels[node] > 0)
@@ -407,7 +414,7 @@ fn Phase.next_arc_into(edit self, node: Size, residual: Residual) -> Size? {
     @cursors == old @cursors
   }
 
-  claim cost.steps()
+  claim work.since(old work)
     <= if @levels[node] == unreached {
       0
     } else {
@@ -429,6 +436,7 @@ fn Phase.next_arc_into(edit self, node: Size, residual: Residual) -> Size? {
   if @levels[node] == unreached { return none }
   below = @levels[node] - 1
   for at in @cursors[node]..residual.starts[node + 1] {
+    work.step()
     arc = residual.arcs[at]
     if @levels[arc.to] == below and residual.arcs[arc.twin].room > 0 {
       @cursors[node] = at
@@ -441,12 +449,12 @@ fn Phase.next_arc_into(edit self, node: Size, residual: Residual) -> Size? {
 
 // Sends all that fits along a path, and returns that amount. The path is cut back to the part
 // before its first full arc, where the search goes on.
-fn Residual.augment(edit self, edit path: List<Size>) -> u64 {
+fn Residual.augment(edit self, edit path: List<Size>, edit work: Work) -> u64 {
   proved require @is_path(path)
   claim @has_sent(old self, old path, result)
   claim path.size < old path.size and path == (old path)[..path.size]
   claim @arcs[(old path)[path.size]].room == 0 and every arc in path { @arcs[arc].room > 0 }
-  claim cost.steps() <= 2 * old path.size + 2
+  claim work.since(old work) <= 2 * old path.size + 2
   claim never panics
 
   var amount = @arcs[path[0]].room, first_full = 0
@@ -455,12 +463,14 @@ fn Residual.augment(edit self, edit path: List<Size>) -> u64 {
     invariant every done in 0..step { amount <= @arcs[path[done]].room }
     invariant every earlier in 0..first_full { amount < @arcs[path[earlier]].room }
 
+    work.step()
     if @arcs[arc].room < amount { (amount, first_full) = (@arcs[arc].room, step) }
   }
 
   for step, arc in path {
     invariant @has_sent(old self, path[..step], amount)
 
+    work.step()
     @send(arc, amount)
   }
 

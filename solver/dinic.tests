@@ -3,6 +3,11 @@ import random
 
 fn link(from: Size, to: Size, capacity: u64) -> Link { Link { from, to, capacity } }
 
+fn solved(roles: [Role], links: [Link]) -> Outcome? {
+  var work = Work.new()
+  solve(roles, links, edit work)
+}
+
 // Node 0 is the source, and the last node is the sink.
 fn end_to_end(node_count: Size) -> List<Role> {
   List.filled_by(node_count, node => {
@@ -11,7 +16,7 @@ fn end_to_end(node_count: Size) -> List<Role> {
 }
 
 test "the narrowest link of a chain sets the flow" {
-  expect solve(end_to_end(4), [link(0, 1, 5), link(1, 2, 3), link(2, 3, 4)])
+  expect solved(end_to_end(4), [link(0, 1, 5), link(1, 2, 3), link(2, 3, 4)])
     == Outcome { value: 3, flows: [3, 3, 3], is_reached: [true, true, false, false] }
 }
 
@@ -20,15 +25,15 @@ test "flow that took a shortcut is sent back" {
   pairs = [(0, 1), (1, 2), (2, 7), (1, 3), (3, 4), (4, 8), (8, 7), (0, 5), (5, 6), (6, 2)]
   var roles = List.filled(9, Role.inner)
   (roles[0], roles[7]) = (:source, :sink)
-  expect solve(roles, pairs.map(((from, to)) => link(from, to, 1)))?.flows
+  expect solved(roles, pairs.map(((from, to)) => link(from, to, 1)))?.flows
     == [1, 0, 1, 1, 1, 1, 1, 1, 1, 1]
 }
 
 test "a value that doesn't fit in an Int is none" {
   most = u64(Int.max_value())
-  expect solve(end_to_end(2), [link(0, 1, most)])?.value == Int.max_value()
-  expect solve(end_to_end(2), [link(0, 1, most + 1)]) is none
-  expect solve(end_to_end(2), [link(0, 1, most), link(0, 1, 1)]) is none
+  expect solved(end_to_end(2), [link(0, 1, most)])?.value == Int.max_value()
+  expect solved(end_to_end(2), [link(0, 1, most + 1)]) is none
+  expect solved(end_to_end(2), [link(0, 1, most), link(0, 1, 1)]) is none
 }
 
 test "the value agrees with the graph library's" (seed: u64) {
@@ -38,6 +43,6 @@ test "the value agrees with the graph library's" (seed: u64) {
   capacities = ends.map(_ => u32(rng.below(20)))
   links = List.filled_by(ends.size, at => link(ends[at].0, ends[at].1, capacities[at]))
   reference = graph.Network.from_edges(node_count, ends) else panic("the ends are in range")
-  expect solve(end_to_end(node_count), links)?.value
+  expect solved(end_to_end(node_count), links)?.value
     == reference.max_flow(0, node_count - 1, capacities).total
 }

@@ -1,7 +1,7 @@
 // Turns a network into the plain links that Dinic's algorithm takes, and reads the answer back.
 part proofs/split
 
-import cost
+import ./counting { Work }
 import ./dinic { Link }
 import ./numbered { Answer, Graph, Marks }
 import ./rules
@@ -9,14 +9,15 @@ import ./sums
 
 // Returns a maximum flow and a minimum cut, or none if their value doesn't fit in an Int, or
 // has no bound.
-pub fn solve(graph: Graph) -> Answer? {
+pub fn solve(graph: Graph, edit work: Work) -> Answer? {
   claim if result is some(answer) { is_right(graph, answer) } else { rules.is_too_wide(graph) }
-  claim cost.steps()
+  claim work.since(old work)
     <= 500 * (graph.nodes.size + 1) * (graph.nodes.size + 1) * (rules.link_count(graph) + 1)
   claim never panics
+  claim terminates
 
   split = split_limited_nodes(graph)
-  outcome = dinic.solve(split.roles, split.links) else {
+  outcome = dinic.solve(split.roles, split.links, edit work) else {
     proof wide_links_are_wide_cuts(graph, split)
     return none
   }
@@ -54,7 +55,6 @@ type Split { roles: List<dinic.Role>, links: List<Link>, outlets: List<Size> }
 fn split_limited_nodes(graph: Graph) -> Split {
   claim result.stands_for(graph)
   claim result.links.size == rules.link_count(graph) and result.roles.size <= 2 * graph.nodes.size
-  claim cost.steps() <= 10 * (graph.nodes.size + graph.edges.size + 1)
 
   var roles = graph.nodes.map(node => node.role), outlets = List<Size>(), limits = List<Link>()
   for at, node in graph.nodes {

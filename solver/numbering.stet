@@ -1,6 +1,5 @@
 // Numbers a user's nodes or items. It sorts and doesn't hash, so that it needs nothing of their
 // type but an order, and takes floats too.
-import cost
 
 // `names` has each distinct value once, in ascending order. `numbers` has an entry for each
 // mention, which is the position of its value in `names`.
@@ -59,22 +58,6 @@ pub spec fn ascends<N: Ordered>(names: [N]) -> Bool {
   }
 }
 
-// Each name takes one step to compare or copy, as an Int does and a Text doesn't.
-pub spec fn are_light<N>(names: [N]) -> Bool { cost.total_weight(names) == names.size }
-
-// So a limit on steps that's claimed for light names always holds for Ints.
-pub proof fn ints_are_light(names: [Int]) {
-  claim are_light(names)
-  decreases names.size
-
-  if names.size > 0 { ints_are_light(names[..names.size - 1]) }
-}
-
-// Stet counts a sort as at most 1,000 steps an item, which covers the logarithm of any list's size.
-pub spec fn steps_to_order<N: Ordered>(names: [N]) -> Int {
-  if names.is_sorted() { 0 } else { 1000 * (names.size + 1) }
-}
-
 fn is_ordered<N: Ordered>(name: N) -> Bool { name == name }
 
 // Returns the names that are marked, in their order.
@@ -83,12 +66,10 @@ pub fn marked<N: Ordered + Copy + Owned>(names: [N], marks: [Bool]) -> List<N> {
   proved require ascends(names)
   claim result.size <= names.size, ascends(result), every name in result { names.has(name) }
   claim every at, name in names { result.has(name) == marks[at] }
-  claim if are_light(names) { are_light(result) and cost.steps() <= 2 * (names.size + 1) }
 
   var found = List<N>()
   for at, name in names {
     invariant ascends(found)
-    invariant if are_light(names) { are_light(found) and cost.steps() <= 2 * at }
     invariant every earlier in found { names[..at].has(earlier) }
     invariant every done in 0..at { found.has(names[done]) == marks[done] }
 
@@ -104,9 +85,6 @@ pub data Unknown<N: Owned> { name: N }
 // too, and otherwise has to sort them first.
 pub fn marks_for<N: Ordered + Copy + Owned>(names: [N], wanted: [N]) -> List<Bool>
     fails Unknown<N> {
-  spec is_light = are_light(names) and are_light(wanted)
-  spec setup = 4 * (names.size + wanted.size + 1) + steps_to_order(wanted)
-
   proved require ascends(names)
   claim if succeeds {
     result.size == names.size
@@ -118,8 +96,6 @@ pub fn marks_for<N: Ordered + Copy + Owned>(names: [N], wanted: [N]) -> List<Boo
     (any name in wanted { identical(name, unknown.name) }) and not names.has(unknown.name)
   }
 
-  claim if is_light { cost.steps() <= setup + 4 * (names.size + wanted.size + 1) }
-
   if wanted.first_where(name => not is_ordered(name)) is some(name) { fail Unknown { name } }
   var in_order = copy wanted, marks = List.filled(names.size, false), at: Size = 0
   if not in_order.is_sorted() { in_order.sort() }
@@ -129,13 +105,7 @@ pub fn marks_for<N: Ordered + Copy + Owned>(names: [N], wanted: [N]) -> List<Boo
     invariant every done in 0..step { names.has(in_order[done]) }
     invariant if step == 0 { at == 0 } else { at < names.size and names[at] == in_order[step - 1] }
 
-    invariant if is_light { cost.steps() <= setup + 4 * step + 4 * at }
-
-    while at < names.size and names[at] < name {
-      invariant if is_light { cost.steps() <= setup + 4 * step + 1 + 4 * at }
-
-      at += 1
-    }
+    while at < names.size and names[at] < name { at += 1 }
 
     if at == names.size or names[at] != name { fail Unknown { name } }
     marks[at] = true

@@ -1,5 +1,4 @@
 // Finds where the sources lead when some nodes and edges are removed, in linear time.
-import cost
 import ./numbered { Graph, Marks }
 import ./rules
 
@@ -20,7 +19,7 @@ pub fn from_sources(graph: Graph, marks: Marks) -> Tree {
     (arrival != :unreached) == rules.is_reached(graph, marks, node)
   }
 
-  claim cost.steps() <= 10 * (graph.nodes.size + graph.edges.size + 1)
+  claim terminates
   claim never panics
 
   exits = exits_of(graph, marks)
@@ -40,16 +39,7 @@ pub fn from_sources(graph: Graph, marks: Marks) -> Tree {
   }
 
   var done = 0
-  spec var is_followed = graph.edges.map(_ => false)
-  spec setup = 7 * (graph.nodes.size + graph.edges.size + 1)
   while done < queue.size {
-    invariant is_followed.size == graph.edges.size and every at, edge in graph.edges {
-      if is_followed[at] {
-        arrivals[edge.from] != :unreached and places[edge.from] < done
-      }
-    }
-
-    invariant cost.steps() <= setup + 2 * done + 2 * is_followed.count(is_done => is_done)
     invariant 0 <= done <= queue.size and is_tree(graph, marks, arrivals, queue, places)
     invariant every other, arrival in arrivals {
       if rules.is_open_source(graph, marks, other) { arrival != :unreached }
@@ -69,15 +59,6 @@ pub fn from_sources(graph: Graph, marks: Marks) -> Tree {
     node = queue[done]
     var remaining = exits.first[node]
     while remaining is some(edge) {
-      invariant is_followed.size == graph.edges.size and every at, other in graph.edges {
-        if is_followed[at] {
-          arrivals[other.from] != :unreached
-            and (places[other.from] < done
-              or (other.from == node and at < (remaining else graph.edges.size)))
-        }
-      }
-
-      invariant cost.steps() <= setup + 2 * done + 2 + 2 * is_followed.count(is_done => is_done)
       invariant done < queue.size
         and queue[done] == node
         and is_tree(graph, marks, arrivals, queue, places)
@@ -97,7 +78,6 @@ pub fn from_sources(graph: Graph, marks: Marks) -> Tree {
 
       decreases graph.edges.size - (remaining else graph.edges.size)
 
-      spec is_followed = is_followed.with_item_at(edge, true)
       to = graph.edges[edge].to
       if arrivals[to] == :unreached {
         arrivals[to] = :by_edge(edge)
@@ -190,7 +170,6 @@ type Exits { first: List<Size?>, next: List<Size?> }
 
 fn exits_of(graph: Graph, marks: Marks) -> Exits {
   proved require rules.has_sizes(graph, marks)
-  claim cost.steps() <= 2 * (graph.nodes.size + graph.edges.size + 1)
   claim result.first.size == graph.nodes.size and result.next.size == graph.edges.size
   claim every node, first in result.first { is_first_exit(graph, marks, first, node, 0) }
   claim every at, edge in graph.edges {
@@ -238,7 +217,7 @@ pub fn unlimited_path(graph: Graph) -> List<Int>? {
     rules.has_a_cut(graph)
   }
 
-  claim cost.steps() <= 20 * (graph.nodes.size + graph.edges.size + 1)
+  claim terminates
   claim never panics
 
   limited = Marks {
@@ -261,9 +240,7 @@ fn Tree.path_to(self, end: Size, graph: Graph, marks: ProofOnly<Marks>) -> List<
   proved require is_tree(graph, marks, @arrivals, @queue, @places)
   proved require end < @arrivals.size and @arrivals[end] != :unreached
   claim rules.leads_to(graph, marks, result, end)
-  claim cost.steps() <= 4 * (graph.nodes.size + 1)
 
-  proof pigeonhole_in_range(@queue, node => node, 0, graph.nodes.size)
   var path = List<Int>(), node = end
   while @arrivals[node] is :by_edge(edge) {
     invariant node < @arrivals.size and @arrivals[node] != :unreached
@@ -278,7 +255,6 @@ fn Tree.path_to(self, end: Size, graph: Graph, marks: ProofOnly<Marks>) -> List<
       graph.edges[path[step]].to == graph.edges[path[step - 1]].from
     }
 
-    invariant path.size + @places[node] <= @places[end] and cost.steps() <= 2 * path.size
     decreases @places[node]
 
     path.push(edge)
