@@ -1,0 +1,44 @@
+#!/bin/sh
+# Fails if a call's work grows faster than it should, when a problem of tests/shapes.tests is made 8
+# times as large. Stet counts the work, so the numbers don't depend on the machine or its load.
+
+status=0
+
+# measure TITLE MOST SETUP CALL, where MOST is the factor by which the call's work may grow.
+measure() {
+  printf 'n = each(250, 2000); %s; n\n  _ = %s; true\n' "$3" "$4" |
+    stet eval tests/shapes.tests --cost | awk -v title="$1" -v most="$2" '
+    { lines = lines $0 "\n" }
+    /=> true \(all 2 cases\)/ { is_done = 1 }
+    $1 == "cost" { work[$3] = $4 - work[$3] }  # The second count includes the setup.
+    END {
+      if (!is_done || work["250:"] <= 0 || work["2000:"] <= 0) {
+        printf "%s: not measured\n%s", title, lines
+        exit 1
+      }
+
+      growth = work["2000:"] / work["250:"]
+      printf "%s: %.1f times the work, and %s is allowed\n", title, growth, most
+      exit growth > most
+    }' || status=1
+}
+
+same=1.1
+linear=9
+sorting=13
+quadratic=70
+
+for shape in path hub maze; do
+  measure "making a $shape" $sorting "_ = n" "$shape(n)"
+  measure "solving a $shape" $linear "network = $shape(n)" "network.solve()"
+  measure "checking a $shape" $linear "network = $shape(n); answer = network.solve()" \
+    "network.check(answer.flow, answer.cut)"
+done
+
+measure "checking a shuffled cut" $sorting \
+  "network = hub(n); answer = network.solve(); cut = shuffled(answer.cut)" \
+  "network.check(answer.flow, cut)"
+measure "solving with larger capacities" $same "network = seesaw(n)" "network.solve()"
+measure "choosing from a star" $sorting "items = star(n)" "best_subset(items)"
+measure "choosing from a staircase" $quadratic "items = staircase(n)" "best_subset(items)"
+exit $status

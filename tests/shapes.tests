@@ -1,0 +1,72 @@
+// Problems that grow with n, whose answers are known. test/growth.sh measures the work that they
+// take.
+import maxflow { Cut, Edge, Item, Limit, Network, best_subset, unlimited }
+import random
+
+fn edge(from: Int, to: Int, capacity: Int?) -> Edge<Int> { Edge { from, to, capacity } }
+
+// One path, whose edges are listed from its end.
+fn path(n: Int) -> Network<Int> {
+  Network.new(List.filled_by(n, at => edge(n - at - 1, n - at, 1 + at)), [0], [n])
+}
+
+// n routes that meet at a hub and part again. Half are cut at a node, and the rest at an edge.
+fn hub(n: Int) -> Network<Int> {
+  var edges = List<Edge<Int>>(), limits = List<Limit<Int>>()
+  for route in 1..=n {
+    edges.extend([edge(-route, route, 2), edge(route, 0, 9), edge(0, n + route, 2)])
+    if route % 2 == 0 { limits.push(Limit { node: route, capacity: 1 }) }
+  }
+
+  Network.new(edges, List.filled_by(n, at => -1 - at), List.filled_by(n, at => n + 1 + at), limits)
+}
+
+// Behind one narrow edge are n layers of two nodes, with 2 to the n paths through them. Once that
+// edge is full, every node is a dead end.
+fn maze(n: Int) -> Network<Int> {
+  var edges: List<Edge<Int>> = [edge(-1, 0, 1)]
+  for from in 0..2 * n {
+    next = from - from % 2 + 2
+    edges.extend([edge(from, next, 9), edge(from, next + 1, 9)])
+  }
+
+  Network.new(edges, [-1], [2 * n, 2 * n + 1])
+}
+
+// A solver that sends flow back and forth over the middle edge needs a path for each unit.
+fn seesaw(n: Int) -> Network<Int> {
+  Network.new([edge(0, 1, n), edge(1, 2, 1), edge(2, 3, n), edge(0, 2, n), edge(1, 3, n)], [0], [3])
+}
+
+// One item that gains just enough to pay for its n prerequisites.
+fn star(n: Int) -> List<Item<Int>> {
+  List.filled_by(n, name => Item { name, value: -1 })
+    + [Item { name: n, value: n + 1, needs: List.filled_by(n, at => n - 1 - at) }]
+}
+
+// Each step gains 1 and needs the next, and the last has the only cost. This takes n phases.
+fn staircase(n: Int) -> List<Item<Int>> {
+  List.filled_by(n, name => Item { name, value: 1, needs: [name + 1] })
+    + [Item { name: n, value: 1 - n }]
+}
+
+fn shuffled(take cut: Cut<Int>) -> Cut<Int> {
+  var rng = random.new(1)
+  rng.shuffle(edit cut.edges)
+  rng.shuffle(edit cut.nodes)
+  cut
+}
+
+test "each shape has the answer that it was built to have" {
+  expect path(100).solve().flow.value == 1
+  expect maze(100).solve().flow.value == 1
+  expect seesaw(100).solve().flow.value == 200
+  expect best_subset(star(100)).items.size == 101
+  expect best_subset(staircase(100)).value == 1
+
+  solution = hub(100).solve()
+  expect solution.flow.value == 150
+    and solution.cut.edges.size == 50
+    and solution.cut.nodes.size == 50
+  expect hub(100).check(solution.flow, shuffled(solution.cut)) succeeds
+}
