@@ -241,15 +241,12 @@ pub fn Network.solve<N: Ordered + Copy + Owned>(self) -> Solution<N> fails Solve
     fail SolveError.overflow
   }
 
-  spec marks = answer.cut
   flow = Flow { value: answer.value, amounts: answer.flows }
   cut = Cut {
     edges: positions_of(answer.cut.is_edge_cut),
     nodes: numbering.marked(@names, answer.cut.is_node_cut),
   }
 
-  prove @marks_of(cut) == marks
-  prove @is_certified(flow, cut)
   is_source_side = @confirm(flow, cut) catch _ { panic("the solver's own answer failed its check") }
   Solution { flow, cut, source_side: numbering.marked(@names, is_source_side) }
 }
@@ -283,7 +280,6 @@ fn Network.confirm<N: Ordered + Copy + Owned>(self, flow: Flow, cut: Cut<N>) -> 
   checker.check_flow(@graph, @names, flow.amounts, flow.value)
   var is_edge_cut = List.filled(@graph.edges.size, false)
   for step, edge in cut.edges {
-    invariant every other, is_cut in is_edge_cut { is_cut == cut.edges[..step].has(other) }
     invariant every done in 0..step { 0 <= cut.edges[done] < is_edge_cut.size }
 
     if not 0 <= edge < is_edge_cut.size { fail :unknown_edge(edge) }
@@ -460,7 +456,6 @@ fn number_items<N: Ordered + Copy + Owned>(items: [Item<N>]) -> NumberedItems<N>
   found = numbering.number(mentions_in(items)) else fail :unordered_item
   var values = List<Int?>.filled(found.names.size, none)
   for at, item in items {
-    invariant values.size == found.names.size
     invariant every done in 0..at { values[found.numbers[done]] == items[done].value }
     invariant found.numbers[..at].all_distinct(number => number)
     invariant every number, value in values {
@@ -491,12 +486,7 @@ fn mentions_in<N: Ordered + Copy + Owned>(items: [Item<N>]) -> List<N> {
   claim every name in result { is_mentioned(items, name) }
 
   var mentions = items.map(item => item.name)
-  for at, item in items {
-    invariant has_mentions(items, at, mentions)
-    invariant every name in mentions { is_mentioned(items, name) }
-
-    mentions.extend(item.needs)
-  }
+  for item in items { mentions.extend(item.needs) }
 
   mentions
 }
@@ -513,7 +503,6 @@ fn needs_of<N: Ordered + Owned>(
   var needs = List<closure.Need>()
   for at, item in items {
     invariant needs.size == needs_before(items, at)
-    invariant every need in needs { is_need_of(items, found.names, need) }
     invariant every done in 0..at {
       every name in items[done].needs { has_need(found.names, needs, items[done].name, name) }
     }
@@ -521,9 +510,6 @@ fn needs_of<N: Ordered + Owned>(
     for step, _ in item.needs {
       invariant needs.size == needs_before(items, at) + step
       invariant every need in needs { is_need_of(items, found.names, need) }
-      invariant every done in 0..at {
-        every name in items[done].needs { has_need(found.names, needs, items[done].name, name) }
-      }
 
       invariant every done in 0..step { has_need(found.names, needs, item.name, item.needs[done]) }
 

@@ -84,7 +84,6 @@ proof fn numbered_items_are_well_formed<N: Ordered + Owned>(
   claim is_well_formed(items)
 
   prove every name in listed.names { is_item(items, name) }
-  prove every item in items { not is_repeated(items, item.name) }
 }
 
 proof fn the_gains_are_the_same<N: Ordered + Owned>(items: [Item<N>], listed: NumberedItems<N>) {

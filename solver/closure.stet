@@ -74,7 +74,6 @@ fn confirms(problem: Problem, choice: Choice, payments: [Int]) -> Bool {
   var balances = problem.values.map(value => i128(value))
   for at, need in problem.needs {
     invariant every item, balance in balances { balance == balance_of(problem, payments, at, item) }
-    invariant every balance in balances { balance.abs() <= (at + 2) * Int.max_value() }
     invariant every done in 0..at { is_fair(problem.needs[done], payments[done], is_chosen) }
 
     payment = payments[at]

@@ -79,7 +79,6 @@ pub fn solve(roles: [Role], links: [Link], edit work: Work) -> Outcome? {
     invariant residual.links == links
       and residual.has_flow(roles)
       and residual.value(roles) == value
-    invariant phase.path.is_empty() and value >= 0
     invariant 0 <= phases <= roles.size and are_floors(floors, phases, residual, roles)
     invariant work.since(old work) <= phases * per_phase
     decreases roles.size - phases
@@ -103,10 +102,8 @@ pub fn solve(roles: [Role], links: [Link], edit work: Work) -> Outcome? {
   }
 
   // No path uses a link twice, so no link carries more than `value`.
-  prove every flow in residual.flows() { flow <= value } by { unfold residual.has_flow(roles) }
-  prove every at, arc in residual.backward_arcs { residual.arcs[arc].room == residual.flows()[at] }
+  prove every flow in residual.flows() { flow <= value }
   flows = residual.backward_arcs.map(arc => Int(residual.arcs[arc].room))
-  prove flows == residual.flows()
   outcome = Outcome { value, flows, is_reached: phase.levels.map(level => level >= 0) }
   proof with_no_exit_the_flow_is_maximum(outcome, phase.levels, residual, roles)
   outcome
@@ -318,26 +315,19 @@ fn Phase.send_blocking_flow(
   spec var paths = 0
   spec per_path = 6 * roles.size + 6
   spec budget = roles.size + 4 + 8 * unexplored(@levels, @cursors, residual.starts)
-  prove budget <= roles.size + 4 + 8 * roles.size * (residual.arcs.size + 1) by {
-    little_is_unexplored(@levels, @cursors, residual)
-  }
+  prove budget <= roles.size + 4 + 8 * roles.size * (residual.arcs.size + 1)
 
   // Any order gives a blocking flow. Farthest first was the quickest on the whole, in
   // test/large.stet.
   for at in reverse 0..@exits.size {
-    invariant @path.is_empty() and residual.has_layout_of(old residual) and residual.has_flow(roles)
     invariant sent >= 0 and residual.value(roles) == (old residual).value(roles) + sent
     invariant is_partway(distances, @levels, @cursors, residual)
-    invariant are_pending(@exits, at, at, distances, @levels, residual)
     invariant paths >= 0 and paths + open_ahead(distances, residual) <= residual.arcs.size
-    invariant work.since(old work) + 8 * unexplored(@levels, @cursors, residual.starts)
-      <= budget + paths * per_path + 12 * (@exits.size - at)
 
     work.step()
     @path.push(@exits[at])
     while @path.last() is some(newest) {
       invariant residual.has_layout_of(old residual) and residual.has_flow(roles)
-      invariant sent >= 0 and residual.value(roles) == (old residual).value(roles) + sent
       invariant is_partway(distances, @levels, @cursors, residual)
       invariant are_pending(
         @exits,
@@ -378,7 +368,6 @@ fn Phase.send_blocking_flow(
         proof sending_fills_an_arc(before, residual, distances, @levels, path, @path.size, amount)
         spec paths += 1
         prove work.since(old work) <= budget + paths * per_path + 12 * @exits.size
-        proof a_phase_is_short(roles.size, residual.arcs.size, paths)
         sent = try sent.checked_add(try Int.of(amount))
       } else if @next_arc_into(node, residual, edit work) is some(arc) {
         proof a_descent_goes_on(@path, arc, distances, @levels, residual)
@@ -393,7 +382,6 @@ fn Phase.send_blocking_flow(
     }
   }
 
-  proof a_phase_is_short(roles.size, residual.arcs.size, paths)
   sent
 }
 
@@ -487,14 +475,6 @@ inline fn Residual.send(edit self, arc: Size, amount: u64) {
   spec before = @flows()
   @arcs[arc].room -= amount
   @arcs[@arcs[arc].twin].room += amount
-  prove arc == @backward_arcs[link] or @arcs[arc].twin == @backward_arcs[link]
-  prove every other, backward in @backward_arcs {
-    if other != link { backward != arc and backward != @arcs[arc].twin }
-  }
-
-  prove every other, flow in @flows() {
-    flow == before[other] + if other == link { change } else { 0 }
-  }
 
   prove @flows() == before.with_item_at(link, before[link] + change)
   prove every node in 0..@starts.size - 1 {

@@ -59,7 +59,6 @@ fn split_limited_nodes(graph: Graph) -> Split {
   var roles = graph.nodes.map(node => node.role), outlets = List<Size>(), limits = List<Link>()
   for at, node in graph.nodes {
     invariant outlets.size == at and has_helpers(graph, roles, limits, outlets)
-    invariant limits.size == graph.nodes[..at].count(done => done.limit is not none)
     invariant every later in at..graph.nodes.size { roles[later] == graph.nodes[later].role }
 
     limit = node.limit else {

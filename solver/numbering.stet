@@ -69,10 +69,6 @@ pub fn marked<N: Ordered + Copy + Owned>(names: [N], marks: [Bool]) -> List<N> {
 
   var found = List<N>()
   for at, name in names {
-    invariant ascends(found)
-    invariant every earlier in found { names[..at].has(earlier) }
-    invariant every done in 0..at { found.has(names[done]) == marks[done] }
-
     if marks[at] { found.push(name) }
   }
 

@@ -205,7 +205,7 @@ pub proof fn an_equal_pair_is_optimal(graph: Graph, amounts: [Int], marks: Marks
   prove every other: Marks {
     if is_cut(graph, other) { value_of(graph, amounts) <= capacity_of(graph, other) }
   } by {
-    no_flow_exceeds_a_cut(graph, amounts, other)
+    no_flow_exceeds_a_cut(graph, amounts, other)  // It's the same fact, read the other way.
   }
 }
 
@@ -217,7 +217,6 @@ pub proof fn an_open_edge_leads_on(graph: Graph, marks: Marks, at: Int) {
   claim is_reached(graph, marks, graph.edges[at].to)
 
   edge = graph.edges[at]
-  unfold is_reached(graph, marks, edge.from)
   prove every path: Path {
     if leads_to(graph, marks, path.edges, edge.from) { is_reached(graph, marks, edge.to) }
   } by {
@@ -229,9 +228,6 @@ pub proof fn a_path_reaches_its_end(graph: Graph, marks: Marks, path: [Int], end
   require has_sizes(graph, marks), leads_to(graph, marks, path, end)
 
   claim is_reached(graph, marks, end)
-
-  witness = Path { edges: path }
-  prove leads_to(graph, marks, witness.edges, end)
 }
 
 // If a side has the sources, and no open edge leaves it, then nothing outside it is reached.

@@ -27,9 +27,6 @@ pub fn from_sources(graph: Graph, marks: Marks) -> Tree {
   spec var places = graph.nodes.map(_ => 0)
   for at, node in graph.nodes {
     invariant is_tree(graph, marks, arrivals, queue, places)
-    invariant every other, arrival in arrivals {
-      (arrival != :unreached) == (other < at and rules.is_open_source(graph, marks, other))
-    }
 
     if node.role == :source and not marks.is_node_cut[at] {
       arrivals[at] = :at_source
@@ -40,11 +37,11 @@ pub fn from_sources(graph: Graph, marks: Marks) -> Tree {
 
   var done = 0
   while done < queue.size {
-    invariant 0 <= done <= queue.size and is_tree(graph, marks, arrivals, queue, places)
     invariant every other, arrival in arrivals {
       if rules.is_open_source(graph, marks, other) { arrival != :unreached }
     }
 
+    // No open edge leads from a node that's done to one that hasn't been reached.
     invariant every at, edge in graph.edges {
       if rules.is_open(graph, marks, at)
           and arrivals[edge.from] != :unreached
@@ -63,9 +60,6 @@ pub fn from_sources(graph: Graph, marks: Marks) -> Tree {
         and queue[done] == node
         and is_tree(graph, marks, arrivals, queue, places)
       invariant if remaining is some(at) { is_exit(graph, marks, at, node) }
-      invariant every other, arrival in arrivals {
-        if rules.is_open_source(graph, marks, other) { arrival != :unreached }
-      }
 
       invariant every at, other in graph.edges {
         if rules.is_open(graph, marks, at)
@@ -106,7 +100,6 @@ pub fn from_sources(graph: Graph, marks: Marks) -> Tree {
     }
   }
 
-  proof pigeonhole_in_range(queue, node => node, 0, graph.nodes.size)
   Tree { arrivals, queue: proof_only(queue), places: proof_only(places) }
 }
 
@@ -160,8 +153,6 @@ proof fn the_tree_is_reached(
   if arrivals[node] is :by_edge(at) {
     the_tree_is_reached(graph, marks, arrivals, queue, places, graph.edges[at].from)
     rules.an_open_edge_leads_on(graph, marks, at)
-  } else {
-    rules.a_path_reaches_its_end(graph, marks, [], node)
   }
 }
 
@@ -181,13 +172,7 @@ fn exits_of(graph: Graph, marks: Marks) -> Exits {
   var first = List<Size?>.filled(graph.nodes.size, none)
   var next = List<Size?>.filled(graph.edges.size, none)
   for at, edge in reverse graph.edges {
-    invariant first.size == graph.nodes.size and next.size == graph.edges.size
     invariant every node in 0..first.size { is_first_exit(graph, marks, first[node], node, at) }
-    invariant every done in at..next.size {
-      if rules.is_open(graph, marks, done) {
-        is_first_exit(graph, marks, next[done], graph.edges[done].from, done + 1)
-      }
-    }
 
     if marks.is_edge_cut[at] or marks.is_node_cut[edge.to] { continue }
     next[at] = first[edge.from]
@@ -244,15 +229,10 @@ fn Tree.path_to(self, end: Size, graph: Graph, marks: ProofOnly<Marks>) -> List<
   var path = List<Int>(), node = end
   while @arrivals[node] is :by_edge(edge) {
     invariant node < @arrivals.size and @arrivals[node] != :unreached
-    invariant every at in path { rules.is_open(graph, marks, at) }
     invariant if path.is_empty() {
       node == end
     } else {
       graph.edges[path[0]].to == end and graph.edges[path[path.size - 1]].from == node
-    }
-
-    invariant every step in 1..path.size {
-      graph.edges[path[step]].to == graph.edges[path[step - 1]].from
     }
 
     decreases @places[node]

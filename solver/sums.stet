@@ -47,13 +47,6 @@ pub proof fn sum_renumbered(numbers: [Size], amounts: [Int], moved: [Int]) {
   sum_by_node(numbers, amounts, numbers.size, moved.map(_ => true))
   prove every at, number in numbers {
     total_at(numbers, amounts, numbers.size, number) == amounts[at]
-  } by {
-    sum_differs_at(
-      range_list(0, numbers.size),
-      at,
-      other => if numbers[other] == number { amounts[other] } else { 0 },
-      _ => 0,
-    )
   }
 
   prove every number in 0..moved.size {

@@ -86,8 +86,6 @@ proof fn a_cut_is_the_value_plus_slack(roles: [Role], links: [Link], flows: [Int
   prove value_of(roles, links, flows)
     == nodes.sum(node => if side[node] { sums.total_at(froms, flows, links.size, node) } else { 0 })
       - nodes.sum(node => if side[node] { sums.total_at(tos, flows, links.size, node) } else { 0 })
-  prove capacity_of(links, side)
-    == positions.sum(at => if leaves(links[at], side) { links[at].capacity } else { 0 })
   prove positions.sum(at => if leaves(links[at], side) { links[at].capacity } else { 0 })
       + positions.sum(at => if side[tos[at]] { flows[at] } else { 0 })
     == positions.sum(at => if side[froms[at]] { flows[at] } else { 0 })
@@ -107,7 +105,6 @@ proof fn only_a_filled_cut_equals_the_flow(
 
   a_cut_is_the_value_plus_slack(roles, links, flows, side)
   positions = range_list(0, links.size)
-  prove every at in 0..links.size { 0 <= slack(links[at], flows[at], side) }
   prove every at in 0..links.size {
     slack(links[at], flows[at], side)
       <= positions.sum(other => slack(links[other], flows[other], side))
@@ -119,7 +116,6 @@ proof fn a_large_flow_needs_wide_cuts(residual: Residual, roles: [Role]) {
 
   claim are_within(residual.links, roles.size) and is_too_wide(roles, residual.links)
 
-  unfold residual.has_flow(roles)
   prove every side: List<Bool> {
     if is_side(roles, side) { capacity_of(residual.links, side) > Int.max_value() }
   } by {
@@ -133,21 +129,6 @@ proof fn no_room_leaves_a_filled_cut(residual: Residual, side: [Bool]) {
 
   claim fills(residual.links, residual.flows(), side) == every at, arc in residual.arcs {
     if arc.room > 0 and side[residual.tail(at)] { side[arc.to] }
-  }
-
-  prove every at, link in residual.links {
-    residual.flows()[at] == residual.arcs[residual.backward_arcs[at]].room
-      and is_pair(residual.arcs, residual.backward_arcs[at], link)
-  }
-
-  if fills(residual.links, residual.flows(), side) {
-    prove every at, arc in residual.arcs {
-      if arc.room > 0 and side[residual.tail(at)] { side[arc.to] }
-    } by {
-      prove is_owned(residual.arcs, residual.backward_arcs, residual.owners, at)
-      prove slack(residual.links[residual.owners[at]], residual.flows()[residual.owners[at]], side)
-        == 0
-    }
   }
 }
 
@@ -189,10 +170,7 @@ proof fn with_no_exit_the_flow_is_maximum(
 
   claim outcome.is_right(roles, residual.links)
 
-  unfold residual.has_flow(roles)
   no_room_leaves_a_filled_cut(residual, outcome.is_reached)
-  prove every arc in 0..residual.arcs.size { not is_exit(levels, residual, arc) }
-  prove fills(residual.links, outcome.flows, outcome.is_reached)
   only_a_filled_cut_equals_the_flow(roles, residual.links, outcome.flows, outcome.is_reached)
   prove every side: List<Bool> {
     if is_side(roles, side) and capacity_of(residual.links, side) <= outcome.value {

@@ -128,8 +128,6 @@ proof fn a_descent_goes_on(
   require is_way_in(levels, residual, arc), levels[residual.arcs[arc].to] > 0
 
   claim descends(path + [arc], distances, levels, residual)
-
-  unfold descends(path, distances, levels, residual)
 }
 
 proof fn a_descent_turns_back(path: [Size], distances: [Int], levels: [Int], residual: Residual) {
@@ -142,8 +140,6 @@ proof fn a_descent_turns_back(path: [Size], distances: [Int], levels: [Int], res
       levels.with_item_at(residual.tail(path[path.size - 1]), unreached),
       residual,
     )
-
-  unfold descends(path, distances, levels, residual)
 }
 
 proof fn sending_leaves_a_descent(
@@ -161,7 +157,6 @@ proof fn sending_leaves_a_descent(
 
   claim kept == 0 or descends(path[..kept], distances, levels, after)
 
-  unfold descends(path, distances, levels, before)
   prove every arc in 0..after.arcs.size { after.tail(arc) == before.tail(arc) }
 }
 
@@ -192,7 +187,6 @@ proof fn sending_keeps_a_flow(
   claim after.has_flow(roles) and after.value(roles) == before.value(roles) + amount
 
   a_descent_is_a_path(path, distances, levels, before)
-  unfold before.has_flow(roles)
   prove after.value(roles) == before.value(roles) + amount by {
     sum_differs_at(
       range_list(0, roles.size),
@@ -237,7 +231,6 @@ proof fn sending_opens_no_way_up(
 
   claim is_partway(distances, levels, cursors, after)
 
-  a_descent_is_a_path(path, distances, levels, before)
   prove every at, arc in after.arcs {
     after.tail(at) == before.tail(at)
       and (arc.room <= before.arcs[at].room or is_ahead(distances, before, arc.twin))
@@ -262,7 +255,6 @@ proof fn sending_leaves_other_exits(
 
   claim are_pending(exits, at, at + 1, distances, levels, after)
 
-  a_descent_is_a_path(path, distances, levels, before)
   prove every other, arc in after.arcs {
     after.tail(other) == before.tail(other)
       and if distances[arc.to] == at_sink {

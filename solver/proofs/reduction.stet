@@ -59,7 +59,6 @@ proof fn a_closed_subset_is_a_cut(
   rest = links[problem.needs.size..]
   owners = rest.map(link => item_of(link))
   amounts = rest.map(link => if dinic.leaves(link, side) { Int(link.capacity) } else { 0 })
-  prove every at, link in rest { link == links[problem.needs.size + at] }
   sums.sum_by_node(owners, amounts, rest.size, is_in.map(_ => true))
   prove every item, value in problem.values {
     sums.total_at(owners, amounts, rest.size, item)
@@ -70,7 +69,6 @@ proof fn a_closed_subset_is_a_cut(
 
   prove amounts.sum()
     == range_list(0, is_in.size).sum(item => sums.total_at(owners, amounts, rest.size, item))
-  prove gains_of(problem) == range_list(0, is_in.size).sum(item => max(problem.values[item], 0))
   prove amounts.sum() == gains_of(problem) - worth_of(problem, is_in)
   prove links[..problem.needs.size].sum(link => if dinic.leaves(link, side) {
     link.capacity
@@ -92,8 +90,6 @@ proof fn the_empty_subset_is_a_narrow_cut(
   claim dinic.are_within(links, roles.size) and not dinic.is_too_wide(roles, links)
 
   a_closed_subset_is_a_cut(problem, roles, links, spots, problem.values.map(_ => false))
-  prove dinic.are_within(links, roles.size)
-  unfold dinic.is_too_wide(roles, links)
 }
 
 // What the needs' flows leave an item with is the room that's left on its own link.
@@ -125,10 +121,7 @@ proof fn a_balance_is_what_is_left(
   sums.total_with_one_more(tos, flows, needs, links.size, spots[item], item)
   prove sums.total_at(froms, flows, needs, item)
     == sums.total_at(problem.needs.map(need => need.item), flows[..needs], needs, item)
-  prove sums.total_at(tos, flows, needs, item)
-    == sums.total_at(problem.needs.map(need => need.prerequisite), flows[..needs], needs, item)
   prove dinic.net_outflow(links, flows, item) == 0
-  unfold dinic.net_outflow(links, flows, item)
 }
 
 proof fn a_right_outcome_is_the_best_choice(
@@ -146,8 +139,6 @@ proof fn a_right_outcome_is_the_best_choice(
   spec payments = outcome.flows[..problem.needs.size]
   claim is_paid_for(problem, choice, payments) and is_smallest(problem, choice)
 
-  prove every at, need in problem.needs { is_fair(need, payments[at], choice.is_chosen) }
-  prove outcome.is_reached == choice.is_chosen + [true, false]
   a_closed_subset_is_a_cut(problem, roles, links, spots, choice.is_chosen)
   prove every item, is_chosen in choice.is_chosen {
     if is_chosen {

@@ -72,10 +72,6 @@ proof fn Split.at_a_node(self, graph: Graph, node: Int) {
         at == @limit_link(graph, node)
       }
   }
-
-  prove every at in graph.edges.size..@links.size {
-    @links[at] == @links[graph.edges.size..][at - graph.edges.size]
-  }
 }
 
 // An edge's flow enters the node itself and leaves its outlet, with the limit's link in between.
@@ -121,23 +117,7 @@ proof fn a_node_keeps_its_rules(graph: Graph, split: Split, flows: [Int], node: 
     dinic.net_outflow(split.links, flows, node) == leaving - entering
   }
 
-  split.at_a_node(graph, node)
   flow_passes_through(graph, split, flows, node)
-  if graph.nodes[node].role == :source {
-    prove every at, edge in graph.edges {
-      if edge.to == node { flows[at] == 0 }
-    }
-
-    prove entering == 0
-  }
-
-  if graph.nodes[node].role == :sink {
-    prove every at, edge in graph.edges {
-      if edge.from == node { flows[at] == 0 }
-    }
-
-    prove leaving == 0
-  }
 }
 
 proof fn a_flow_on_links_is_a_flow_on_edges(graph: Graph, split: Split, flows: [Int]) {
@@ -172,12 +152,6 @@ proof fn a_flow_on_links_is_a_flow_on_edges(graph: Graph, split: Split, flows: [
     } else {
       0
     })
-
-  prove range_list(graph.nodes.size, split.roles.size).sum(node => if split.roles[node] == :source {
-    dinic.net_outflow(split.links, flows, node)
-  } else {
-    0
-  }) == 0
 }
 
 // The links that leave a side are some of the edges, and the limits of some of the nodes.
@@ -244,17 +218,8 @@ proof fn a_cut_has_a_side(graph: Graph, split: Split, marks: Marks) {
   claim every node, outlet in split.outlets { side[outlet] == rules.is_reached(graph, marks, node) }
   claim dinic.capacity_of(split.links, side) <= rules.capacity_of(graph, marks)
 
-  prove every node, outlet in split.outlets { side[outlet] == rules.is_reached(graph, marks, node) }
   prove every node in 0..graph.nodes.size {
     if graph.nodes[node].role == :source { side[node] }
-  } by {
-    if not marks.is_node_cut[node] { rules.a_path_reaches_its_end(graph, marks, [], node) }
-  }
-
-  prove every helper in graph.nodes.size..split.roles.size {
-    split.roles[helper] != :source and if split.roles[helper] == :sink { not side[helper] }
-  } by {
-    prove split.outlets[split.links[graph.edges.size..][helper - graph.nodes.size].from] == helper
   }
 
   prove every at in 0..graph.edges.size {
@@ -268,13 +233,6 @@ proof fn a_cut_has_a_side(graph: Graph, split: Split, marks: Marks) {
       .sum(at => if dinic.leaves(split.links[at], side) { split.links[at].capacity } else { 0 })
     <= range_list(0, graph.edges.size)
       .sum(at => if marks.is_edge_cut[at] { graph.edges[at].capacity else 0 } else { 0 })
-  prove range_list(0, graph.nodes.size).sum(at => if side[at] and not side[split.outlets[at]] {
-    graph.nodes[at].limit else 0
-  } else {
-    0
-  })
-    <= range_list(0, graph.nodes.size)
-      .sum(at => if marks.is_node_cut[at] { graph.nodes[at].limit else 0 } else { 0 })
 }
 
 proof fn wide_links_are_wide_cuts(graph: Graph, split: Split) {
@@ -282,7 +240,6 @@ proof fn wide_links_are_wide_cuts(graph: Graph, split: Split) {
 
   claim rules.is_too_wide(graph)
 
-  unfold dinic.is_too_wide(split.roles, split.links)
   prove every marks: Marks {
     if rules.is_cut(graph, marks) { rules.capacity_of(graph, marks) > Int.max_value() }
   } by {

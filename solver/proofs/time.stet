@@ -43,7 +43,6 @@ proof fn sending_fills_an_arc(
     arc => was_open[arc] and arc != path[full],
     arc => was_open[arc],
   )
-  prove open_ahead(distances, before) == arcs.count(arc => was_open[arc])
 }
 
 // The nodes that could still turn out to be dead ends, and the arcs that their cursors haven't
@@ -61,19 +60,6 @@ spec fn unexplored_at(levels: [Int], cursors: [Size], starts: [Size], node: Int)
   require cursors.size == starts.size, starts.size == levels.size + 1, 0 <= node < levels.size
 
   if levels[node] > 0 { 1 + max(starts[node + 1] - cursors[node], 0) } else { 0 }
-}
-
-proof fn little_is_unexplored(levels: [Int], cursors: [Size], residual: Residual) {
-  require cursors.size == residual.starts.size, residual.starts.size == levels.size + 1
-
-  claim unexplored(levels, cursors, residual.starts) <= levels.size * (residual.arcs.size + 1)
-
-  sum_bounds(
-    range_list(0, levels.size),
-    node => unexplored_at(levels, cursors, residual.starts, node),
-    0,
-    residual.arcs.size + 1,
-  )
 }
 
 proof fn a_cursor_explores(levels: [Int], cursors: [Size], starts: [Size], node: Int, to: Size) {
@@ -103,14 +89,6 @@ proof fn a_dead_end_is_explored(levels: [Int], cursors: [Size], starts: [Size], 
     other => unexplored_at(levels.with_item_at(node, unreached), cursors, starts, other),
     other => unexplored_at(levels, cursors, starts, other),
   )
-}
-
-// The steps for a phase's paths, its cursors and its exits add up to nodes times arcs.
-proof fn a_phase_is_short(nodes: Int, arcs: Int, paths: Int) {
-  require nodes >= 0, 0 <= paths <= arcs
-
-  claim paths * (6 * nodes + 6) + nodes + 4 + 8 * nodes * (arcs + 1) + 12 * arcs
-    <= 30 * (nodes + 1) * (arcs + 1)
 }
 
 // No node is nearer to the sources than its floor, since the floors start at 0 and no arc with room
@@ -175,8 +153,6 @@ proof fn exits_are_far(
   prove every exit in exits { distances[residual.tail(exit)] >= phases } by {
     no_node_is_below_its_floor(floors, phases, distances, residual, roles, residual.tail(exit))
   }
-
-  prove distances[residual.tail(exits[0])] >= phases
 }
 
 // A dead end is now at least one step further away, and a node that wasn't reached never will be.
@@ -207,6 +183,7 @@ proof fn a_phase_raises_the_floors(
 
   claim are_floors(floors_after(distances, levels), phases + 1, after, roles)
 
+  // Each node that still has room to a sink is a dead end, so its floor is above its old distance.
   prove every arc in 0..after.arcs.size {
     if is_exit(distances, after, arc) {
       levels[after.tail(arc)] == unreached and distances[after.tail(arc)] >= phases
