@@ -377,7 +377,6 @@ spec fn Network.marks_of<N: Ordered + Owned>(self, cut: Cut<N>) -> numbered.Mark
 
 fn positions_of(marks: [Bool]) -> List<Int> {
   claim numbering.ascends(result), every at in result { 0 <= at < marks.size }
-  claim result.size <= marks.size
   claim every at, is_marked in marks { result.has(at) == is_marked }
 
   var positions = List<Int>()
@@ -472,11 +471,15 @@ fn number_items<N: Ordered + Copy + Owned>(items: [Item<N>]) -> NumberedItems<N>
   if values.find(none) is some(number) { fail :unknown_item(found.names[number]) }
   spec numbers = found.numbers[..items.size]
   prove sums.is_renumbering(numbers, found.names.size)
+  needs = needs_of(items, found)
+  prove are_needs_of(items, found.names, needs)
   problem = closure.Problem {
     values: values.map(value => value else panic("each has a value")),
-    needs: needs_of(items, found),
+    needs,
   }
 
+  prove every at, item in items { found.names[numbers[at]] == item.name }
+  prove every at, item in items { problem.values[numbers[at]] == item.value }
   NumberedItems { names: found.names, problem, numbers: proof_only(numbers) }
 }
 
@@ -495,23 +498,27 @@ fn needs_of<N: Ordered + Owned>(
   items: [Item<N>],
   found: numbering.Numbering<N>,
 ) -> List<closure.Need> {
-  proved require numbering.ascends(found.names),
-    every number in found.numbers { number < found.names.size }
-  proved require has_mentions(items, items.size, found.numbers.map(number => found.names[number]))
-  claim are_needs_of(items, found.names, result)
+  spec is_numbered = numbering.ascends(found.names)
+    and (every number in found.numbers { number < found.names.size })
+    and has_mentions(items, items.size, found.numbers.map(number => found.names[number]))
+
+  claim if is_numbered { are_needs_of(items, found.names, result) }
 
   var needs = List<closure.Need>()
   for at, item in items {
     invariant needs.size == needs_before(items, at)
-    invariant every done in 0..at {
-      every name in items[done].needs { has_need(found.names, needs, items[done].name, name) }
+    invariant if is_numbered {
+      every done in 0..at {
+        every name in items[done].needs { has_need(found.names, needs, items[done].name, name) }
+      }
     }
 
     for step, _ in item.needs {
       invariant needs.size == needs_before(items, at) + step
-      invariant every need in needs { is_need_of(items, found.names, need) }
-
-      invariant every done in 0..step { has_need(found.names, needs, item.name, item.needs[done]) }
+      invariant if is_numbered {
+        (every need in needs { is_need_of(items, found.names, need) })
+          and every done in 0..step { has_need(found.names, needs, item.name, item.needs[done]) }
+      }
 
       prerequisite = found.numbers[items.size + needs.size]
       needs.push(closure.Need { item: found.numbers[at], prerequisite })

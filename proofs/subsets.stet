@@ -50,6 +50,8 @@ spec fn are_needs_of<N: Ordered + Owned>(
   names: [N],
   needs: [closure.Need],
 ) -> Bool {
+  opaque
+
   (every need in needs { is_need_of(items, names, need) }) and every item in items {
     every name in item.needs { has_need(names, needs, item.name, name) }
   }

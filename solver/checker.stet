@@ -35,7 +35,7 @@ Flaw<N: Owned + Shown> is Shown {
 // Confirms that `amounts` is a flow of this value. `names` is only for reporting a flaw.
 pub fn check_flow<N: Copy + Owned>(graph: Graph, names: [N], amounts: [Int], value: Int)
     fails Flaw<N> {
-  proved require names.size == graph.nodes.size
+  require names.size == graph.nodes.size
   claim succeeds == (rules.is_flow(graph, amounts) and rules.value_of(graph, amounts) == value)
   claim never panics
 

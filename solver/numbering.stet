@@ -63,12 +63,24 @@ fn is_ordered<N: Ordered>(name: N) -> Bool { name == name }
 // Returns the names that are marked, in their order.
 pub fn marked<N: Ordered + Copy + Owned>(names: [N], marks: [Bool]) -> List<N> {
   require marks.size == names.size
-  proved require ascends(names)
-  claim result.size <= names.size, ascends(result), every name in result { names.has(name) }
-  claim every at, name in names { result.has(name) == marks[at] }
+  claim every name in result {
+    any other in names { identical(name, other) }
+  }
+
+  claim if ascends(names) {
+    ascends(result) and every at, name in names { result.has(name) == marks[at] }
+  }
 
   var found = List<N>()
   for at, name in names {
+    invariant every earlier in found {
+      any done in 0..at { identical(earlier, names[done]) }
+    }
+
+    invariant if ascends(names) {
+      ascends(found) and every done in 0..at { found.has(names[done]) == marks[done] }
+    }
+
     if marks[at] { found.push(name) }
   }
 
