@@ -43,7 +43,7 @@ demo/main.stet also separates a picture's foreground from its background. Build 
 An edge goes one way, so give a two-way pipe an edge in each direction. Results refer to an edge by its position in your list, and list nodes and items in ascending order. A limit bounds both what enters a node and what leaves it, even at a source or a sink.
 
 ## Speed
-Making a network sorts its nodes once. Solving takes at worst nodes squared times edges, and usually far less. Checking takes linear time, plus a sort if the cut's nodes aren't in order. These times are from test/large.stet, on one core, and include making the network and checking the answer.
+Making a network sorts its nodes once. Solving takes at worst nodes squared times edges, and usually far less. A node's limit counts as an edge there, and so does each item and prerequisite. Checking takes linear time, plus a sort if the cut's nodes aren't in order. These times are from test/large.stet, on one core, and include making the network and checking the answer.
 
 | Problem | Size | Time |
 |-|-|-|
@@ -56,12 +56,21 @@ Making a network sorts its nodes once. Solving takes at worst nodes squared time
 The last shape is a bad one for Dinic's algorithm, and its time grows with the square of the chain's length.
 
 ## What's proved, checked and tested
-**Proved,** for Int nodes:
-- A network that `Network.new` returns has the edges, sources, sinks and limits that you gave it.
-- If `check` accepts a flow and a cut, then the flow is within every capacity and limit, it balances at every node that isn't a source or a sink, and its value is what the sources send. No path from a source to a sink avoids the cut, and the cut's capacity is the flow's value.
-- No other flow is then larger, and no other cut smaller. Here a cut is any set of edges and nodes that seals the sources into a side with no sink in it.
-- A subset that passes the check inside `best_subset` has all of its prerequisites and the value that's stated, and no other such subset is worth more. That's proved for numbered items. Turning your names into those numbers and back is only tested.
+**Proved,** for nodes and items that are Ints, F64s or Texts:
+- `Network.new` returns a network with the edges, sources, sinks and limits that you gave it, and no other node. It fails just when the table above says, and the failure names something that's at fault.
+- `check` accepts a flow and a cut if they're right, and only then. Right means that the flow is within every capacity and limit, it balances at every node that isn't a source or a sink, and its value is what the sources send. It also means that the cut is of the network's own edges and nodes, no path from a source to a sink avoids it, and its capacity is the flow's value. No other flow is then larger, and no other cut smaller.
+- `solve` returns such a pair, unless there's none. It fails with `:unbounded` only with a real path from a source to a sink on which nothing has a limit. It fails with `:overflow` only if the network has a cut, and no cut's capacity fits in an Int.
+- `source_side` is exactly the nodes that a source still reaches once the cut is removed. Any other minimum cut leaves the sources all of those nodes too.
+- `best_subset` returns a subset of your items that has all of its prerequisites and the value that's stated. No other such subset is worth more, and any that ties contains it. It fails just when the table says, and the failure names something that's at fault.
+- The cut's edges and nodes, `source_side` and a subset's items are in ascending order, with no repeats.
+- None of the four calls panics or runs forever, as long as there's enough memory.
+- The loops in the solver's phases make at most a constant times nodes squared times edges passes. The proof counts the calls of `work.step()`, which each of those loops makes, so it wouldn't see a new loop that left that out.
 
-**Checked on every call:** Dinic's algorithm itself isn't proved. `solve` and `best_subset` put each answer through those checks, and would panic rather than return one that failed.
+**Checked on every call, as well:** `solve` and `best_subset` still put each answer through a checker that shares no code with the solver. That's proved to pass, so it's a safeguard for other types of node, and for a change that's built without its proofs.
 
-**Only tested,** mostly against exhaustive search on small inputs: that the solver always finds an answer, that `check` accepts every right one, `source_side`, the choice among ties, the order of results, when each failure is reported, and other types of node. The bounds on time are argued in comments, and measured on the problems above.
+**Only tested:**
+- The time of everything outside the solver's phases, including that `check` is linear. test/growth.sh counts all the work of each call on a few shapes at two sizes, and fails if it grows too fast.
+- Which `Flaw` it is that `check` reports, and the failures' messages.
+- Other types of node. The tests use tuples too.
+
+The tests also compare answers with exhaustive search on small inputs, and with a textbook solver on networks of up to 40 nodes and 200 edges that have limits and several sources and sinks.
