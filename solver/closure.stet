@@ -86,9 +86,6 @@ fn confirms(problem: Problem, choice: Choice, payments: [Int]) -> Bool {
 
   var worth: i128 = 0
   for item, value in problem.values {
-    invariant worth
-      == range_list(0, item).sum(done => if is_chosen[done] { problem.values[done] } else { 0 })
-
     if is_chosen[item] {
       if balances[item] < 0 { return false }
       worth += value

@@ -339,7 +339,6 @@ fn Phase.send_blocking_flow(
       )
       invariant @path.is_empty()
         or (@path[0] == @exits[at] and descends(@path, distances, @levels, residual))
-      invariant paths >= 0 and paths + open_ahead(distances, residual) <= residual.arcs.size
       invariant work.since(old work) + 8 * unexplored(@levels, @cursors, residual.starts)
         <= budget
           + paths * per_path

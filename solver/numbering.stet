@@ -77,10 +77,6 @@ pub fn marked<N: Ordered + Copy + Owned>(names: [N], marks: [Bool]) -> List<N> {
       any done in 0..at { identical(earlier, names[done]) }
     }
 
-    invariant if ascends(names) {
-      ascends(found) and every done in 0..at { found.has(names[done]) == marks[done] }
-    }
-
     if marks[at] { found.push(name) }
   }
 

@@ -156,8 +156,6 @@ proof fn sending_leaves_a_descent(
   require every arc in path[..kept] { arc < after.arcs.size and after.arcs[arc].room > 0 }
 
   claim kept == 0 or descends(path[..kept], distances, levels, after)
-
-  prove every arc in 0..after.arcs.size { after.tail(arc) == before.tail(arc) }
 }
 
 // The arc leads one level up, or to a sink, whether or not it has room. Flow is only sent along

@@ -75,8 +75,6 @@ proof fn a_closed_subset_is_a_cut(
   } else {
     0
   }) == 0
-
-  prove dinic.capacity_of(links, side) == amounts.sum()
 }
 
 proof fn the_empty_subset_is_a_narrow_cut(

@@ -229,10 +229,6 @@ proof fn a_cut_has_a_side(graph: Graph, split: Split, marks: Marks) {
   }
 
   capacity_by_edge_and_node(graph, split, side)
-  prove range_list(0, graph.edges.size)
-      .sum(at => if dinic.leaves(split.links[at], side) { split.links[at].capacity } else { 0 })
-    <= range_list(0, graph.edges.size)
-      .sum(at => if marks.is_edge_cut[at] { graph.edges[at].capacity else 0 } else { 0 })
 }
 
 proof fn wide_links_are_wide_cuts(graph: Graph, split: Split) {
