@@ -11,15 +11,40 @@ cd "$folder/planner"
 stet add "$package" you/maxflow
 
 cat >src/main.stet <<'END'
-import you/maxflow { Item, best_subset }
+import you/maxflow { Edge, Item, Limit, Network, Subset, best_subset, is_best, is_smallest }
+
+// No proof in the package is about this type.
+data Place { zone: Text, height: F64 }
+
+Place is Ordered
 
 fn profit(projects: [Item<Int>]) -> Int {
   claim never panics
 
-  best_subset(projects).value
+  best_subset(projects).value catch _ { 0 }
 }
 
-fn main() { Console.print("{profit([])}") }
+fn choose(sites: [Item<Place>]) -> Subset<Place> {
+  claim if succeeds { is_best(sites, result) and is_smallest(sites, result) }
+  claim never panics
+  claim terminates
+
+  best_subset(sites)
+}
+
+fn supply(pipes: [Edge<Place>], wells: [Place], towns: [Place], limits: [Limit<Place>]) -> Int {
+  claim never panics
+  claim terminates
+
+  network = Network.new(pipes, wells, towns, limits)
+  solution = network.solve()
+  prove network.stands_for(pipes, wells, towns, limits)
+  prove network.is_certified(solution.flow, solution.cut)
+  network.check(solution.flow, solution.cut) catch _ { panic("a solution passes its check") }
+  solution.flow.value
+}
+
+fn main() { Console.print("{profit([])} {choose([]).value} {supply([], [], [], [])}") }
 END
 
 stet prove
