@@ -85,6 +85,9 @@ proof fn the_empty_subset_is_a_narrow_cut(
 ) {
   require is_reduction(problem, roles, links, spots), gains_of(problem) <= Int.max_value()
 
+  // `is_too_wide` only speaks of sides that fit in a List.
+  require roles.size <= Size.max_items()
+
   claim dinic.are_within(links, roles.size) and not dinic.is_too_wide(roles, links)
 
   a_closed_subset_is_a_cut(problem, roles, links, spots, problem.values.map(_ => false))
