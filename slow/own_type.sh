@@ -1,0 +1,36 @@
+#!/bin/sh
+# Proves that an importer can rely on all four calls, with a record of its own as the node. This
+# takes over a minute, so the gate leaves it out. Run it from the package's top after changing a
+# claim or a proof.
+
+sh test/importer.sh "$(cat <<'END'
+import you/maxflow { Edge, Item, Limit, Network, Subset, best_subset, is_best, is_smallest }
+
+// No proof in the package is about this type.
+data Place { zone: Text, height: F64 }
+
+Place is Ordered
+
+fn choose(sites: [Item<Place>]) -> Subset<Place> {
+  claim if succeeds { is_best(sites, result) and is_smallest(sites, result) }
+  claim never panics
+  claim terminates
+
+  best_subset(sites)
+}
+
+fn supply(pipes: [Edge<Place>], wells: [Place], towns: [Place], limits: [Limit<Place>]) -> Int {
+  claim never panics
+  claim terminates
+
+  network = Network.new(pipes, wells, towns, limits)
+  solution = network.solve()
+  prove network.stands_for(pipes, wells, towns, limits)
+  prove network.is_certified(solution.flow, solution.cut)
+  network.check(solution.flow, solution.cut) catch _ { panic("a solution passes its check") }
+  solution.flow.value
+}
+
+fn main() { Console.print("{choose([]).value} {supply([], [], [], [])}") }
+END
+)"
