@@ -1,6 +1,6 @@
 // Compares the package with the spec's own words, by trying every cut of a small network, and with
 // a textbook solver on larger ones.
-import maxflow { Cut, Edge, Flow, Limit, Network, unlimited }
+import maxflow { Cut, Edge, Flaw, Flow, Limit, Network, unlimited }
 import random
 
 const most = Int.max_value()
@@ -34,6 +34,17 @@ fn random_case(edit rng: random.Rng) -> Case {
 
 fn Case.network(self) -> Network<Int> { Network.new(@edges, @sources, @sinks, @limits) }
 
+// What enters a node, and what leaves it.
+fn Case.traffic(self, flow: Flow, node: Int) -> (i128, i128) {
+  var entering: i128 = 0, leaving: i128 = 0
+  for at, edge in @edges {
+    if edge.to == node { entering += flow.amounts[at] }
+    if edge.from == node { leaving += flow.amounts[at] }
+  }
+
+  (entering, leaving)
+}
+
 fn Case.is_flow(self, flow: Flow) -> Bool {
   var sent: i128 = 0
   for at, edge in @edges {
@@ -41,12 +52,7 @@ fn Case.is_flow(self, flow: Flow) -> Bool {
   }
 
   for node in @nodes {
-    var entering: i128 = 0, leaving: i128 = 0
-    for at, edge in @edges {
-      if edge.to == node { entering += flow.amounts[at] }
-      if edge.from == node { leaving += flow.amounts[at] }
-    }
-
+    (entering, leaving) = @traffic(flow, node)
     if @limits.any(limit => limit.node == node and max(entering, leaving) > limit.capacity) {
       return false
     }
@@ -161,6 +167,58 @@ test "the checker accepts exactly the valid flows and cuts of equal value" (seed
     }
 
     expect accepts(network, flow, solution.cut) == case.is_flow(flow)
+  }
+}
+
+fn Case.mentions(self, node: Int) -> Bool {
+  @edges.any(edge => edge.from == node or edge.to == node)
+    or @sources.has(node)
+    or @sinks.has(node)
+    or @limit_of(node) is not none
+}
+
+fn Case.has_flaw(self, flow: Flow, cut: Cut<Int>, flaw: Flaw<Int>) -> Bool {
+  match flaw {
+    :wrong_amount_count => flow.amounts.size != @edges.size
+    :outside_capacity(at) => not 0 <= flow.amounts[at] <= (@edges[at].capacity else most)
+    :over_limit(node) => {
+      (entering, leaving) = @traffic(flow, node)
+      @limit_of(node) is some(limit) and max(entering, leaving) > limit
+    }
+    :unbalanced(node) => {
+      (entering, leaving) = @traffic(flow, node)
+      entering != leaving and not @sources.has(node) and not @sinks.has(node)
+    }
+    :wrong_value => {
+      at_sources = @sources.map(node => @traffic(flow, node))
+      at_sources.sum(((entering, leaving)) => leaving - entering) != flow.value
+    }
+    :unknown_edge(at) => cut.edges.has(at) and not 0 <= at < @edges.size
+    :unknown_node(node) => cut.nodes.has(node) and not @mentions(node)
+    :not_separated => not @separates(cut)
+    :unequal_cut => @capacity(cut) != i128(flow.value)
+  }
+}
+
+test "the flaw that the checker reports is really there" (seed: u64) {
+  var rng = random.new(seed)
+  case = random_case(edit rng)
+  network = case.network()
+  solution = network.solve() catch _ { return }
+  for _ in 0..50 {
+    var flow = copy solution.flow, cut = copy solution.cut
+    for _ in 0..rng.between(1, 3) {
+      match rng.below(6) {
+        0 | 1 => flow.amounts[rng.below(case.edges.size)] = rng.between(-1, 5)
+        2 => flow.value = rng.between(-1, 5)
+        3 => cut.edges.push_unique(rng.between(-1, case.edges.size))
+        4 => cut.nodes.push_unique(case.nodes[rng.below(case.nodes.size)])
+        else => _ = cut.edges.pop()
+      }
+    }
+
+    if rng.chance(0.05) { flow.amounts.push(0) }
+    network.check(flow, cut) catch flaw { expect case.has_flaw(flow, cut, flaw) }
   }
 }
 
