@@ -38,6 +38,8 @@ done
 measure "checking a shuffled cut" $sorting \
   "network = hub(n); answer = network.solve(); cut = shuffled(answer.cut)" \
   "network.check(answer.flow, cut)"
+measure "finding an unbounded path" $linear "network = flood(n)" \
+  "network.solve().flow.value catch :unbounded(edges) { edges.size }"
 measure "solving with larger capacities" $same "network = seesaw(n)" "network.solve()"
 measure "choosing from a star" $sorting "items = star(n)" "best_subset(items)"
 measure "choosing from a staircase" $quadratic "items = staircase(n)" "best_subset(items)"

@@ -10,6 +10,11 @@ fn path(n: Int) -> Network<Int> {
   Network.new(List.filled_by(n, at => edge(n - at - 1, n - at, 1 + at)), [0], [n])
 }
 
+// One path with no limit at all.
+fn flood(n: Int) -> Network<Int> {
+  Network.new(List.filled_by(n, at => edge(at, at + 1, unlimited)), [0], [n])
+}
+
 // n routes that meet at a hub and part again. Half are cut at a node, and the rest at an edge.
 fn hub(n: Int) -> Network<Int> {
   var edges = List<Edge<Int>>(), limits = List<Limit<Int>>()
@@ -59,6 +64,7 @@ fn shuffled(take cut: Cut<Int>) -> Cut<Int> {
 
 test "each shape has the answer that it was built to have" {
   expect path(100).solve().flow.value == 1
+  expect flood(100).solve() fails :unbounded(_)
   expect maze(100).solve().flow.value == 1
   expect seesaw(100).solve().flow.value == 200
   expect best_subset(star(100)).items.size == 101
