@@ -1,5 +1,5 @@
 # maxflow
-How much can pass through a network, and where is the bottleneck? This Stet package answers both with Dinic's algorithm, and returns a flow and a cut of equal value, which prove each other optimal. It also finds the most valuable subset of items that has all of its own prerequisites. Nodes and items are values of any ordered type, such as texts, numbers, tuples or your own records.
+How much can pass through a network, and where is the bottleneck? This Stet package answers both with Dinic's algorithm, and returns a flow and a cut of equal value, which prove each other optimal. It also finds the most valuable subset of items that has all of its own prerequisites. Nodes and items are values of any ordered type, such as texts, numbers, tuples or your own records that say `is Ordered`.
 
 Add it with `stet add DIR you/maxflow`, where DIR is this folder. Then:
 
@@ -40,7 +40,10 @@ demo/main.stet also separates a picture's foreground from its background. Build 
 | `network.check(flow, cut)` | Confirms that a flow and a cut from anywhere prove each other optimal. | They don't. The failure says what's wrong. |
 | `best_subset(items)` | Returns the best subset and its value. Of those that tie, it's the smallest. | A name is repeated or has a NaN, a prerequisite isn't an item, or the sum of the gains doesn't fit in an Int. |
 
-An edge goes one way, so give a two-way pipe an edge in each direction. Results refer to an edge by its position in your list, and list nodes and items in ascending order. A limit bounds both what enters a node and what leaves it, even at a source or a sink.
+Results refer to an edge by its position in your list, and list nodes and items in ascending order. Three things may surprise you:
+- An edge goes one way, so give a two-way pipe an edge in each direction. Both may then carry something, and the pipe's real flow is their difference.
+- A limit bounds all that enters a node and all that leaves it, even at a source or a sink. So a limit on a town also holds back the water that passes through it to the next. To limit only what the town uses, make a separate node the sink, and join the town to it by an edge of that capacity. The same goes for a well.
+- The cut can have an edge or a node of capacity 0 that leads to no sink, and so isn't a bottleneck.
 
 ## Speed
 Making a network sorts its nodes once. Solving takes at worst nodes squared times edges, and usually far less. A node's limit counts as an edge there, and so does each item and prerequisite. Checking takes linear time, plus a sort if the cut's nodes aren't in order. These times are from test/large.stet, on one core, and include making the network and checking the answer.
@@ -68,11 +71,13 @@ Some shapes are bad ones for Dinic's algorithm. The time for that last chain gro
 - None of the four calls panics or runs forever, as long as there's enough memory.
 - The loops in the solver's phases make at most a constant times nodes squared times edges passes. The proof counts the calls of `work.step()`, which each of those loops makes, so it wouldn't see a new loop that left that out.
 
-**Checked on every call, as well:** `solve` and `best_subset` still put each answer through a checker that shares no code with the solver. That's proved to pass, so it's a safeguard for other types of node, and for a change that's built without its proofs.
+**Checked on every call, as well:** `solve` and `best_subset` still put each answer through a checker that shares no code with the solver. That's proved to pass, so it's a safeguard for a change to the solver that's built without its proofs. It works on numbered nodes, so it wouldn't notice a mistake in numbering yours.
 
 **Only tested:**
 - The time of everything outside the solver's phases, including that `check` is linear. test/growth.sh counts all the work of each call on a few shapes at two sizes, and fails if it grows too fast.
-- Which `Flaw` it is that `check` reports, and the failures' messages.
-- Other types of node. The tests use tuples too.
+- That the `Flaw` which `check` reports is really there, and the failures' messages.
+- Other types of node. The tests use tuples too, and your own program can prove the main rules for its type, as below.
 
 The tests also compare answers with exhaustive search on small inputs, and with a textbook solver on networks of up to 40 nodes and 200 edges that have limits and several sources and sinks.
+
+**In your own proofs,** you can rely on the package's claims, and Stet then proves them again for your type of node. slow/own_type.sh does that for a record, in about a minute. To rule out a panic, put `claim never panics` on your function that makes the calls. Stet refuses them under `must not panic`, which doesn't use the package's claims, but accepts them under `must only panic explicitly`.
