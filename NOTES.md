@@ -3,7 +3,7 @@
 ## Open questions
 - **May a node be both a source and a sink?** The spec doesn't say. It's refused, since no edge could cut such a node from itself.
 - **What does a limit on a source or a sink mean?** The spec doesn't say. It bounds all that passes through the node, which can then be in the cut. So if a wide main runs through a town with a limit of 5 to one with a limit of 20, the flow is 5. If a limit there meant a demand or a yield, it would be 25.
-- **Must it be Dinic's algorithm?** The spec says so, and it is. But a photo of a million pixels that's marked with two strokes takes over a minute, and long chains take time that grows with their square (README.md, Speed). Push-relabel is far quicker on that photo, but would need a new solver and new proofs.
+- **Must it be Dinic's algorithm?** The spec says so, and it is. But a photo of a million pixels that's marked with two strokes takes a minute or more, and long chains take time that grows with their square (README.md, Speed). Push-relabel is far quicker on that photo, but would need a new solver and new proofs.
 - **Should `best_subset` answer whenever its answer fits in an Int?** It fails with `:overflow` if the sum of all the gains doesn't fit. So an item that's given the largest Int, to force it in, is refused if any other item has a gain, even when its costs would bring the answer back in range. Answering would need wider flows.
 - **Should the cut leave out what it doesn't need?** It has every edge and node of capacity 0 on the border of the source side, even one that leads to no sink. Leaving those out would give a shorter list of bottlenecks, and a larger source side.
 - **Should flow that goes round in a circle be removed?** It isn't, so both edges of a two-way pipe may carry something. The flow is still valid and maximum.

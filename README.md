@@ -56,9 +56,9 @@ Making a network sorts its nodes once. Solving takes at worst nodes squared time
 | An open-pit mine | 510,000 items, 2,500,000 prerequisites | 5 s |
 | One chain of prerequisites, each with a gain | 10,000 items | 1.5 s |
 
-Some shapes are bad ones for Dinic's algorithm. The time for that last chain grows with the square of its length. slow/bad_shapes.stet has two more:
-- One long main with a tap at each junction grows in the same way. With 40,000 taps it takes about 15 s.
-- A photo in which only two strokes are marked as foreground and background takes about a minute and a half for 1,000,000 pixels, and under 2 s for 100,000. In the table's photo, every pixel has its own edge to the source or the sink.
+Some shapes are bad ones for Dinic's algorithm. The time for that last chain grows with the square of its length. slow/bad_shapes.stet has more:
+- One long main with a tap at each junction grows in the same way, and so does one gain that needs a chain of costs. With 40,000 taps or costs, each takes about 15 s.
+- A photo in which only two strokes are marked as foreground and background takes a minute or more for 1,000,000 pixels, and under 2 s for 100,000. In the table's photo, every pixel has its own edge to the source or the sink.
 
 ## What's proved, checked and tested
 **Proved,** for nodes and items that are Ints, F64s or Texts:

@@ -1,7 +1,7 @@
-// Times two kinds of network that a user could well have, and that Dinic's algorithm is slow on.
+// Times three kinds of problem that a user could well have, and that Dinic's algorithm is slow on.
 //
 //     stet build slow/bad_shapes.stet -o tmp/bad_shapes && tmp/bad_shapes
-import maxflow { Edge, Network }
+import maxflow { Edge, Item, Network, best_subset }
 import random
 
 data WrongValue { title: Text, value: Int }
@@ -59,7 +59,18 @@ fn street(taps: Int) -> List<Edge<Int>> {
   edges
 }
 
+// One gain at the top of a chain of costs. It's the street again, as a choice of items.
+fn ladder(rungs: Int) -> List<Item<Int>> {
+  List.filled_by(rungs, name => Item { name, value: -1, needs: [name + 1] })
+    + [Item { name: rungs, value: 0 }, Item { name: -1, value: rungs + 1, needs: [0] }]
+}
+
 fn main() {
+  start = Clock.monotonic()
+  value = best_subset(ladder(40_000)).value
+  Log.line("ladder: solved in {Clock.monotonic() - start}")
+  if value != 1 { fail WrongValue { title: "ladder", value } }
+
   solve("street", street(40_000), [0], [-1], 120_000)
   solve("marked photo", disc(1000), stroke(500_500), stroke(0), 2656)
 }
