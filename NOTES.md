@@ -1,13 +1,7 @@
 # Notes
 
 ## Open questions
-- **May a node be both a source and a sink?** The spec doesn't say. It's refused, since no edge could cut such a node from itself.
-- **What does a limit on a source or a sink mean?** The spec doesn't say. It bounds all that passes through the node, which can then be in the cut. So if a wide main runs through a town with a limit of 5 to one with a limit of 20, the flow is 5. If a limit there meant a demand or a yield, it would be 25.
-- **Must it be Dinic's algorithm?** The spec says so, and it is. But a photo of a million pixels that's marked with two strokes takes a minute or more, and long chains take time that grows with their square (README.md, Speed). Push-relabel is far quicker on that photo, but would need a new solver and new proofs.
-- **Should `best_subset` answer whenever its answer fits in an Int?** It fails with `:overflow` if the sum of all the gains doesn't fit. So an item that's given the largest Int, to force it in, is refused if any other item has a gain, even when its costs would bring the answer back in range. Answering would need wider flows.
-- **Should the cut leave out what it doesn't need?** It has every edge and node of capacity 0 on the border of the source side, even one that leads to no sink. Leaving those out would give a shorter list of bottlenecks, and a larger source side.
-- **Should flow that goes round in a circle be removed?** It isn't, so both edges of a two-way pipe may carry something. The flow is still valid and maximum.
-- **Must `check` be linear for a cut in any order?** It's linear if the cut's nodes ascend, as those from `solve` do, and otherwise sorts them. Avoiding that would need nodes that can be hashed, which floats can't.
+None.
 
 ## Rules that must always hold
 1. No edge carries more than its capacity, and no node more than its limit.
@@ -17,6 +11,8 @@
 5. The chosen subset has all of its own prerequisites, and no other such subset is worth more.
 6. Results speak only of my own nodes and edges, and never of a helper.
 7. I get an exact answer in at worst nodes squared times edges, or am told that it's too large or unbounded. I never get a wrapped or clamped number.
+8. After any run of batches, the value, the cut and the source side are exactly those that I'd get by building the changed network and solving it afresh, and the checker accepts the flow with that cut.
+9. A batch that fails, for any reason, changes nothing. I still have the network and the answer from before it, and can go on from them.
 
 ## Other rules
 - If a node has several limits, the smallest applies.
@@ -25,3 +21,10 @@
 - The cut includes edges and nodes of capacity 0, as it does any others, so removing it really separates.
 - `check` takes a cut's edges and nodes in any order, and counts a repeat once. It allows flow into a source or out of a sink, and takes the value to be what leaves the sources less what enters them.
 - Items may need themselves or each other. Those in a cycle are chosen together or not at all.
+- Flow that goes round in a circle isn't removed.
+- Nothing flows into a source or out of a sink, in any answer.
+- A batch's changes apply in order. A later one overrides an earlier one, and may refer to an edge that the batch has already added.
+- If the last flow, with 0 on new edges, is still valid and maximum after a batch, and none of it enters a source or leaves a sink, every edge keeps its amount.
+- A batch is refused at its first bad change, even one that's overridden. If that change has two faults, a missing edge is reported before a negative number, and that before a NaN.
+- Whether a flow is unbounded or too large depends only on the network after the whole batch.
+- A batch's time and memory don't grow with the number of earlier batches. So a node that's left with no edge, role or limit is no longer in the network, just as if it were built afresh. If it was on the source side, it's listed as having left.
