@@ -6,7 +6,7 @@
 
 pub module
 
-part proofs/subsets
+part changes, proofs/subsets
 
 import ./solver/checker
 import ./solver/closure

@@ -117,3 +117,20 @@ pub fn marks_for<N: Ordered + Copy + Owned>(names: [N], wanted: [N]) -> List<Boo
 
   marks
 }
+
+// Finds one of `names`, which ascend.
+pub fn number_of<N: Ordered>(names: [N], name: N) -> Size {
+  names.partition_point(other => other < name)
+}
+
+// Returns the names that aren't among the others, in linear time. Both lists ascend.
+pub fn difference<N: Ordered + Copy + Owned>(names: [N], others: [N]) -> List<N> {
+  var found = List<N>(), at: Size = 0
+  for name in names {
+    while at < others.size and others[at] < name { at += 1 }
+
+    if at == others.size or others[at] != name { found.push(name) }
+  }
+
+  found
+}

@@ -1,4 +1,4 @@
-import maxflow { Flaw, NetworkError, SolveError, SubsetError }
+import maxflow { ChangeError, Flaw, NetworkError, SolveError, SubsetError }
 
 test "a failure's message names what's at fault" {
   expect "{NetworkError<Text>.negative_capacity(3)}" == "edge 3 has a negative capacity"
@@ -6,4 +6,7 @@ test "a failure's message names what's at fault" {
   expect "{SolveError.unbounded([2, 0])}" == "nothing limits the flow along edges [2, 0]"
   expect "{Flaw<Text>.unbalanced("pump")}" == "what enters pump isn't what leaves it"
   expect "{SubsetError<Text>.unknown_item("brige")}" == "brige is needed, but isn't an item"
+
+  refusal = ChangeError { position: 1, mistake: :unknown_edge }
+  expect "{refusal}" == "change 1 names no edge"
 }
