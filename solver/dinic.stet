@@ -70,43 +70,87 @@ pub fn solve(roles: [Role], links: [Link], edit work: Work) -> Outcome? {
   claim never panics
   claim terminates
 
-  var residual = residual_of(roles.size, links), phase = Phase {}, value = 0
+  var residual = residual_of(roles.size, links)
   proof nothing_is_a_flow(roles, residual)
+  maximum = try residual.maximize(roles, 0, edit work)
+
+  // No path uses a link twice, so no link carries more than the value.
+  prove every flow in residual.flows() { flow <= maximum.value }
+  residual.outcome(maximum)
+}
+
+// Does the same, but starts from a valid flow, which it leaves as it is if that's a maximum.
+pub fn solve_from(roles: [Role], links: [Link], start: [Int], edit work: Work) -> Outcome? {
+  value = try sent_by_sources(roles, links, start)
+  var residual = residual_of(roles.size, links)
+  residual.load(start)
+  maximum = try residual.maximize(roles, value, edit work)
+
+  // What `start` sends round in a circle can take an unlimited link past the largest Int, although
+  // the value fits. A flow that's built up from nothing never does that.
+  if residual.backward_arcs.any(arc => residual.arcs[arc].room > u64(Int.max_value())) {
+    return solve(roles, links, edit work)
+  }
+
+  residual.outcome(maximum)
+}
+
+// Returns a flow's value, or none if that doesn't fit in an Int.
+fn sent_by_sources(roles: [Role], links: [Link], flows: [Int]) -> Int? {
+  var sent = 0
+  for at, link in links {
+    if roles[link.from] == :source { sent = try sent.checked_add(flows[at]) }
+  }
+
+  sent
+}
+
+// Puts a flow on links that are empty.
+fn Residual.load(edit self, flows: [Int]) {
+  for at, flow in flows {
+    if flow > 0 { @send(@arcs[@backward_arcs[at]].twin, u64(flow)) }
+  }
+}
+
+// The value of a maximum flow, and the levels from the search that found no way to add to it.
+type Maximum { value: Int, levels: List<Int> }
+
+fn Residual.outcome(self, maximum: Maximum) -> Outcome {
+  flows = @backward_arcs.map(arc => Int(@arcs[arc].room))
+  Outcome { value: maximum.value, flows, is_reached: maximum.levels.map(level => level >= 0) }
+}
+
+// Adds to the flow, phase by phase, until it's a maximum. Returns none if its value passes the
+// largest Int.
+fn Residual.maximize(edit self, roles: [Role], first_value: Int, edit work: Work) -> Maximum? {
+  var phase = Phase {}, value = first_value
+  spec links = @links
   spec per_phase = 68 * (roles.size + 1) * (links.size + 1)
   spec var phases = 0
   spec var floors = roles.map(_ => 0)
   loop {
-    invariant residual.links == links
-      and residual.has_flow(roles)
-      and residual.value(roles) == value
-    invariant 0 <= phases <= roles.size and are_floors(floors, phases, residual, roles)
+    invariant @links == links and @has_flow(roles) and @value(roles) == value
+    invariant 0 <= phases <= roles.size and are_floors(floors, phases, self, roles)
     invariant work.since(old work) <= phases * per_phase
     decreases roles.size - phases
 
     work.step()
-    phase.find_levels(residual, roles, edit work)
+    phase.find_levels(self, roles, edit work)
     if phase.exits.is_empty() { break }
     spec distances = phase.levels
     spec exits = phase.exits
-    spec before = residual
-    proof exits_are_far(floors, phases, distances, exits, residual, roles)
-    sent = phase.send_blocking_flow(edit residual, proof_only(roles), edit work)
-    proof if residual.value(roles) > Int.max_value() {
-      a_large_flow_needs_wide_cuts(residual, roles)
-    }
+    spec before = self
+    proof exits_are_far(floors, phases, distances, exits, self, roles)
+    sent = phase.send_blocking_flow(edit self, proof_only(roles), edit work)
+    proof if @value(roles) > Int.max_value() { a_large_flow_needs_wide_cuts(self, roles) }
 
     value = try value.checked_add(try sent)
-    proof a_phase_raises_the_floors(phases, distances, phase.levels, exits, before, residual, roles)
+    proof a_phase_raises_the_floors(phases, distances, phase.levels, exits, before, self, roles)
     spec floors = floors_after(distances, phase.levels)
     spec phases += 1
   }
 
-  // No path uses a link twice, so no link carries more than `value`.
-  prove every flow in residual.flows() { flow <= value }
-  flows = residual.backward_arcs.map(arc => Int(residual.arcs[arc].room))
-  outcome = Outcome { value, flows, is_reached: phase.levels.map(level => level >= 0) }
-  proof with_no_exit_the_flow_is_maximum(outcome, phase.levels, residual, roles)
-  outcome
+  Maximum { value, levels: phase.levels }
 }
 
 fn residual_of(node_count: Size, links: [Link]) -> Residual {
