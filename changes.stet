@@ -1,4 +1,4 @@
-// Changes a solved network, and solves it again.
+// Changes a solved network, and solves it again from its last flow.
 part of maxflow
 
 // `inner` is neither a source nor a sink.
@@ -51,7 +51,9 @@ pub fn Solved.new<N: Ordered + Copy + Owned>(take network: Network<N>) -> Solved
 pub fn Solved.after<N: Ordered + Copy + Owned>(self, batch: [Change<N>]) -> Solved<N>
     fails ChangeError | SolveError {
   network = @network.changed(batch)
-  solution = network.solve()
+  var amounts = copy @solution.flow.amounts, work = Work.new()
+  amounts.grow_to(network.graph.edges.size, 0)
+  solution = network.solution_of(flows.solve_from(network.graph, amounts, edit work))
   joined = numbering.difference(solution.source_side, @solution.source_side)
   left = numbering.difference(@solution.source_side, solution.source_side)
   Solved { network, solution, joined, left }

@@ -236,7 +236,13 @@ pub fn Network.solve<N: Ordered + Copy + Owned>(self) -> Solution<N> fails Solve
   }
 
   var work = Work.new()
-  answer = flows.solve(@graph, edit work) else {
+  @solution_of(flows.solve(@graph, edit work))
+}
+
+// Checks the solver's answer and puts it in the user's terms, or says why there's none.
+fn Network.solution_of<N: Ordered + Copy + Owned>(self, take found: numbered.Answer?) -> Solution<N>
+    fails SolveError {
+  answer = found else {
     if search.unlimited_path(@graph) is some(path) { fail SolveError.unbounded(path) }
     fail SolveError.overflow
   }

@@ -4,6 +4,7 @@ part proofs/split
 import ./counting { Work }
 import ./dinic { Link }
 import ./numbered { Answer, Graph, Marks }
+import ./repair
 import ./rules
 import ./sums
 
@@ -22,6 +23,34 @@ pub fn solve(graph: Graph, edit work: Work) -> Answer? {
     return none
   }
 
+  answer_of(graph, split, outcome)
+}
+
+// Does the same, but starts from what the edges carried before the graph was changed.
+pub fn solve_from(graph: Graph, amounts: [Int], edit work: Work) -> Answer? {
+  split = split_limited_nodes(graph)
+
+  // If more than the largest Int would have to be taken back, it starts from nothing instead.
+  start = repair.mend(split.roles, split.links, split.flows_for(amounts), edit work)
+    else return solve(graph, edit work)
+  outcome = dinic.solve_from(split.roles, split.links, start, edit work) else {
+    proof wide_links_are_wide_cuts(graph, split)
+    return none
+  }
+
+  answer_of(graph, split, outcome)
+}
+
+// The edges' amounts, and then one for each limit's link. That's what enters its node or what
+// leaves it, whichever is more.
+fn Split.flows_for(self, amounts: [Int]) -> List<Int> {
+  outflows = repair.net_outflows(@roles.size, @links[..amounts.size], amounts)
+  amounts + @links[amounts.size..].map(link => {
+    Int(min(max(-outflows[link.from], outflows[link.to]), i128(link.capacity)))
+  })
+}
+
+fn answer_of(graph: Graph, split: Split, outcome: dinic.Outcome) -> Answer {
   is_reached = outcome.is_reached
   cut = Marks {
     is_edge_cut: split.links[..graph.edges.size].map(link => {

@@ -39,7 +39,7 @@ test "a pump is enlarged, and then a main is narrowed" {
 test "a batch can set the capacity of an edge that it added, to a new node" {
   added = mains()
     .after([:add_edge(pipe("pump", "farm", 10)), :set_role("farm", :sink), :set_capacity(3, 30)])
-  expect added.solution.flow.value == 65
+  expect added.solution.flow == Flow { value: 65, amounts: [50, 50, 15, 0] }
   expect added.solution.cut == Cut { edges: [2], nodes: ["pump"] }
 
   lifted = added.after([:set_limit("pump", unlimited)])
@@ -148,4 +148,25 @@ test "a node that's left with no edge, role or limit is forgotten" {
     edges: [],
     nodes: ["spring"],
   }) fails :unknown_node("spring")
+}
+
+test "flow is only rerouted when it has to be" {
+  start = Solved.new(Network.new([pipe("s", "a", 5), pipe("a", "t", 5)], ["s"], ["t"]))
+  bypassed = start.after([:add_edge(pipe("a", "b", 5)), :add_edge(pipe("b", "t", 5))])
+  closed = bypassed.after([:set_capacity(1, 0)])
+  reopened = closed.after([:set_capacity(1, 5)])
+  expect bypassed.solution.flow == Flow { value: 5, amounts: [5, 5, 0, 0] }
+  expect closed.solution.flow == Flow { value: 5, amounts: [5, 0, 5, 5] }
+  expect reopened.solution.flow == closed.solution.flow
+  for solved in [bypassed, closed, reopened] {
+    expect solved.solution.cut == Cut { edges: [0], nodes: [] }
+  }
+}
+
+test "a batch can take back more than the largest Int" {
+  chain = List.filled_by(7, at => Edge { from: at, to: at + 1, capacity: most })
+  start = Solved.new(Network.new(chain, [0], [7]))
+  solution = start.after([:set_capacity(1, 3), :set_capacity(3, 2), :set_capacity(5, 4)]).solution
+  expect solution.flow == Flow { value: 2, amounts: List.filled(7, 2) }
+    and solution.cut.edges == [3]
 }
