@@ -5,7 +5,7 @@ import random
 
 const most = Int.max_value()
 
-data Case {
+pub data Case {
   nodes: List<Int>,
   edges: List<Edge<Int>>,
   sources: List<Int>,
@@ -14,7 +14,7 @@ data Case {
 }
 
 // A quarter of the cases have capacities that are large enough to overflow.
-fn random_case(edit rng: random.Rng) -> Case {
+pub fn random_case(edit rng: random.Rng) -> Case {
   var nodes: List<Int> = [-7, 0, 1, 5, 40]
   rng.shuffle(edit nodes)
   sizes = if rng.chance(0.25) { [0, 1, most / 2, most - 1, most] } else { [0, 1, 2, 3, 5] }
@@ -32,7 +32,7 @@ fn random_case(edit rng: random.Rng) -> Case {
   }
 }
 
-fn Case.network(self) -> Network<Int> { Network.new(@edges, @sources, @sinks, @limits) }
+pub fn Case.network(self) -> Network<Int> { Network.new(@edges, @sources, @sinks, @limits) }
 
 // What enters a node, and what leaves it.
 fn Case.traffic(self, flow: Flow, node: Int) -> (i128, i128) {
@@ -45,7 +45,7 @@ fn Case.traffic(self, flow: Flow, node: Int) -> (i128, i128) {
   (entering, leaving)
 }
 
-fn Case.is_flow(self, flow: Flow) -> Bool {
+pub fn Case.is_flow(self, flow: Flow) -> Bool {
   var sent: i128 = 0
   for at, edge in @edges {
     if not 0 <= flow.amounts[at] <= (edge.capacity else most) { return false }
@@ -170,7 +170,7 @@ test "the checker accepts exactly the valid flows and cuts of equal value" (seed
   }
 }
 
-fn Case.mentions(self, node: Int) -> Bool {
+pub fn Case.mentions(self, node: Int) -> Bool {
   @edges.any(edge => edge.from == node or edge.to == node)
     or @sources.has(node)
     or @sinks.has(node)
@@ -225,7 +225,7 @@ test "the flaw that the checker reports is really there" (seed: u64) {
 // Up to 40 nodes and 200 edges. Most edges join nodes that are close in the list, and the sources
 // and the sinks are in its two halves, so that paths are long and of many lengths. A node may have
 // several limits.
-fn larger_case(edit rng: random.Rng) -> Case {
+pub fn larger_case(edit rng: random.Rng) -> Case {
   count = rng.between(10, 40)
   var nodes = List.filled_by(count, at => 3 * at - 50)
   rng.shuffle(edit nodes)
