@@ -62,10 +62,10 @@ pub fn Solved.after<N: Ordered + Copy + Owned>(self, batch: [Change<N>]) -> Solv
 fn Network.changed<N: Ordered + Copy + Owned>(self, batch: [Change<N>]) -> Network<N>
     fails ChangeError {
   check_batch(batch, @graph.edges.size)
-  var network = @with_nodes(nodes_in(batch))
-  for change in batch { network.apply(change) }
+  var draft = @draft_with(nodes_in(batch))
+  for change in batch { draft.apply(change) }
 
-  network.without_unused_nodes()
+  draft.finish()
 }
 
 fn check_batch<N: Ordered + Owned>(batch: [Change<N>], edge_count: Size) fails ChangeError {
@@ -104,27 +104,33 @@ fn nodes_in<N: Ordered + Copy + Owned>(batch: [Change<N>]) -> List<N> {
   nodes
 }
 
+// A network that's being changed. A Graph would test the ends of all its edges after each change.
+type Draft<N: Ordered + Owned> {
+  names: List<N>,
+  nodes: List<numbered.Node>,
+  edges: List<numbered.Edge>,
+}
+
 // Adds those of the nodes that are new, each at its place in the order.
-fn Network.with_nodes<N: Ordered + Copy + Owned>(self, more: [N]) -> Network<N> {
+fn Network.draft_with<N: Ordered + Copy + Owned>(self, more: [N]) -> Draft<N> {
   found = numbering.number(@names + more) else panic("the batch was checked")
   var nodes = List.filled(found.names.size, numbered.Node {})
   for at, node in @graph.nodes { nodes[found.numbers[at]] = node }
 
-  edges = renumbered(@graph.edges, found.numbers)
-  Network { names: found.names, graph: numbered.Graph { nodes, edges } }
+  Draft { names: found.names, nodes, edges: renumbered(@graph.edges, found.numbers) }
 }
 
-fn Network.apply<N: Ordered + Owned>(edit self, change: Change<N>) {
+fn Draft.apply<N: Ordered + Owned>(edit self, change: Change<N>) {
   match change {
-    :set_capacity(at, capacity) => @graph.edges[at].capacity = as_capacity(capacity)
+    :set_capacity(at, capacity) => @edges[at].capacity = as_capacity(capacity)
     :add_edge(edge) => {
       (from, to) = (numbering.number_of(@names, edge.from), numbering.number_of(@names, edge.to))
-      @graph.edges.push(numbered.Edge { from, to, capacity: as_capacity(edge.capacity) })
+      @edges.push(numbered.Edge { from, to, capacity: as_capacity(edge.capacity) })
     }
     :set_limit(node, limit) => {
-      @graph.nodes[numbering.number_of(@names, node)].limit = as_capacity(limit)
+      @nodes[numbering.number_of(@names, node)].limit = as_capacity(limit)
     }
-    :set_role(node, role) => @graph.nodes[numbering.number_of(@names, node)].role = role
+    :set_role(node, role) => @nodes[numbering.number_of(@names, node)].role = role
   }
 }
 
@@ -133,16 +139,15 @@ fn as_capacity(capacity: Int?) -> numbered.Capacity? {
 }
 
 // Drops each node that has no edge, role or limit. Those would otherwise pile up over many batches.
-fn Network.without_unused_nodes<N: Ordered + Copy + Owned>(take self) -> Network<N> {
-  var is_used = @graph.nodes.map(node => node != numbered.Node {})
-  for edge in @graph.edges {
+fn Draft.finish<N: Ordered + Copy + Owned>(self) -> Network<N> {
+  var is_used = @nodes.map(node => node != numbered.Node {})
+  for edge in @edges {
     is_used[edge.from] = true
     is_used[edge.to] = true
   }
 
-  if not is_used.has(false) { return self }
   var names = List<N>(), nodes = List<numbered.Node>(), numbers = List<Size>()
-  for at, node in @graph.nodes {
+  for at, node in @nodes {
     numbers.push(nodes.size)
     if is_used[at] {
       names.push(@names[at])
@@ -150,7 +155,7 @@ fn Network.without_unused_nodes<N: Ordered + Copy + Owned>(take self) -> Network
     }
   }
 
-  Network { names, graph: numbered.Graph { nodes, edges: renumbered(@graph.edges, numbers) } }
+  Network { names, graph: numbered.Graph { nodes, edges: renumbered(@edges, numbers) } }
 }
 
 fn renumbered(edges: [numbered.Edge], numbers: [Size]) -> List<numbered.Edge> {

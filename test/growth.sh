@@ -41,6 +41,12 @@ measure "checking a shuffled cut" $sorting \
 measure "finding an unbounded path" $linear "network = flood(n)" \
   "network.solve().flow.value catch :unbounded(edges) { edges.size }"
 measure "solving with larger capacities" $same "network = seesaw(n)" "network.solve()"
+measure "a long batch" $sorting "solved = Solved.new(path(n)); batch = bypass(n)" \
+  "solved.after(batch)"
+measure "a batch with larger capacities" $same "solved = Solved.new(seesaw(n))" \
+  "solved.after([:set_capacity(4, 0)])"
+measure "a batch after many others" $same "solved = wandering(n)" \
+  "solved.after([:set_capacity(4, 0)])"
 measure "choosing from a star" $sorting "items = star(n)" "best_subset(items)"
 measure "choosing from a staircase" $quadratic "items = staircase(n)" "best_subset(items)"
 exit $status

@@ -1,6 +1,6 @@
 // Problems that grow with n, whose answers are known. test/growth.sh measures the work that they
 // take.
-import maxflow { Cut, Edge, Item, Limit, Network, best_subset, unlimited }
+import maxflow { Change, Cut, Edge, Item, Limit, Network, Solved, best_subset, unlimited }
 import random
 
 fn edge(from: Int, to: Int, capacity: Int?) -> Edge<Int> { Edge { from, to, capacity } }
@@ -55,6 +55,22 @@ fn staircase(n: Int) -> List<Item<Int>> {
     + [Item { name: n, value: 1 - n }]
 }
 
+// Adds a second path beside that of `path`, through n new nodes, and closes the first.
+fn bypass(n: Int) -> List<Change<Int>> {
+  List.filled_by(n, at => Change<Int>.add_edge(edge(-at, -at - 1, 2)))
+    + [:add_edge(edge(-n, n, 2)), :set_capacity(n / 2, 0)]
+}
+
+// After n batches, each of which moves a source to a new node.
+fn wandering(n: Int) -> Solved<Int> {
+  var solved = Solved.new(seesaw(5))
+  for node in 10..10 + n {
+    solved = solved.after([:set_role(node, :source), :set_role(node - 1, :inner)])
+  }
+
+  solved
+}
+
 fn shuffled(take cut: Cut<Int>) -> Cut<Int> {
   var rng = random.new(1)
   rng.shuffle(edit cut.edges)
@@ -69,6 +85,8 @@ test "each shape has the answer that it was built to have" {
   expect seesaw(100).solve().flow.value == 200
   expect best_subset(star(100)).items.size == 101
   expect best_subset(staircase(100)).value == 1
+  expect Solved.new(path(100)).after(bypass(100)).solution.flow.value == 2
+  expect wandering(100).solution.source_side == [0, 109]
 
   solution = hub(100).solve()
   expect solution.flow.value == 150
