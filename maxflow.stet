@@ -6,7 +6,7 @@
 
 pub module
 
-part changes, proofs/subsets
+part changes, proofs/batches, proofs/solutions, proofs/subsets
 
 import ./solver/checker
 import ./solver/closure
@@ -235,6 +235,8 @@ pub fn Network.solve<N: Ordered + Copy + Owned>(self) -> Solution<N> fails Solve
       and numbering.ascends(result.cut.edges)
   }
 
+  claim if succeeds { @is_solution(result) }
+
   var work = Work.new()
   @solution_of(flows.solve(@graph, edit work))
 }
@@ -242,6 +244,23 @@ pub fn Network.solve<N: Ordered + Copy + Owned>(self) -> Solution<N> fails Solve
 // Checks the solver's answer and puts it in the user's terms, or says why there's none.
 fn Network.solution_of<N: Ordered + Copy + Owned>(self, take found: numbered.Answer?) -> Solution<N>
     fails SolveError {
+  proved require if found is some(answer) {
+    flows.is_right(@graph, answer)
+  } else {
+    rules.is_too_wide(@graph)
+  }
+
+  claim if succeeds { @is_solution(result) }
+  claim if succeeds {
+    old found is some(answer)
+      and result.flow.amounts == answer.flows
+      and result.flow.value == answer.value
+  }
+
+  claim if fails error { @has_fault(error) }
+  claim never panics
+  claim terminates
+
   answer = found else {
     if search.unlimited_path(@graph) is some(path) { fail SolveError.unbounded(path) }
     fail SolveError.overflow
@@ -371,6 +390,30 @@ pub spec fn Network.is_certified<N: Ordered + Owned>(self, flow: Flow, cut: Cut<
     and (every node in cut.nodes { @names.has(node) })
     and rules.is_cut(@graph, @marks_of(cut))
     and rules.capacity_of(@graph, @marks_of(cut)) == flow.value
+}
+
+// All that `solve` promises. Two of these can differ only in their flows' amounts.
+pub spec fn Network.is_solution<N: Ordered + Owned>(self, solution: Solution<N>) -> Bool {
+  @is_certified(solution.flow, solution.cut)
+    and rules.is_optimal(@graph, solution.flow.value)
+    and rules.is_one_way(@graph, solution.flow.amounts)
+    and rules.is_nearest(@graph, @marks_of(solution.cut))
+    and rules.is_tight(@graph, @marks_of(solution.cut))
+    and (every node, name in @names {
+      solution.source_side.has(name) == rules.is_reached(@graph, @marks_of(solution.cut), node)
+    })
+    and (every name in solution.source_side { @names.has(name) })
+    and numbering.ascends(solution.source_side)
+    and numbering.ascends(solution.cut.nodes)
+    and numbering.ascends(solution.cut.edges)
+}
+
+// This is truly why the network has no solution.
+spec fn Network.has_fault<N: Ordered + Owned>(self, error: SolveError) -> Bool {
+  match error {
+    :unbounded(path) => rules.is_unlimited_path(@graph, path)
+    :overflow => rules.has_a_cut(@graph) and rules.is_too_wide(@graph)
+  }
 }
 
 // The marks are on the cut's edges and nodes, all of them and no others.

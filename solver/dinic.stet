@@ -37,6 +37,8 @@ type Residual {
   links: ProofOnly<List<Link>>,
   // For each arc, the position of its link.
   owners: ProofOnly<List<Size>>,
+  // What each link carried before the first phase.
+  first_flows: ProofOnly<List<Int>>,
 }
   claim is_grouped(@starts, @arcs) and are_twinned(@arcs)
   claim are_paired(@arcs, @backward_arcs, @links, @owners)
@@ -61,7 +63,7 @@ type Phase {
 pub fn solve(roles: [Role], links: [Link], edit work: Work) -> Outcome? {
   proved require are_within(links, roles.size)
   claim if result is some(outcome) {
-    outcome.is_right(roles, links)
+    outcome.is_right(roles, links) and every flow in outcome.flows { flow <= outcome.value }
   } else {
     is_too_wide(roles, links)
   }
@@ -76,29 +78,68 @@ pub fn solve(roles: [Role], links: [Link], edit work: Work) -> Outcome? {
 
   // No path uses a link twice, so no link carries more than the value.
   prove every flow in residual.flows() { flow <= maximum.value }
-  residual.outcome(maximum)
+  residual.outcome(maximum, proof_only(roles))
 }
 
 // Does the same, but starts from a valid flow, which it leaves as it is if that's a maximum.
 pub fn solve_from(roles: [Role], links: [Link], start: [Int], edit work: Work) -> Outcome? {
+  proved require is_flow(roles, links, start)
+  claim if result is some(outcome) {
+    outcome.is_right(roles, links)
+  } else {
+    is_too_wide(roles, links)
+  }
+
+  claim if result is some(outcome) and outcome.value <= value_of(roles, links, start) {
+    outcome.flows == start
+  }
+
+  claim work.since(old work) <= 200 * (roles.size + 1) * (roles.size + 1) * (links.size + 1)
+  claim never panics
+  claim terminates
+
+  proof if value_of(roles, links, start) > Int.max_value() {
+    a_large_flow_needs_wide_cuts(roles, links, start)
+  }
+
   value = try sent_by_sources(roles, links, start)
   var residual = residual_of(roles.size, links)
   residual.load(start)
+  proof the_first_flows_are_a_flow(roles, links, start, residual)
   maximum = try residual.maximize(roles, value, edit work)
 
   // What `start` sends round in a circle can take an unlimited link past the largest Int, although
   // the value fits. A flow that's built up from nothing never does that.
   if residual.backward_arcs.any(arc => residual.arcs[arc].room > u64(Int.max_value())) {
-    return solve(roles, links, edit work)
+    afresh = try solve(roles, links, edit work)
+    prove maximum.value > value
+    proof only_a_filled_cut_equals_the_flow(roles, links, residual.flows(), afresh.is_reached)
+    return afresh
   }
 
-  residual.outcome(maximum)
+  residual.outcome(maximum, proof_only(roles))
 }
 
 // Returns a flow's value, or none if that doesn't fit in an Int.
 fn sent_by_sources(roles: [Role], links: [Link], flows: [Int]) -> Int? {
+  proved require is_flow(roles, links, flows)
+  claim if result is some(sent) {
+    sent >= 0 and sent == value_of(roles, links, flows)
+  } else {
+    value_of(roles, links, flows) > Int.max_value()
+  }
+
+  claim never panics
+
+  spec shares = range_list(0, links.size)
+    .map(at => if roles[links[at].from] == :source { flows[at] } else { 0 })
+  proof the_value_is_what_the_sources_send(roles, links, flows)
+  prove value_of(roles, links, flows) == shares.sum()
   var sent = 0
   for at, link in links {
+    invariant sent >= 0 and sent == shares[..at].sum()
+
+    prove shares[..=at].sum() <= shares.sum()
     if roles[link.from] == :source { sent = try sent.checked_add(flows[at]) }
   }
 
@@ -107,29 +148,66 @@ fn sent_by_sources(roles: [Role], links: [Link], flows: [Int]) -> Int? {
 
 // Puts a flow on links that are empty.
 fn Residual.load(edit self, flows: [Int]) {
+  proved require flows.size == @links.size, every arc in @backward_arcs { @arcs[arc].room == 0 }
+  proved require every at, link in @links { 0 <= flows[at] <= link.capacity }
+  claim @starts == old @starts and @links == old @links
+  claim @flows() == flows and @first_flows == flows
+  claim never panics
+
   for at, flow in flows {
+    invariant @has_layout_of(old self)
+    invariant every other, arc in @backward_arcs {
+      @arcs[arc].room == if other < at { flows[other] } else { 0 }
+    }
+
     if flow > 0 { @send(@arcs[@backward_arcs[at]].twin, u64(flow)) }
   }
+
+  @first_flows = proof_only(flows)
 }
 
 // The value of a maximum flow, and the levels from the search that found no way to add to it.
 type Maximum { value: Int, levels: List<Int> }
 
-fn Residual.outcome(self, maximum: Maximum) -> Outcome {
+fn Residual.outcome(self, maximum: Maximum, roles: ProofOnly<List<Role>>) -> Outcome {
+  proved require @has_maximum(maximum, roles)
+  claim result.is_right(roles, @links)
+    and result.flows == @flows()
+    and result.value == maximum.value
+
   flows = @backward_arcs.map(arc => Int(@arcs[arc].room))
-  Outcome { value: maximum.value, flows, is_reached: maximum.levels.map(level => level >= 0) }
+  is_reached = maximum.levels.map(level => level >= 0)
+  outcome = Outcome { value: maximum.value, flows, is_reached }
+  proof with_no_exit_the_flow_is_maximum(outcome, maximum.levels, self, roles)
+  outcome
 }
 
 // Adds to the flow, phase by phase, until it's a maximum. Returns none if its value passes the
 // largest Int.
 fn Residual.maximize(edit self, roles: [Role], first_value: Int, edit work: Work) -> Maximum? {
+  proved require @has_flow(roles), first_value >= 0, @value(roles) == first_value
+  proved require are_within(@links, roles.size)
+  claim @links == old @links and @first_flows == old @first_flows
+  claim if result is some(maximum) {
+    @has_maximum(maximum, roles)
+  } else {
+    is_too_wide(roles, old @links)
+  }
+
+  claim work.since(old work) <= 100 * (roles.size + 1) * (roles.size + 1) * (old @links.size + 1)
+  claim never panics
+  claim terminates
+
   var phase = Phase {}, value = first_value
   spec links = @links
   spec per_phase = 68 * (roles.size + 1) * (links.size + 1)
   spec var phases = 0
   spec var floors = roles.map(_ => 0)
   loop {
-    invariant @links == links and @has_flow(roles) and @value(roles) == value
+    invariant @links == links
+      and @first_flows == old @first_flows
+      and @has_flow(roles)
+      and @value(roles) == value
     invariant 0 <= phases <= roles.size and are_floors(floors, phases, self, roles)
     invariant work.since(old work) <= phases * per_phase
     decreases roles.size - phases
@@ -142,7 +220,9 @@ fn Residual.maximize(edit self, roles: [Role], first_value: Int, edit work: Work
     spec before = self
     proof exits_are_far(floors, phases, distances, exits, self, roles)
     sent = phase.send_blocking_flow(edit self, proof_only(roles), edit work)
-    proof if @value(roles) > Int.max_value() { a_large_flow_needs_wide_cuts(self, roles) }
+    proof if @value(roles) > Int.max_value() {
+      a_large_flow_needs_wide_cuts(roles, @links, @flows())
+    }
 
     value = try value.checked_add(try sent)
     proof a_phase_raises_the_floors(phases, distances, phase.levels, exits, before, self, roles)
@@ -157,6 +237,7 @@ fn residual_of(node_count: Size, links: [Link]) -> Residual {
   proved require are_within(links, node_count)
   claim result.starts.size == node_count + 1 and result.links == links
   claim every arc in result.backward_arcs { result.arcs[arc].room == 0 }
+  claim result.first_flows == result.flows()
   claim never panics
 
   starts = starts_of(node_count, links)
@@ -200,7 +281,14 @@ fn residual_of(node_count: Size, links: [Link]) -> Residual {
     some_node_has_the_arc(starts, node_count, arc)
   }
 
-  Residual { starts, arcs, backward_arcs, links: proof_only(links), owners: proof_only(owners) }
+  Residual {
+    starts,
+    arcs,
+    backward_arcs,
+    links: proof_only(links),
+    owners: proof_only(owners),
+    first_flows: proof_only(links.map(_ => 0)),
+  }
 }
 
 // Leaves each node room for an arc for every end of a link that it has.

@@ -1,5 +1,5 @@
 // Turns a network into the plain links that Dinic's algorithm takes, and reads the answer back.
-part proofs/split
+part proofs/restart, proofs/split
 
 import ./counting { Work }
 import ./dinic { Link }
@@ -28,11 +28,28 @@ pub fn solve(graph: Graph, edit work: Work) -> Answer? {
 
 // Does the same, but starts from what the edges carried before the graph was changed.
 pub fn solve_from(graph: Graph, amounts: [Int], edit work: Work) -> Answer? {
+  proved require amounts.size == graph.edges.size, every amount in amounts { amount >= 0 }
+  spec is_valid = rules.is_flow(graph, amounts) and rules.is_one_way(graph, amounts)
+
+  claim if result is some(answer) { is_right(graph, answer) } else { rules.is_too_wide(graph) }
+  claim if result is some(answer) and is_valid and rules.value_of(graph, amounts) == answer.value {
+    answer.flows == amounts
+  }
+
+  claim work.since(old work)
+    <= 20_000 * (graph.nodes.size + 1) * (graph.nodes.size + 1) * (rules.link_count(graph) + 1)
+  claim never panics
+  claim terminates
+
   split = split_limited_nodes(graph)
+  flows = split.flows_for(amounts, proof_only(graph))
+  proof if is_valid {
+    a_flow_on_edges_is_a_flow_on_links(graph, split, amounts, flows)
+  }
 
   // If more than the largest Int would have to be taken back, it starts from nothing instead.
-  start = repair.mend(split.roles, split.links, split.flows_for(amounts), edit work)
-    else return solve(graph, edit work)
+  start =
+    repair.mend(split.roles, split.links, flows, edit work) else return solve(graph, edit work)
   outcome = dinic.solve_from(split.roles, split.links, start, edit work) else {
     proof wide_links_are_wide_cuts(graph, split)
     return none
@@ -43,14 +60,29 @@ pub fn solve_from(graph: Graph, amounts: [Int], edit work: Work) -> Answer? {
 
 // The edges' amounts, and then one for each limit's link. That's what enters its node or what
 // leaves it, whichever is more.
-fn Split.flows_for(self, amounts: [Int]) -> List<Int> {
+fn Split.flows_for(self, amounts: [Int], graph: ProofOnly<Graph>) -> List<Int> {
+  proved require @stands_for(graph), amounts.size == graph.edges.size
+  proved require every amount in amounts { amount >= 0 }
+  claim @are_flows_for(amounts, result), every flow in result { flow >= 0 }
+  claim never panics
+
   outflows = repair.net_outflows(@roles.size, @links[..amounts.size], amounts)
+  prove every link in @links[amounts.size..] { outflows[link.to] >= 0 } by {
+    prove every at in amounts.size..@links.size { outflows[@links[at].to] >= 0 } by {
+      edges_stop_at_a_limit(graph, self, amounts, at)
+    }
+  }
+
   amounts + @links[amounts.size..].map(link => {
     Int(min(max(-outflows[link.from], outflows[link.to]), i128(link.capacity)))
   })
 }
 
 fn answer_of(graph: Graph, split: Split, outcome: dinic.Outcome) -> Answer {
+  proved require split.stands_for(graph), outcome.is_right(split.roles, split.links)
+  claim is_right(graph, result)
+  claim never panics
+
   is_reached = outcome.is_reached
   cut = Marks {
     is_edge_cut: split.links[..graph.edges.size].map(link => {
@@ -70,10 +102,12 @@ fn answer_of(graph: Graph, split: Split, outcome: dinic.Outcome) -> Answer {
 // sources.
 pub spec fn is_right(graph: Graph, answer: Answer) -> Bool {
   rules.is_flow(graph, answer.flows)
+    and rules.is_one_way(graph, answer.flows)
     and rules.value_of(graph, answer.flows) == answer.value
     and rules.is_cut(graph, answer.cut)
     and rules.capacity_of(graph, answer.cut) == answer.value
     and rules.is_nearest(graph, answer.cut)
+    and rules.is_tight(graph, answer.cut)
 }
 
 // Edges enter node n at n, and leave it from `outlets[n]`. If the node has a limit, its outlet is a

@@ -58,6 +58,31 @@ pub spec fn ascends<N: Ordered>(names: [N]) -> Bool {
   }
 }
 
+pub proof fn only_one_order_ascends<N: Ordered>(one: [N], other: [N]) {
+  require ascends(one), ascends(other), max(one.size, other.size) <= Size.max_items()
+  require (every name in one { other.has(name) }), every name in other { one.has(name) }
+
+  claim one == other
+
+  they_start_alike(one, other, min(one.size, other.size))
+  prove if one.size < other.size { not one.has(other[one.size]) }
+  prove if other.size < one.size { not other.has(one[other.size]) }
+}
+
+proof fn they_start_alike<N: Ordered>(one: [N], other: [N], count: Int) {
+  require ascends(one), ascends(other), 0 <= count <= min(one.size, other.size)
+  require (every name in one { other.has(name) }), every name in other { one.has(name) }
+
+  claim every at in 0..count { one[at] == other[at] }
+  decreases count
+
+  if count > 0 {
+    they_start_alike(one, other, count - 1)
+    prove other.has(one[count - 1]) and one.has(other[count - 1])
+    prove one[count - 1] == other[count - 1]
+  }
+}
+
 fn is_ordered<N: Ordered>(name: N) -> Bool { name == name }
 
 // Returns the names that are marked, in their order.
@@ -120,17 +145,39 @@ pub fn marks_for<N: Ordered + Copy + Owned>(names: [N], wanted: [N]) -> List<Boo
 
 // Finds one of `names`, which ascend.
 pub fn number_of<N: Ordered>(names: [N], name: N) -> Size {
+  claim if ascends(names) and names.has(name) { result < names.size and names[result] == name }
+
   names.partition_point(other => other < name)
 }
 
 // Returns the names that aren't among the others, in linear time. Both lists ascend.
 pub fn difference<N: Ordered + Copy + Owned>(names: [N], others: [N]) -> List<N> {
+  proved require ascends(names), ascends(others)
+  claim is_difference(result, names, others)
+
   var found = List<N>(), at: Size = 0
-  for name in names {
-    while at < others.size and others[at] < name { at += 1 }
+  for step, name in names {
+    invariant at <= others.size and (at == 0 or (step > 0 and others[at - 1] < names[step - 1]))
+    invariant ascends(found) and every earlier in found {
+      not others.has(earlier) and any done in 0..step { identical(earlier, names[done]) }
+    }
+
+    invariant every done in 0..step { found.has(names[done]) or others.has(names[done]) }
+
+    while at < others.size and others[at] < name {
+      invariant at <= others.size and (at == 0 or others[at - 1] < name)
+
+      at += 1
+    }
 
     if at == others.size or others[at] != name { found.push(name) }
   }
 
   found
+}
+
+pub spec fn is_difference<N: Ordered>(found: [N], names: [N], others: [N]) -> Bool {
+  ascends(found)
+    and (every name in found { names.has(name) and not others.has(name) })
+    and every name in names { found.has(name) or others.has(name) }
 }

@@ -29,6 +29,15 @@ pub spec fn is_flow(graph: Graph, amounts: [Int]) -> Bool {
     }
 }
 
+// Nothing flows into a source, or out of a sink.
+pub spec fn is_one_way(graph: Graph, amounts: [Int]) -> Bool {
+  amounts.size == graph.edges.size and every at, edge in graph.edges {
+    if graph.nodes[edge.to].role == :source or graph.nodes[edge.from].role == :sink {
+      amounts[at] == 0
+    }
+  }
+}
+
 // What leaves the sources, less what enters them.
 pub spec fn value_of(graph: Graph, amounts: [Int]) -> Int {
   require amounts.size == graph.edges.size
@@ -139,6 +148,63 @@ pub spec fn is_nearest(graph: Graph, marks: Marks) -> Bool {
       }
     }
   }
+}
+
+// The node is on the source side, or in the cut.
+pub spec fn is_enclosed(graph: Graph, marks: Marks, node: Int) -> Bool {
+  require has_sizes(graph, marks), 0 <= node < graph.nodes.size
+
+  is_reached(graph, marks, node) or marks.is_node_cut[node]
+}
+
+// This settles ties between cuts that have the same source side. The cut's edges are just those
+// that lead from that side to a node that it doesn't enclose, and any cut that's as small encloses
+// all that this one does.
+pub spec fn is_tight(graph: Graph, marks: Marks) -> Bool {
+  opaque
+
+  require has_sizes(graph, marks)
+
+  (every at, edge in graph.edges {
+    marks.is_edge_cut[at]
+      == (is_reached(graph, marks, edge.from) and not is_enclosed(graph, marks, edge.to))
+  })
+    and every other: Marks {
+      if is_cut(graph, other) and capacity_of(graph, other) <= capacity_of(graph, marks) {
+        every node in 0..graph.nodes.size {
+          if is_enclosed(graph, marks, node) { is_enclosed(graph, other, node) }
+        }
+      }
+    }
+}
+
+pub proof fn only_one_cut_is_nearest_and_tight(graph: Graph, one: Marks, other: Marks) {
+  require is_cut(graph, one), is_nearest(graph, one), is_tight(graph, one)
+  require is_cut(graph, other), is_nearest(graph, other), is_tight(graph, other)
+  require capacity_of(graph, one) == capacity_of(graph, other)
+
+  claim one == other
+
+  prove every node in 0..graph.nodes.size {
+    is_reached(graph, one, node) == is_reached(graph, other, node)
+  }
+
+  prove every node in 0..graph.nodes.size {
+    is_enclosed(graph, one, node) == is_enclosed(graph, other, node)
+  }
+
+  prove every node in 0..graph.nodes.size { one.is_node_cut[node] == other.is_node_cut[node] } by {
+    a_removed_node_is_not_reached(graph, one, node)
+    a_removed_node_is_not_reached(graph, other, node)
+  }
+
+  prove every at in 0..graph.edges.size { one.is_edge_cut[at] == other.is_edge_cut[at] }
+}
+
+proof fn a_removed_node_is_not_reached(graph: Graph, marks: Marks, node: Int) {
+  require has_sizes(graph, marks), 0 <= node < graph.nodes.size
+
+  claim if marks.is_node_cut[node] { not is_reached(graph, marks, node) }
 }
 
 // No cut has a capacity that fits in an Int.

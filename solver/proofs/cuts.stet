@@ -6,7 +6,6 @@ part of dinic
 pub spec fn Outcome.is_right(self, roles: [Role], links: [Link]) -> Bool {
   is_flow(roles, links, @flows)
     and value_of(roles, links, @flows) == @value
-    and (every flow in @flows { flow <= @value })
     and is_side(roles, @is_reached)
     and fills(links, @flows, @is_reached)
     and capacity_of(links, @is_reached) == @value
@@ -71,24 +70,14 @@ proof fn a_cut_is_the_value_plus_slack(roles: [Role], links: [Link], flows: [Int
     == value_of(roles, links, flows)
       + range_list(0, links.size).sum(at => slack(links[at], flows[at], side))
 
-  (froms, tos) = (links.map(link => link.from), links.map(link => link.to))
   nodes = range_list(0, roles.size)
   positions = range_list(0, links.size)
-  sums.sum_by_node(froms, flows, links.size, side)
-  sums.sum_by_node(tos, flows, links.size, side)
+  net_outflow_of_a_side(links, flows, side)
   prove value_of(roles, links, flows)
     == nodes.sum(node => if side[node] { net_outflow(links, flows, node) } else { 0 })
-  prove every node in 0..roles.size {
-    net_outflow(links, flows, node)
-      == sums.total_at(froms, flows, links.size, node) - sums.total_at(tos, flows, links.size, node)
-  }
-
-  prove value_of(roles, links, flows)
-    == nodes.sum(node => if side[node] { sums.total_at(froms, flows, links.size, node) } else { 0 })
-      - nodes.sum(node => if side[node] { sums.total_at(tos, flows, links.size, node) } else { 0 })
   prove positions.sum(at => if leaves(links[at], side) { links[at].capacity } else { 0 })
-      + positions.sum(at => if side[tos[at]] { flows[at] } else { 0 })
-    == positions.sum(at => if side[froms[at]] { flows[at] } else { 0 })
+      + positions.sum(at => if side[links[at].to] { flows[at] } else { 0 })
+    == positions.sum(at => if side[links[at].from] { flows[at] } else { 0 })
       + positions.sum(at => slack(links[at], flows[at], side))
 }
 
@@ -111,15 +100,52 @@ proof fn only_a_filled_cut_equals_the_flow(
   }
 }
 
-proof fn a_large_flow_needs_wide_cuts(residual: Residual, roles: [Role]) {
-  require residual.has_flow(roles), residual.value(roles) > Int.max_value()
+// The net outflows of a side's nodes add up to what leaves the side, less what enters it.
+pub proof fn net_outflow_of_a_side(links: [Link], flows: [Int], side: [Bool]) {
+  require flows.size == links.size, are_within(links, side.size)
 
-  claim are_within(residual.links, roles.size) and is_too_wide(roles, residual.links)
+  claim range_list(0, side.size)
+      .sum(node => if side[node] { net_outflow(links, flows, node) } else { 0 })
+    == range_list(0, links.size).sum(at => if side[links[at].from] { flows[at] } else { 0 })
+      - range_list(0, links.size).sum(at => if side[links[at].to] { flows[at] } else { 0 })
+
+  (froms, tos) = (links.map(link => link.from), links.map(link => link.to))
+  nodes = range_list(0, side.size)
+  sums.sum_by_node(froms, flows, links.size, side)
+  sums.sum_by_node(tos, flows, links.size, side)
+  prove every node in 0..side.size {
+    net_outflow(links, flows, node)
+      == sums.total_at(froms, flows, links.size, node) - sums.total_at(tos, flows, links.size, node)
+  }
+
+  prove nodes.sum(node => if side[node] { net_outflow(links, flows, node) } else { 0 })
+    == nodes.sum(node => if side[node] { sums.total_at(froms, flows, links.size, node) } else { 0 })
+      - nodes.sum(node => if side[node] { sums.total_at(tos, flows, links.size, node) } else { 0 })
+}
+
+proof fn the_value_is_what_the_sources_send(roles: [Role], links: [Link], flows: [Int]) {
+  require is_flow(roles, links, flows)
+
+  claim value_of(roles, links, flows)
+    == range_list(0, links.size)
+      .sum(at => if roles[links[at].from] == :source { flows[at] } else { 0 })
+
+  side = roles.map(role => role == :source)
+  net_outflow_of_a_side(links, flows, side)
+  prove value_of(roles, links, flows) == range_list(0, side.size)
+    .sum(node => if side[node] { net_outflow(links, flows, node) } else { 0 })
+  prove range_list(0, links.size).sum(at => if side[links[at].to] { flows[at] } else { 0 }) == 0
+}
+
+proof fn a_large_flow_needs_wide_cuts(roles: [Role], links: [Link], flows: [Int]) {
+  require is_flow(roles, links, flows), value_of(roles, links, flows) > Int.max_value()
+
+  claim are_within(links, roles.size) and is_too_wide(roles, links)
 
   prove every side: List<Bool> {
-    if is_side(roles, side) { capacity_of(residual.links, side) > Int.max_value() }
+    if is_side(roles, side) { capacity_of(links, side) > Int.max_value() }
   } by {
-    only_a_filled_cut_equals_the_flow(roles, residual.links, residual.flows(), side)
+    only_a_filled_cut_equals_the_flow(roles, links, flows, side)
   }
 }
 
@@ -154,6 +180,13 @@ proof fn a_filled_cut_has_each_reached_node(
   } by {
     no_node_is_below_its_floor(floors, 0, levels, residual, roles, node)
   }
+}
+
+spec fn Residual.has_maximum(self, maximum: Maximum, roles: [Role]) -> Bool {
+  @has_flow(roles)
+    and @value(roles) == maximum.value
+    and are_distances(maximum.levels, self, roles)
+    and are_exits([], maximum.levels, self)
 }
 
 proof fn with_no_exit_the_flow_is_maximum(

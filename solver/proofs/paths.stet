@@ -30,6 +30,7 @@ spec fn Residual.has_layout_of(self, other: Residual) -> Bool {
   @starts == other.starts
     and @backward_arcs == other.backward_arcs
     and @links == other.links
+    and @first_flows == other.first_flows
     and @arcs.size == other.arcs.size
     and every at, arc in @arcs {
       arc.to == other.arcs[at].to and arc.twin == other.arcs[at].twin
@@ -87,7 +88,7 @@ pub spec fn value_of(roles: [Role], links: [Link], flows: [Int]) -> Int {
 
 spec fn Residual.value(self, roles: [Role]) -> Int { value_of(roles, @links, @flows()) }
 
-// It's a flow, and no link carries more than its value.
+// It's a flow, and no link's amount has changed by more than the value has grown.
 spec fn Residual.has_flow(self, roles: [Role]) -> Bool {
   opaque
 
@@ -95,14 +96,19 @@ spec fn Residual.has_flow(self, roles: [Role]) -> Bool {
 
   @starts.size == roles.size + 1
     and is_flow(roles, @links, @flows())
-    and every flow in @flows() { flow <= @value(roles) }
+    and @first_flows.size == @links.size
+    and every at, flow in @flows() {
+      (flow - @first_flows[at]).abs() <= @value(roles) - value_of(roles, @links, @first_flows)
+    }
 }
 
 proof fn nothing_is_a_flow(roles: [Role], residual: Residual) {
   require residual.starts.size == roles.size + 1,
     every arc in residual.backward_arcs { residual.arcs[arc].room == 0 }
+  require residual.first_flows == residual.flows()
 
   claim residual.has_flow(roles) and residual.value(roles) == 0
+  claim value_of(roles, residual.links, residual.first_flows) == 0
 
   prove every node in 0..roles.size {
     net_outflow(residual.links, residual.flows(), node) == 0
@@ -111,4 +117,16 @@ proof fn nothing_is_a_flow(roles: [Role], residual: Residual) {
   }
 
   prove residual.value(roles) == 0
+}
+
+proof fn the_first_flows_are_a_flow(
+  roles: [Role],
+  links: [Link],
+  flows: [Int],
+  residual: Residual,
+) {
+  require is_flow(roles, links, flows), residual.starts.size == roles.size + 1
+  require residual.links == links, residual.flows() == flows, residual.first_flows == flows
+
+  claim residual.has_flow(roles) and residual.value(roles) == value_of(roles, links, flows)
 }

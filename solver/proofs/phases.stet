@@ -203,7 +203,7 @@ proof fn sending_keeps_a_flow(
   }
 
   prove every at, link in after.links {
-    after.flows()[at] <= before.flows()[at] + amount
+    before.flows()[at] - amount <= after.flows()[at] <= before.flows()[at] + amount
       and if roles[link.to] == :source or roles[link.from] == :sink { after.flows()[at] == 0 }
   } by {
     prove if roles[link.to] == :source or roles[link.from] == :sink {

@@ -124,7 +124,7 @@ proof fn a_flow_on_links_is_a_flow_on_edges(graph: Graph, split: Split, flows: [
   require split.stands_for(graph), dinic.is_flow(split.roles, split.links, flows)
 
   spec amounts = flows[..graph.edges.size]
-  claim rules.is_flow(graph, amounts)
+  claim rules.is_flow(graph, amounts) and rules.is_one_way(graph, amounts)
   claim rules.value_of(graph, amounts) == dinic.value_of(split.roles, split.links, flows)
 
   prove every at, node in graph.nodes {
@@ -265,13 +265,13 @@ proof fn a_side_has_a_cut(graph: Graph, split: Split, side: [Bool], marks: Marks
   claim rules.is_cut(graph, marks)
     and rules.capacity_of(graph, marks) == dinic.capacity_of(split.links, side)
   claim every node, outlet in split.outlets {
-    if rules.is_reached(graph, marks, node) { side[outlet] }
+    if rules.is_reached(graph, marks, node) { side[node] and side[outlet] }
   }
 
-  inside = split.outlets.map(outlet => side[outlet])
+  inside = range_list(0, graph.nodes.size).map(node => side[node] and side[split.outlets[node]])
   prove rules.is_sealed(graph, marks, inside)
   prove every node, outlet in split.outlets {
-    if rules.is_reached(graph, marks, node) { side[outlet] }
+    if rules.is_reached(graph, marks, node) { side[node] and side[outlet] }
   } by {
     rules.nothing_outside_is_reached(graph, marks, inside, node)
   }
@@ -306,6 +306,48 @@ proof fn a_right_outcome_is_a_right_answer(
     if rules.is_cut(graph, other) and rules.capacity_of(graph, other) <= answer.value {
       every node in 0..graph.nodes.size {
         if rules.is_reached(graph, answer.cut, node) { rules.is_reached(graph, other, node) }
+      }
+    }
+  } by {
+    a_cut_has_a_side(graph, split, other)
+  }
+
+  the_smallest_side_has_a_tight_cut(graph, split, outcome, answer.cut)
+}
+
+proof fn the_smallest_side_has_a_tight_cut(
+  graph: Graph,
+  split: Split,
+  outcome: dinic.Outcome,
+  marks: Marks,
+) {
+  require split.stands_for(graph), outcome.is_right(split.roles, split.links)
+  require split.is_marked(graph, outcome.is_reached, marks), rules.is_finite(graph, marks)
+
+  claim rules.is_tight(graph, marks)
+
+  side = outcome.is_reached
+  a_side_has_a_cut(graph, split, side, marks)
+  a_cut_has_a_side(graph, split, marks)
+  prove every node, is_inside in side {
+    if is_inside { split.side_of(graph, marks)[node] }
+  }
+
+  prove every node, outlet in split.outlets {
+    side[node] == rules.is_enclosed(graph, marks, node)
+      and side[outlet] == rules.is_reached(graph, marks, node)
+  }
+
+  prove every at, edge in graph.edges {
+    marks.is_edge_cut[at]
+      == (rules.is_reached(graph, marks, edge.from)
+        and not rules.is_enclosed(graph, marks, edge.to))
+  }
+
+  prove every other: Marks {
+    if rules.is_cut(graph, other) and rules.capacity_of(graph, other) <= outcome.value {
+      every node in 0..graph.nodes.size {
+        if side[node] { rules.is_enclosed(graph, other, node) }
       }
     }
   } by {
