@@ -1,10 +1,12 @@
 #!/bin/sh
-# Proves that an importer can rely on all four calls, with a record of its own as the node. This
+# Proves that an importer can rely on every call, with a record of its own as the node. This
 # takes over a minute, so the gate leaves it out. Run it from the package's top after changing a
 # claim or a proof.
 
 sh test/importer.sh "$(cat <<'END'
-import you/maxflow { Edge, Item, Limit, Network, Subset, best_subset, is_best, is_smallest }
+import you/maxflow {
+  Change, Edge, Item, Limit, Network, Solved, Subset, best_subset, is_best, is_smallest,
+}
 
 // No proof in the package is about this type.
 data Place { zone: Text, height: F64 }
@@ -31,6 +33,20 @@ fn supply(pipes: [Edge<Place>], wells: [Place], towns: [Place], limits: [Limit<P
   solution.flow.value
 }
 
-fn main() { Console.print("{choose([]).value} {supply([], [], [], [])}") }
+fn what_if(network: Network<Place>, batch: [Change<Place>]) -> Int {
+  claim never panics
+  claim terminates
+
+  changed = Solved.new(network).after(batch)
+  solution = changed.solution
+  prove changed.network.is_result_of(network, batch) and changed.network.is_solution(solution)
+  changed.network.check(solution.flow, solution.cut) catch _ { panic("it passes its check") }
+  solution.flow.value
+}
+
+fn main() {
+  Console.print("{choose([]).value} {supply([], [], [], [])}")
+  Console.print("{what_if(Network<Place>.new([], [], []), [])}")
+}
 END
 )"
