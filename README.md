@@ -1,5 +1,5 @@
 # maxflow
-How much can pass through a network, and where is the bottleneck? This Stet package answers both with Dinic's algorithm, and returns a flow and a cut of equal value, which prove each other optimal. It also finds the most valuable subset of items that has all of its own prerequisites. Nodes and items are values of any ordered type, such as texts, numbers, tuples or your own records that say `is Ordered`.
+How much can pass through a network, and where is the bottleneck? This Stet package answers both with Dinic's algorithm, and returns a flow and a cut of equal value, which prove each other optimal. You can change a solved network, and solve it again from the last answer. It also finds the most valuable subset of items that has all of its own prerequisites. Nodes and items are values of any ordered type, such as texts, numbers, tuples or your own records that say `is Ordered`.
 
 Add it with `stet add DIR you/maxflow`, where DIR is this folder. Then:
 
@@ -38,12 +38,38 @@ demo/main.stet also separates a picture's foreground from its background. Build 
 | `Network.new(edges, sources, sinks, limits)` | Makes a network of all the nodes that are mentioned. `limits` is optional. | A capacity or a limit is negative, a node is both a source and a sink, or a node has a NaN. |
 | `network.solve()` | Returns a maximum `flow`, the minimum `cut` that's nearest to the sources, and the `source_side`, which is the nodes that a source still reaches. | Nothing limits some path from a source to a sink (`:unbounded`, with that path), or the flow's value doesn't fit in an Int (`:overflow`). |
 | `network.check(flow, cut)` | Confirms that a flow and a cut from anywhere prove each other optimal. | They don't. The failure says what's wrong. |
+| `Solved.new(network)` | Solves a network, and keeps the `network` with its `solution`. | `solve` would. |
+| `solved.after(batch)` | Returns a new `Solved`, with a batch of changes made. Its `joined` and `left` are the nodes that came to the source side or went from it. | A change names no edge, has a negative capacity or limit, or has a NaN (a `ChangeError`, with the first such change's `position` in the batch and its `mistake`). Or `solve` would fail on the network after the whole batch. |
 | `best_subset(items)` | Returns the best subset and its value. Of those that tie, it's the smallest. | A name is repeated or has a NaN, a prerequisite isn't an item, or the sum of the gains doesn't fit in an Int. |
 
 Results refer to an edge by its position in your list, and list nodes and items in ascending order. Three things may surprise you:
 - An edge goes one way, so give a two-way pipe an edge in each direction. Both may then carry something, and the pipe's real flow is their difference.
 - A limit bounds all that enters a node and all that leaves it, even at a source or a sink. So a limit on a town also holds back the water that passes through it to the next. To limit only what the town uses, make a separate node the sink, and join the town to it by an edge of that capacity. The same goes for a well.
 - The cut can have an edge or a node of capacity 0 that leads to no sink, and so isn't a bottleneck.
+
+## Changing a solved network
+To go on from the example above, import `Solved` too:
+
+```stet
+start = Solved.new(network)
+enlarged = start.after([:set_limit("pump", 70)])
+Console.print("{enlarged.solution.flow.value}, with {enlarged.joined}")  // 75, with ["pump"]
+
+// This is a separate trial, since `start` never changes.
+var trial = start.after([:set_capacity(2, 0)])
+trial = trial.after([:add_edge(Edge { from: "well", to: "farm", capacity: 9 }), :set_role("farm", :sink)])
+Console.print("{trial.solution.flow.amounts}")  // [50, 50, 0, 9]
+trial.network.check(trial.solution.flow, trial.solution.cut)
+```
+
+| Change | What it does |
+|-|-|
+| `:set_capacity(position, capacity)` | Sets an edge's capacity, which may be 0 or `unlimited`. |
+| `:add_edge(edge)` | Adds an edge at the next position. Edges are never removed. |
+| `:set_limit(node, limit)` | Replaces a node's limit. `unlimited` lifts it. |
+| `:set_role(node, role)` | Makes a node a `:source`, a `:sink`, or `:inner`, which is neither. |
+
+Changes apply in order, and may name new nodes. The value, the cut and the source side are those that solving afresh would give, though the amounts may differ. Nothing flows into a source or out of a sink. If the last flow, with 0 on new edges, keeps that rule and is still valid and maximum, every edge keeps its amount.
 
 ## Speed
 Making a network sorts its nodes once. Solving takes at worst nodes squared times edges, and usually far less. A node's limit counts as an edge there, and so does each item and prerequisite. Checking takes linear time, plus a sort if the cut's nodes aren't in order. These times are from test/large.stet, on one core, and include making the network and checking the answer.
@@ -60,21 +86,39 @@ Some shapes are bad ones for Dinic's algorithm. The time for that last chain gro
 - One long main with a tap at each junction grows in the same way, and so does one gain that needs a chain of costs. With 40,000 taps or costs, each takes about 15 s.
 - A photo in which only two strokes are marked as foreground and background takes a minute or more for 1,000,000 pixels, and under 2 s for 100,000. In the table's photo, every pixel has its own edge to the source or the sink.
 
+A batch has the same worst case, beyond sorting the nodes that it names, and earlier batches add nothing to its time or memory. Even an empty one copies the network and checks the answer. These times are from slow/strokes.stet, on a 700 by 700 photo of a large disc and a small one, with a stroke of sources on the large disc and a stroke of sinks in the corner that's farthest from the small one.
+
+| Batch | Time | Building and solving afresh |
+|-|-|-|
+| Widening one cut edge | 0.4 s | 25 s |
+| Closing one | 0.5 s | 27 s |
+| Adding a ten-pixel stroke on the small disc | 5 s | 29 s |
+| Erasing that stroke again | 3 s | 28 s |
+| Erasing the large disc's stroke instead | 15 s | 12 s |
+
+A new stroke's time grows with the outline of its object. That small disc is 60 pixels across. At 100 pixels, adding the stroke takes a quarter of the time of solving afresh, and at 140 nearly two fifths. As the last row shows, a batch that takes back most of the flow can be slower than solving afresh. Where the amounts are so near the largest Int that the last flow can't be reused, `after` solves afresh by itself.
+
 ## What's proved, checked and tested
 **Proved,** for nodes and items that are Ints, F64s or Texts:
 - `Network.new` returns a network with the edges, sources, sinks and limits that you gave it, and no other node. It fails just when the table above says, and the failure names something that's at fault.
 - `check` accepts a flow and a cut if they're right, and only then. Right means that the flow is within every capacity and limit, it balances at every node that isn't a source or a sink, and its value is what the sources send. It also means that the cut is of the network's own edges and nodes, no path from a source to a sink avoids it, and its capacity is the flow's value. No other flow is then larger, and no other cut smaller.
 - `solve` returns such a pair, unless there's none. It fails with `:unbounded` only with a real path from a source to a sink on which nothing has a limit. It fails with `:overflow` only if the network has a cut, and no cut's capacity fits in an Int.
 - `source_side` is exactly the nodes that a source still reaches once the cut is removed. Any other minimum cut leaves the sources all of those nodes too.
+- `after` returns a network with just the edges, roles and limits that the changes give when they're made in order, and no node that has none of those. It refuses a batch just when the table says, with the first bad change and a mistake that it really has. It fails with `:unbounded` or `:overflow` only if that's true of the changed network.
+- After any run of batches, `check` accepts the solution, and calling `solve` on the changed network gives the same value, cut and source side. `joined` and `left` are exactly the differences between the last two source sides.
+- In no solution does anything flow into a source or out of a sink. If the last flow keeps that rule after a batch, and is still valid and maximum, it's the new flow.
 - `best_subset` returns a subset of your items that has all of its prerequisites and the value that's stated. No other such subset is worth more, and any that ties contains it. It fails just when the table says, and the failure names something that's at fault.
-- The cut's edges and nodes, `source_side` and a subset's items are in ascending order, with no repeats.
-- None of the four calls panics or runs forever, as long as there's enough memory.
-- The loops in the solver's phases make at most a constant times nodes squared times edges passes. The proof counts the calls of `work.step()`, which each of those loops makes, so it wouldn't see a new loop that left that out.
+- The cut's edges and nodes, `source_side`, `joined`, `left` and a subset's items are in ascending order, with no repeats.
+- None of the six calls panics or runs forever, as long as there's enough memory.
+- The loops in the solver's phases make at most a constant times nodes squared times edges passes, for a batch too. The proof counts the calls of `work.step()`, which each of those loops makes, so it wouldn't see a new loop that left that out.
 
-**Checked on every call, as well:** `solve` and `best_subset` still put each answer through a checker that shares no code with the solver. That's proved to pass, so it's a safeguard for a change to the solver that's built without its proofs. It works on numbered nodes, so it wouldn't notice a mistake in numbering yours.
+A failed batch or another trial can't change a `Solved`, since `after` only reads it, which the compiler enforces.
+
+**Checked on every call, as well:** `solve`, `after` and `best_subset` still put each answer through a checker that shares no code with the solver. That's proved to pass, so it's a safeguard for a change to the solver that's built without its proofs. It works on numbered nodes, so it wouldn't notice a mistake in numbering yours.
 
 **Only tested:**
-- The time of everything outside the solver's phases, including that `check` is linear. test/growth.sh counts all the work of each call on a few shapes at two sizes, and fails if it grows too fast.
+- The time of everything outside the solver's phases, including that `check` is linear. test/growth.sh counts all the work of each call on a few shapes at two sizes, and fails if it grows too fast. It does the same for a long batch, and for one that follows many others.
+- That giving `Network.new` your own changed lists comes to the same as a batch, down to the path in an `:unbounded`. Each is proved to make the network that it's asked for, but no proof compares the two. The tests do, on runs of random batches.
 - That the `Flaw` which `check` reports is really there, and the failures' messages.
 - Other types of node. The tests use tuples too, and your own program can prove the main rules for its type, as below.
 
