@@ -1,6 +1,6 @@
 // Solves large problems of several shapes, and logs how long each takes. The package checks each
 // answer itself, and panics if one isn't optimal.
-import maxflow { Edge, Item, Limit, Network, best_subset }
+import maxflow { Change, Edge, Item, Limit, Network, Solved, best_subset }
 import random
 
 data WrongValue { title: Text, value: Int }
@@ -14,6 +14,18 @@ fn solve(title: Str, edges: [Edge<Int>], limits: [Limit<Int>], expected: Int) {
   Log.line(
     "{title}: {edges.size} edges, built in {built - start}, solved in {Clock.monotonic() - built}"
   )
+  if value != expected { fail WrongValue { title, value } }
+}
+
+// Starts with no edges, adds them all in one batch, and then narrows every thousandth to 1.
+fn change(title: Str, edges: [Edge<Int>], expected: Int) {
+  additions = edges.map(edge => Change<Int>.add_edge(edge))
+  cuts = List.filled_by(edges.size / 1000, at => Change<Int>.set_capacity(1000 * at, 1))
+  start = Clock.monotonic()
+  grown = Solved.new(Network<Int>.new([], [-1], [-2])).after(additions)
+  middle = Clock.monotonic()
+  value = grown.after(cuts).solution.flow.value
+  Log.line("{title}: added in {middle - start}, narrowed in {Clock.monotonic() - middle}")
   if value != expected { fail WrongValue { title, value } }
 }
 
@@ -112,6 +124,7 @@ fn main() {
   solve("photo", photo(1000), [], 16_150_608)
   solve("mains", mains(300), List.filled_by(300 * 300, node => Limit { node, capacity: 90 }), 9213)
   solve("chain", chain(1_000_000), [], 7)
+  change("chain in batches", chain(1_000_000), 1)
   choose("mine", mine(150, 40), 219_411)
   choose("staircase", staircase(10_000), 1)
 }
