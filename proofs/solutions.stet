@@ -12,16 +12,9 @@ internal proof fn solutions_agree<N: Ordered + Copy + Owned>(
   claim one.cut == other.cut and one.source_side == other.source_side
 
   (marks, other_marks) = (network.marks_of(one.cut), network.marks_of(other.cut))
-  rules.no_flow_exceeds_a_cut(network.graph, one.flow.amounts, other_marks)
-  rules.no_flow_exceeds_a_cut(network.graph, other.flow.amounts, marks)
   rules.only_one_cut_is_nearest_and_tight(network.graph, marks, other_marks)
   prove every at, is_cut in marks.is_edge_cut {
     is_cut == one.cut.edges.has(at) and is_cut == other.cut.edges.has(at)
-  }
-
-  prove every at, name in network.names {
-    marks.is_node_cut[at] == one.cut.nodes.has(name)
-      and marks.is_node_cut[at] == other.cut.nodes.has(name)
   }
 
   numbering.only_one_order_ascends(one.cut.edges, other.cut.edges)
@@ -38,7 +31,6 @@ internal proof fn a_solution_rules_out_failure<N: Ordered + Copy + Owned>(
   claim not rules.is_too_wide(network.graph)
   claim every path: List<Int> { not rules.is_unlimited_path(network.graph, path) }
 
-  prove rules.is_cut(network.graph, network.marks_of(solution.cut))
   prove every path: List<Int> {
     if rules.is_unlimited_path(network.graph, path) { not rules.has_a_cut(network.graph) }
   } by {

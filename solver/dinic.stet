@@ -134,12 +134,10 @@ fn sent_by_sources(roles: [Role], links: [Link], flows: [Int]) -> Int? {
   spec shares = range_list(0, links.size)
     .map(at => if roles[links[at].from] == :source { flows[at] } else { 0 })
   proof the_value_is_what_the_sources_send(roles, links, flows)
-  prove value_of(roles, links, flows) == shares.sum()
   var sent = 0
   for at, link in links {
     invariant sent >= 0 and sent == shares[..at].sum()
 
-    prove shares[..=at].sum() <= shares.sum()
     if roles[link.from] == :source { sent = try sent.checked_add(flows[at]) }
   }
 
@@ -155,7 +153,6 @@ fn Residual.load(edit self, flows: [Int]) {
   claim never panics
 
   for at, flow in flows {
-    invariant @has_layout_of(old self)
     invariant every other, arc in @backward_arcs {
       @arcs[arc].room == if other < at { flows[other] } else { 0 }
     }

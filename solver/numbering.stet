@@ -76,11 +76,7 @@ proof fn they_start_alike<N: Ordered>(one: [N], other: [N], count: Int) {
   claim every at in 0..count { one[at] == other[at] }
   decreases count
 
-  if count > 0 {
-    they_start_alike(one, other, count - 1)
-    prove other.has(one[count - 1]) and one.has(other[count - 1])
-    prove one[count - 1] == other[count - 1]
-  }
+  if count > 0 { they_start_alike(one, other, count - 1) }
 }
 
 fn is_ordered<N: Ordered>(name: N) -> Bool { name == name }

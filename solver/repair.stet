@@ -34,15 +34,10 @@ pub fn mend(roles: [Role], links: [Link], flows: [Int], edit work: Work) -> List
   prove every node, role in roles {
     outflows[node] == if role == :inner { dinic.net_outflow(links, kept, node) } else { 0 }
   } by {
-    if role == :inner {
-      merging_keeps_an_outflow(links, merged, kept, node)
-    } else {
-      unfold dinic.net_outflow(merged, kept, node)
-    }
+    if role == :inner { merging_keeps_an_outflow(links, merged, kept, node) }
   }
 
   if outflows[..hub].all(outflow => outflow == 0) { return kept }
-  prove capacities_of(merged) == kept
   spec given = merged
   taken = try flow_with_outflows(merged, outflows, edit work)
   rest = List.filled_by(links.size, at => kept[at] - taken[at])
@@ -115,6 +110,7 @@ fn flow_with_outflows(take links: List<Link>, outflows: [i128], edit work: Work)
   var roles = List.filled(outflows.size, Role.inner)
   roles.extend([:source, :sink])
   for node, outflow in outflows {
+    // `spots` says where each node's link to a helper is.
     invariant spots.size == node and has_helper_links(given, outflows, links, spots)
     invariant links.size == count + outflows[..node].count(done => done != 0)
 

@@ -188,23 +188,6 @@ pub proof fn only_one_cut_is_nearest_and_tight(graph: Graph, one: Marks, other: 
   prove every node in 0..graph.nodes.size {
     is_reached(graph, one, node) == is_reached(graph, other, node)
   }
-
-  prove every node in 0..graph.nodes.size {
-    is_enclosed(graph, one, node) == is_enclosed(graph, other, node)
-  }
-
-  prove every node in 0..graph.nodes.size { one.is_node_cut[node] == other.is_node_cut[node] } by {
-    a_removed_node_is_not_reached(graph, one, node)
-    a_removed_node_is_not_reached(graph, other, node)
-  }
-
-  prove every at in 0..graph.edges.size { one.is_edge_cut[at] == other.is_edge_cut[at] }
-}
-
-proof fn a_removed_node_is_not_reached(graph: Graph, marks: Marks, node: Int) {
-  require has_sizes(graph, marks), 0 <= node < graph.nodes.size
-
-  claim if marks.is_node_cut[node] { not is_reached(graph, marks, node) }
 }
 
 // No cut has a capacity that fits in an Int.

@@ -64,8 +64,6 @@ proof fn a_node_sends_its_supply(
     == sums.total_at(given.map(link => link.from), own, count, node)
   prove sums.total_at(tos, flows, count, node)
     == sums.total_at(given.map(link => link.to), own, count, node)
-  unfold dinic.net_outflow(links, flows, node)
-  unfold dinic.net_outflow(given, own, node)
 }
 
 // If no more of `first` leaves a side than of `second`, and no less enters it, then none of its
@@ -165,9 +163,6 @@ proof fn the_rest_balances(
     == sums.total_at(froms, kept, count, node) - sums.total_at(froms, taken, count, node)
   prove sums.total_at(tos, rest, count, node)
     == sums.total_at(tos, kept, count, node) - sums.total_at(tos, taken, count, node)
-  unfold dinic.net_outflow(merged, kept, node)
-  unfold dinic.net_outflow(merged, taken, node)
-  unfold dinic.net_outflow(merged, rest, node)
 }
 
 spec fn have_same_ends_at(links: [Link], merged: [Link], node: Int) -> Bool {
@@ -181,12 +176,4 @@ proof fn merging_keeps_an_outflow(links: [Link], merged: [Link], flows: [Int], n
   require have_same_ends_at(links, merged, node), flows.size == links.size
 
   claim dinic.net_outflow(links, flows, node) == dinic.net_outflow(merged, flows, node)
-
-  prove sums.total_at(links.map(link => link.from), flows, flows.size, node)
-    == sums.total_at(merged.map(link => link.from), flows, flows.size, node)
-  prove sums.total_at(links.map(link => link.to), flows, flows.size, node)
-    == sums.total_at(merged.map(link => link.to), flows, flows.size, node)
-
-  unfold dinic.net_outflow(links, flows, node)
-  unfold dinic.net_outflow(merged, flows, node)
 }

@@ -70,11 +70,8 @@ proof fn a_cut_is_the_value_plus_slack(roles: [Role], links: [Link], flows: [Int
     == value_of(roles, links, flows)
       + range_list(0, links.size).sum(at => slack(links[at], flows[at], side))
 
-  nodes = range_list(0, roles.size)
   positions = range_list(0, links.size)
   net_outflow_of_a_side(links, flows, side)
-  prove value_of(roles, links, flows)
-    == nodes.sum(node => if side[node] { net_outflow(links, flows, node) } else { 0 })
   prove positions.sum(at => if leaves(links[at], side) { links[at].capacity } else { 0 })
       + positions.sum(at => if side[links[at].to] { flows[at] } else { 0 })
     == positions.sum(at => if side[links[at].from] { flows[at] } else { 0 })
@@ -132,9 +129,6 @@ proof fn the_value_is_what_the_sources_send(roles: [Role], links: [Link], flows:
 
   side = roles.map(role => role == :source)
   net_outflow_of_a_side(links, flows, side)
-  prove value_of(roles, links, flows) == range_list(0, side.size)
-    .sum(node => if side[node] { net_outflow(links, flows, node) } else { 0 })
-  prove range_list(0, links.size).sum(at => if side[links[at].to] { flows[at] } else { 0 }) == 0
 }
 
 proof fn a_large_flow_needs_wide_cuts(roles: [Role], links: [Link], flows: [Int]) {

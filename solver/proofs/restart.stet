@@ -33,16 +33,13 @@ proof fn edges_stop_at_a_limit(graph: Graph, split: Split, amounts: [Int], at: I
     == dinic.net_outflow(split.links[..amounts.size], amounts, split.links[at].to)
 
   (count, outlet) = (amounts.size, split.links[at].to)
-  prove split.links[count..][at - count] == split.links[at]
   prove node < graph.nodes.size <= outlet and split.outlets[node] == outlet
   split.at_a_node(graph, node)
   links = split.links[..count]
   (froms, tos) = (links.map(link => link.from), links.map(link => link.to))
-  prove sums.total_at(tos, amounts, count, node) == rules.inflow(graph, amounts, node)
   prove sums.total_at(froms, amounts, count, outlet) == rules.outflow(graph, amounts, node)
   prove sums.total_at(froms, amounts, count, node) == 0
   prove sums.total_at(tos, amounts, count, outlet) == 0
-  unfold dinic.net_outflow(links, amounts, node)
   unfold dinic.net_outflow(links, amounts, outlet)
 }
 
@@ -60,14 +57,9 @@ proof fn a_split_node_balances(
   claim if split.roles[node] == :inner { dinic.net_outflow(split.links, flows, node) == 0 }
   claim if split.roles[outlet] == :inner { dinic.net_outflow(split.links, flows, outlet) == 0 }
 
-  (entering, leaving) = (rules.inflow(graph, amounts, node), rules.outflow(graph, amounts, node))
-  prove if graph.nodes[node].role == :source { entering == 0 }
-  prove if graph.nodes[node].role == :sink { leaving == 0 }
-  split.at_a_node(graph, node)
   flow_passes_through(graph, split, flows, node)
   if graph.nodes[node].limit is not none {
     edges_stop_at_a_limit(graph, split, amounts, split.limit_link(graph, node))
-    prove flows[split.limit_link(graph, node)] == max(entering, leaving)
   }
 }
 
@@ -88,13 +80,6 @@ proof fn a_flow_on_edges_is_a_flow_on_links(
   prove every at, link in split.links {
     0 <= flows[at] <= link.capacity
       and if split.roles[link.to] == :source or split.roles[link.from] == :sink { flows[at] == 0 }
-  } by {
-    if at >= graph.edges.size {
-      prove limits[at - graph.edges.size] == link
-      edges_stop_at_a_limit(graph, split, amounts, at)
-    } else {
-      prove flows[at] == amounts[at] and link.from == split.outlets[graph.edges[at].from]
-    }
   }
 
   prove every node, role in split.roles {

@@ -329,19 +329,11 @@ proof fn the_smallest_side_has_a_tight_cut(
   side = outcome.is_reached
   a_side_has_a_cut(graph, split, side, marks)
   a_cut_has_a_side(graph, split, marks)
-  prove every node, is_inside in side {
-    if is_inside { split.side_of(graph, marks)[node] }
-  }
 
+  // The side is the smallest, so it has no more than its own cut encloses.
   prove every node, outlet in split.outlets {
     side[node] == rules.is_enclosed(graph, marks, node)
       and side[outlet] == rules.is_reached(graph, marks, node)
-  }
-
-  prove every at, edge in graph.edges {
-    marks.is_edge_cut[at]
-      == (rules.is_reached(graph, marks, edge.from)
-        and not rules.is_enclosed(graph, marks, edge.to))
   }
 
   prove every other: Marks {
