@@ -11,6 +11,7 @@ part changes, proofs/batches, proofs/solutions, proofs/subsets
 import ./solver/checker
 import ./solver/closure
 import ./solver/counting { Work }
+import ./solver/demands { Demands }
 import ./solver/flows
 import ./solver/numbered
 import ./solver/numbering
@@ -444,8 +445,17 @@ pub data Item<N: Owned> { name: N, value: Int, needs: List<N> = [] }
 pub data Subset<N: Owned> { value: Int, items: List<N> }
 
 // `unknown_item` is a prerequisite that isn't among the items. Taking it to be free would let a
-// misspelled name hide a cost.
-pub type SubsetError<N: Owned> = repeated_item(N) | unknown_item(N) | unordered_item | overflow
+// misspelled name hide a cost. `not_an_item` is such a name in `required` or `ruled_out`.
+// `needs_ruled_out` has a required item, and a ruled-out one that it needs, directly or not.
+pub type SubsetError<N: Owned> =
+  | repeated_item(N)
+  | unknown_item(N)
+  | unordered_item
+  | overflow
+  | not_an_item(N)
+  | in_both_lists(N)
+  | needs_ruled_out(N, N)
+  | too_costly
 
 SubsetError<N: Owned + Shown> is Shown {
   fn text(self) -> Text {
@@ -454,15 +464,35 @@ SubsetError<N: Owned + Shown> is Shown {
       :unknown_item(name) => "{name} is needed, but isn't an item"
       :unordered_item => "an item's name isn't equal to itself, as with a NaN"
       :overflow => "the sum of the gains is too large for an Int"
+      :not_an_item(name) => "{name} is required or ruled out, but isn't an item"
+      :in_both_lists(name) => "{name} is both required and ruled out"
+      :needs_ruled_out(name, need) => "{name} is required, but needs {need}, which is ruled out"
+      :too_costly => "the best subset's value is too far below 0 for an Int"
     }
   }
 }
 
-// Finds the most valuable subset that has all of its own prerequisites, which may be the empty one.
-// Where several tie, it's the one that all the others contain.
-pub fn best_subset<N: Ordered + Copy + Owned>(items: [Item<N>]) -> Subset<N> fails SubsetError<N> {
+// Finds the most valuable subset that has all of its own prerequisites, every item that's required
+// and none that's ruled out. It may be the empty one, and required items can make its value
+// negative. Where several tie, it's the one that all the others contain. The two lists may be in
+// any order, and may repeat a name.
+pub fn best_subset<N: Ordered + Copy + Owned>(
+  items: [Item<N>],
+  required: [N] = [],
+  ruled_out: [N] = [],
+) -> Subset<N> fails SubsetError<N> {
   claim if succeeds {
-    is_best(items, result) and is_smallest(items, result) and numbering.ascends(result.items)
+    is_best_allowed(items, result, required, ruled_out) and numbering.ascends(result.items)
+  }
+
+  claim if succeeds and required.is_empty() and ruled_out.is_empty() {
+    is_best(items, result) and is_smallest(items, result)
+  }
+
+  // No contract is dropped, and nothing is built without its permit.
+  claim if succeeds {
+    (every name in required { result.items.has(name) })
+      and every name in result.items { not ruled_out.has(name) }
   }
 
   claim never panics
@@ -470,19 +500,61 @@ pub fn best_subset<N: Ordered + Copy + Owned>(items: [Item<N>]) -> Subset<N> fai
 
   // Bad input is refused, and nothing else is. The failure names something that's really at fault.
   claim if succeeds { is_well_formed(items) and gains_of(items) <= Int.max_value() }
+  claim if succeeds {
+    every name in ruled_out { is_item(items, name) }
+  }
+
   claim if fails :repeated_item(name) { is_repeated(items, name) }
   claim if fails :unknown_item(name) { is_needed(items, name) and not is_item(items, name) }
-  claim (fails :unordered_item) == has_unordered_name(items)
+  claim (fails :unordered_item)
+    == (has_unordered_name(items) or any name in required + ruled_out { name != name })
   claim if fails :overflow { gains_of(items) > Int.max_value() }
+  claim if fails :not_an_item(name) {
+    (required.has(name) or ruled_out.has(name)) and not is_item(items, name)
+  }
+
+  claim if fails :in_both_lists(name) { required.has(name) and ruled_out.has(name) }
+  claim if fails :needs_ruled_out(name, need) {
+    required.has(name) and ruled_out.has(need) and name != need and depends_on(items, name, need)
+  }
+
+  claim if fails :too_costly {
+    required.size > 0 and is_too_costly(items, required, ruled_out)
+  }
+
+  if required.any(name => name != name) or ruled_out.any(name => name != name) {
+    fail :unordered_item
+  }
 
   listed = number_items(items)
   proof numbered_items_are_well_formed(items, listed)
   proof the_gains_are_the_same(items, listed)
+  wanted = number_demands(listed.names, required, ruled_out)
   var work = Work.new()
-  choice = closure.solve(listed.problem, edit work) else fail :overflow
+  choice = demands.solve(listed.problem, wanted, edit work) catch refusal {
+    match refusal {
+      :overflow => fail :overflow
+      :needs_ruled_out(item, need) => fail :needs_ruled_out(listed.names[item], listed.names[need])
+      :too_costly => fail :too_costly
+    }
+  }
+
   subset = Subset { value: choice.value, items: numbering.marked(listed.names, choice.is_chosen) }
   proof the_best_by_number_is_best_by_name(items, listed, choice, subset)
   subset
+}
+
+fn number_demands<N: Ordered + Copy + Owned>(names: [N], required: [N], ruled_out: [N]) -> Demands
+    fails SubsetError<N> {
+  proved require numbering.ascends(names)
+
+  is_required = numbering.marks_for(names, required) catch e { fail :not_an_item(e.name) }
+  is_ruled_out = numbering.marks_for(names, ruled_out) catch e { fail :not_an_item(e.name) }
+  for number, name in names {
+    if is_required[number] and is_ruled_out[number] { fail :in_both_lists(name) }
+  }
+
+  Demands { is_required, is_ruled_out }
 }
 
 // Item number n in `problem` is `names[n]`, and the user's item at position p is number
@@ -597,6 +669,35 @@ pub spec fn is_smallest<N: Ordered + Owned>(items: [Item<N>], subset: Subset<N>)
   }
 }
 
+// What `is_best` and `is_smallest` say, but among just the subsets that the two lists allow.
+pub spec fn is_best_allowed<N: Ordered + Owned>(
+  items: [Item<N>],
+  subset: Subset<N>,
+  required: [N],
+  ruled_out: [N],
+) -> Bool {
+  (every name in subset.items { is_item(items, name) })
+    and is_allowed(items, subset.items, required, ruled_out)
+    and worth_of(items, subset.items) == subset.value
+    and every other: List<N> {
+      if is_allowed(items, other, required, ruled_out) and worth_of(items, other) >= subset.value {
+        worth_of(items, other) == subset.value and every name in subset.items { other.has(name) }
+      }
+    }
+}
+
+// The subset has all of its own prerequisites, every required item, and none that's ruled out.
+pub spec fn is_allowed<N: Ordered + Owned>(
+  items: [Item<N>],
+  chosen: [N],
+  required: [N],
+  ruled_out: [N],
+) -> Bool {
+  is_closed(items, chosen)
+    and (every name in required { chosen.has(name) })
+    and every name in ruled_out { not chosen.has(name) }
+}
+
 pub spec fn is_closed<N: Ordered + Owned>(items: [Item<N>], chosen: [N]) -> Bool {
   every item in items {
     if chosen.has(item.name) {
@@ -607,6 +708,20 @@ pub spec fn is_closed<N: Ordered + Owned>(items: [Item<N>], chosen: [N]) -> Bool
 
 pub spec fn worth_of<N: Ordered + Owned>(items: [Item<N>], chosen: [N]) -> Int {
   items.sum(item => if chosen.has(item.name) { item.value } else { 0 })
+}
+
+// No subset that has its prerequisites has `name` without `need`.
+spec fn depends_on<N: Ordered + Owned>(items: [Item<N>], name: N, need: N) -> Bool {
+  every chosen: List<N> {
+    if is_closed(items, chosen) and chosen.has(name) { chosen.has(need) }
+  }
+}
+
+// No subset that's allowed has a value that fits in an Int.
+spec fn is_too_costly<N: Ordered + Owned>(items: [Item<N>], required: [N], ruled_out: [N]) -> Bool {
+  every chosen: List<N> {
+    if is_allowed(items, chosen, required, ruled_out) { worth_of(items, chosen) < Int.min_value() }
+  }
 }
 
 spec fn gains_of<N: Owned>(items: [Item<N>]) -> Int { items.sum(item => max(item.value, 0)) }
