@@ -49,4 +49,11 @@ measure "a batch after many others" $same "solved = wandering(n)" \
   "solved.after([:set_capacity(4, 0)])"
 measure "choosing from a star" $sorting "items = star(n)" "best_subset(items)"
 measure "choosing from a staircase" $quadratic "items = staircase(n)" "best_subset(items)"
+measure "choosing with long lists" $sorting \
+  "items = staircase(n); required = jumble(n / 2, n); ruled_out = jumble(0, n / 2)" \
+  "best_subset(items, required, ruled_out)"
+measure "settling a staircase from its middle" $sorting "items = staircase(n)" \
+  "best_subset(items, [n / 2], [n / 2 - 1])"
+measure "finding two items that clash" $sorting "items = staircase(n); required = jumble(0, n)" \
+  "best_subset(items, required, [n]).value catch :needs_ruled_out(_, need) { need }"
 exit $status

@@ -29,9 +29,15 @@ fn change(title: Str, edges: [Edge<Int>], expected: Int) {
   if value != expected { fail WrongValue { title, value } }
 }
 
-fn choose<N: Ordered + Copy + Owned>(title: Str, items: [Item<N>], expected: Int) {
+fn choose<N: Ordered + Copy + Owned>(
+  title: Str,
+  items: [Item<N>],
+  expected: Int,
+  required: [N] = [],
+  ruled_out: [N] = [],
+) {
   start = Clock.monotonic()
-  value = best_subset(items).value catch _ { panic("the items are valid") }
+  value = best_subset(items, required, ruled_out).value catch _ { panic("the items are valid") }
   Log.line("{title}: {items.size} items, solved in {Clock.monotonic() - start}")
   if value != expected { fail WrongValue { title, value } }
 }
@@ -127,4 +133,9 @@ fn main() {
   change("chain in batches", chain(1_000_000), 1)
   choose("mine", mine(150, 40), 219_411)
   choose("staircase", staircase(10_000), 1)
+
+  // Every other step of the lower half is ruled out, and every other of the upper half is required.
+  lower = List.filled_by(250_000, at => 499_999 - 2 * at)
+  upper = List.filled_by(250_000, at => 999_998 - 2 * at)
+  choose("settled staircase", staircase(1_000_000), 500_000 - 999_999, upper, lower)
 }

@@ -55,6 +55,13 @@ fn staircase(n: Int) -> List<Item<Int>> {
     + [Item { name: n, value: 1 - n }]
 }
 
+// The names from `start` up to `end`, each twice, in no order.
+fn jumble(start: Int, end: Int) -> List<Int> {
+  var rng = random.new(1), names = List.filled_by(2 * (end - start), at => start + at / 2)
+  rng.shuffle(edit names)
+  names
+}
+
 // Adds a second path beside that of `path`, through n new nodes, and closes the first.
 fn bypass(n: Int) -> List<Change<Int>> {
   List.filled_by(n, at => Change<Int>.add_edge(edge(-at, -at - 1, 2)))
@@ -85,6 +92,9 @@ test "each shape has the answer that it was built to have" {
   expect seesaw(100).solve().flow.value == 200
   expect best_subset(star(100)).items.size == 101
   expect best_subset(staircase(100)).value == 1
+  expect best_subset(staircase(100), jumble(50, 100), jumble(0, 50)).value == -49
+  expect best_subset(staircase(100), [50], [49]).value == -49
+  expect best_subset(staircase(100), jumble(0, 100), [100]) fails :needs_ruled_out(0, 100)
   expect Solved.new(path(100)).after(bypass(100)).solution.flow.value == 2
   expect wandering(100).solution.source_side == [0, 109]
 

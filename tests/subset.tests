@@ -44,18 +44,70 @@ fn is_closed(subset: [Item<Int>]) -> Bool {
   subset.all(item => item.needs.all(name => subset.any(other => other.name == name)))
 }
 
-test "the subset is the smallest of the best that exhaustive search finds" (seed: u64) {
-  var rng = random.new(seed), names = List.filled_by(rng.between(1, 9), at => 7 * at - 20)
-  rng.shuffle(edit names)
-  items = names.map(name => {
-    item(name, rng.between(-6, 6), List.filled_by(rng.below(3), _ => names[rng.below(names.size)]))
-  })
+fn some_of(names: [Int], edit rng: random.Rng) -> List<Int> {
+  List.filled_by(rng.below(3), _ => names[rng.below(names.size)])
+}
 
+fn random_items(edit rng: random.Rng) -> List<Item<Int>> {
+  var names = List.filled_by(rng.between(1, 9), at => 7 * at - 20)
+  rng.shuffle(edit names)
+  names.map(name => item(name, rng.between(-6, 6), some_of(names, edit rng)))
+}
+
+fn closed_subsets(items: [Item<Int>]) -> List<List<Item<Int>>> {
   var subsets: List<List<Item<Int>>> = [[]]
   for next in items { subsets.append(subsets.map(subset => subset + [next])) }
   subsets.retain(is_closed)
-  best = subsets.min_by(subset => (-subset.sum(item => item.value), subset.size))
+  subsets
+}
+
+test "the subset is the smallest of the best that exhaustive search finds" (seed: u64) {
+  var rng = random.new(seed)
+  items = random_items(edit rng)
+  best = closed_subsets(items).min_by(subset => (-subset.sum(item => item.value), subset.size))
     else panic("the empty subset is closed")
   expect best_subset(items)
     == Subset { value: best.sum(item => item.value), items: best.map(item => item.name).sorted() }
+}
+
+fn has(subset: [Item<Int>], name: Int) -> Bool { subset.any(item => item.name == name) }
+
+fn worth(subset: [Item<Int>]) -> i128 { subset.sum(item => i128(item.value)) }
+
+test "with both lists, the answer or the refusal is that of exhaustive search" (seed: u64) {
+  var rng = random.new(seed), items = random_items(edit rng)
+  for edit next in items {
+    if rng.chance(0.1) { next.value = Int.min_value() + rng.below(4) }
+  }
+
+  names = items.map(item => item.name)
+  subsets = closed_subsets(items)
+  for _ in 0..10 {
+    compare(items, subsets, some_of(names, edit rng), some_of(names, edit rng))
+  }
+}
+
+fn compare(items: [Item<Int>], subsets: [List<Item<Int>>], required: [Int], ruled_out: [Int]) {
+  allowed = subsets.filter(subset => {
+    required.all(name => has(subset, name)) and not ruled_out.any(name => has(subset, name))
+  })
+
+  best = allowed.min_by(subset => (-worth(subset), subset.size))
+  found = best_subset(items, required, ruled_out) catch error {
+    expect match error {
+      :in_both_lists(name) => required.has(name) and ruled_out.has(name)
+      :needs_ruled_out(name, need) => required.has(name)
+        and ruled_out.has(need)
+        and not required.any(other => ruled_out.has(other))
+        and subsets.all(subset => has(subset, need) or not has(subset, name))
+      :too_costly => best is some(subset) and worth(subset) < Int.min_value()
+      else => false
+    }
+
+    return
+  }
+
+  expected = best else panic("no subset is allowed, but one was returned")
+  expect found.value == worth(expected)
+  expect found.items == expected.map(item => item.name).sorted()
 }
