@@ -534,19 +534,36 @@ pub fn best_subset<N: Ordered + Copy + Owned>(
   choice = demands.solve(listed.problem, wanted, edit work) catch refusal {
     match refusal {
       :overflow => fail :overflow
-      :needs_ruled_out(item, need) => fail :needs_ruled_out(listed.names[item], listed.names[need])
-      :too_costly => fail :too_costly
+      :needs_ruled_out(item, need) => {
+        proof a_need_by_number_is_one_by_name(items, listed, item, need)
+        fail :needs_ruled_out(listed.names[item], listed.names[need])
+      }
+      :too_costly => {
+        proof too_costly_by_number_is_so_by_name(items, required, ruled_out, listed, wanted)
+        fail :too_costly
+      }
     }
   }
 
   subset = Subset { value: choice.value, items: numbering.marked(listed.names, choice.is_chosen) }
-  proof the_best_by_number_is_best_by_name(items, listed, choice, subset)
+  proof the_best_by_number_is_best_by_name(
+    items, required, ruled_out, listed, wanted, choice, subset,
+  )
   subset
 }
 
 fn number_demands<N: Ordered + Copy + Owned>(names: [N], required: [N], ruled_out: [N]) -> Demands
     fails SubsetError<N> {
   proved require numbering.ascends(names)
+  proved require (every name in required { name == name }), every name in ruled_out { name == name }
+  claim if succeeds { are_demands_of(names, required, ruled_out, result) }
+  claim if fails error {
+    match error {
+      :not_an_item(name) => (required.has(name) or ruled_out.has(name)) and not names.has(name)
+      :in_both_lists(name) => required.has(name) and ruled_out.has(name)
+      else => false
+    }
+  }
 
   is_required = numbering.marks_for(names, required) catch e { fail :not_an_item(e.name) }
   is_ruled_out = numbering.marks_for(names, ruled_out) catch e { fail :not_an_item(e.name) }

@@ -17,7 +17,9 @@ pub fn solve_floats(
 
 pub fn check_floats(network: Network<F64>, flow: Flow, cut: Cut<F64>) { network.check(flow, cut) }
 
-pub fn best_floats(items: [Item<F64>]) -> Subset<F64> { best_subset(items) }
+pub fn best_floats(items: [Item<F64>], required: [F64], ruled_out: [F64]) -> Subset<F64> {
+  best_subset(items, required, ruled_out)
+}
 
 pub fn solve_texts(
   edges: [Edge<Text>],
@@ -30,7 +32,9 @@ pub fn solve_texts(
 
 pub fn check_texts(network: Network<Text>, flow: Flow, cut: Cut<Text>) { network.check(flow, cut) }
 
-pub fn best_texts(items: [Item<Text>]) -> Subset<Text> { best_subset(items) }
+pub fn best_texts(items: [Item<Text>], required: [Text], ruled_out: [Text]) -> Subset<Text> {
+  best_subset(items, required, ruled_out)
+}
 
 // A batch's answer passes the checker, and is that of solving the changed network afresh. `solved`
 // may have come from any run of batches.

@@ -14,6 +14,24 @@ spec fn NumberedItems.stands_for<N: Ordered + Owned>(self, items: [Item<N>]) -> 
     and are_needs_of(items, @names, @problem.needs)
 }
 
+// The marks are on just the listed names. Each of those has a number, and is in only one list.
+spec fn are_demands_of<N: Ordered + Owned>(
+  names: [N],
+  required: [N],
+  ruled_out: [N],
+  wanted: Demands,
+) -> Bool {
+  wanted.is_required.size == names.size
+    and wanted.is_ruled_out.size == names.size
+    and (every name in required { names.has(name) })
+    and (every name in ruled_out { names.has(name) })
+    and every number, name in names {
+      wanted.is_required[number] == required.has(name)
+        and wanted.is_ruled_out[number] == ruled_out.has(name)
+        and not (wanted.is_required[number] and wanted.is_ruled_out[number])
+    }
+}
+
 // `mentions` has every item's name, and then the needs of the first `count` items.
 spec fn has_mentions<N: Ordered + Owned>(items: [Item<N>], count: Int, mentions: [N]) -> Bool {
   0 <= count <= items.size
@@ -83,9 +101,8 @@ proof fn numbered_items_are_well_formed<N: Ordered + Owned>(
 ) {
   require listed.stands_for(items)
 
+  claim every name in listed.names { is_item(items, name) }
   claim is_well_formed(items)
-
-  prove every name in listed.names { is_item(items, name) }
 }
 
 proof fn the_gains_are_the_same<N: Ordered + Owned>(items: [Item<N>], listed: NumberedItems<N>) {
@@ -121,29 +138,102 @@ proof fn a_subset_is_the_same<N: Ordered + Owned>(
   )
 }
 
-proof fn the_best_by_number_is_best_by_name<N: Ordered + Owned>(
+proof fn a_subset_is_allowed_alike<N: Ordered + Owned>(
+  items: [Item<N>],
+  required: [N],
+  ruled_out: [N],
+  listed: NumberedItems<N>,
+  wanted: Demands,
+  chosen: [N],
+  is_in: [Bool],
+) {
+  require listed.stands_for(items), are_demands_of(listed.names, required, ruled_out, wanted)
+  require is_in.size == listed.names.size
+  require every number, name in listed.names { is_in[number] == chosen.has(name) }
+
+  claim is_allowed(items, chosen, required, ruled_out)
+    == demands.is_allowed(listed.problem, wanted, is_in)
+  claim worth_of(items, chosen) == closure.worth_of(listed.problem, is_in)
+
+  a_subset_is_the_same(items, listed, chosen, is_in)
+}
+
+proof fn a_need_by_number_is_one_by_name<N: Ordered + Owned>(
   items: [Item<N>],
   listed: NumberedItems<N>,
+  item: Size,
+  need: Size,
+) {
+  require listed.stands_for(items), demands.depends_on(listed.problem, item, need)
+
+  claim depends_on(items, listed.names[item], listed.names[need])
+
+  prove every chosen: List<N> {
+    if is_closed(items, chosen) and chosen.has(listed.names[item]) {
+      chosen.has(listed.names[need])
+    }
+  } by {
+    a_subset_is_the_same(items, listed, chosen, listed.names.map(name => chosen.has(name)))
+  }
+}
+
+proof fn too_costly_by_number_is_so_by_name<N: Ordered + Owned>(
+  items: [Item<N>],
+  required: [N],
+  ruled_out: [N],
+  listed: NumberedItems<N>,
+  wanted: Demands,
+) {
+  require listed.stands_for(items), are_demands_of(listed.names, required, ruled_out, wanted)
+  require demands.is_too_costly(listed.problem, wanted)
+
+  claim required.size > 0 and is_too_costly(items, required, ruled_out)
+
+  a_subset_is_allowed_alike(
+    items,
+    required,
+    ruled_out,
+    listed,
+    wanted,
+    [],
+    listed.names.map(_ => false),
+  )
+  prove every chosen: List<N> {
+    if is_allowed(items, chosen, required, ruled_out) { worth_of(items, chosen) < Int.min_value() }
+  } by {
+    is_in = listed.names.map(name => chosen.has(name))
+    a_subset_is_allowed_alike(items, required, ruled_out, listed, wanted, chosen, is_in)
+  }
+}
+
+proof fn the_best_by_number_is_best_by_name<N: Ordered + Owned>(
+  items: [Item<N>],
+  required: [N],
+  ruled_out: [N],
+  listed: NumberedItems<N>,
+  wanted: Demands,
   choice: closure.Choice,
   subset: Subset<N>,
 ) {
-  require listed.stands_for(items),
-    closure.is_best(listed.problem, choice),
-    subset.value == choice.value
-  require closure.is_smallest(listed.problem, choice)
+  require listed.stands_for(items), are_demands_of(listed.names, required, ruled_out, wanted)
+  require demands.is_best(listed.problem, wanted, choice.is_chosen)
+  require subset.value == closure.worth_of(listed.problem, choice.is_chosen)
   require every name in subset.items { listed.names.has(name) }
   require every number, name in listed.names { choice.is_chosen[number] == subset.items.has(name) }
 
-  claim is_best(items, subset) and is_smallest(items, subset)
+  claim is_best_allowed(items, subset, required, ruled_out)
 
-  a_subset_is_the_same(items, listed, subset.items, choice.is_chosen)
+  a_subset_is_allowed_alike(
+    items, required, ruled_out, listed, wanted, subset.items, choice.is_chosen,
+  )
   prove every other: List<N> {
-    if is_closed(items, other) {
+    if is_allowed(items, other, required, ruled_out) {
       worth_of(items, other) < subset.value
         or (worth_of(items, other) == subset.value
           and every name in subset.items { other.has(name) })
     }
   } by {
-    a_subset_is_the_same(items, listed, other, listed.names.map(name => other.has(name)))
+    is_in = listed.names.map(name => other.has(name))
+    a_subset_is_allowed_alike(items, required, ruled_out, listed, wanted, other, is_in)
   }
 }

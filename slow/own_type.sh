@@ -5,7 +5,8 @@
 
 sh test/importer.sh "$(cat <<'END'
 import you/maxflow {
-  Change, Edge, Item, Limit, Network, Solved, Subset, best_subset, is_best, is_smallest,
+  Change, Edge, Item, Limit, Network, Solved, Subset, best_subset, is_best, is_best_allowed,
+  is_smallest,
 }
 
 // No proof in the package is about this type.
@@ -19,6 +20,14 @@ fn choose(sites: [Item<Place>]) -> Subset<Place> {
   claim terminates
 
   best_subset(sites)
+}
+
+fn plan(sites: [Item<Place>], signed: [Place], refused: [Place]) -> Subset<Place> {
+  claim if succeeds { is_best_allowed(sites, result, signed, refused) }
+  claim never panics
+  claim terminates
+
+  best_subset(sites, required: signed, ruled_out: refused)
 }
 
 fn supply(pipes: [Edge<Place>], wells: [Place], towns: [Place], limits: [Limit<Place>]) -> Int {
@@ -45,7 +54,7 @@ fn what_if(network: Network<Place>, batch: [Change<Place>]) -> Int {
 }
 
 fn main() {
-  Console.print("{choose([]).value} {supply([], [], [], [])}")
+  Console.print("{choose([]).value} {plan([], [], []).value} {supply([], [], [], [])}")
   Console.print("{what_if(Network<Place>.new([], [], []), [])}")
 }
 END
