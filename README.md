@@ -40,12 +40,29 @@ demo/main.stet also separates a picture's foreground from its background. Build 
 | `network.check(flow, cut)` | Confirms that a flow and a cut from anywhere prove each other optimal. | They don't. The failure says what's wrong. |
 | `Solved.new(network)` | Solves a network, and keeps the `network` with its `solution`. | `solve` would. |
 | `solved.after(batch)` | Returns a new `Solved`, with a batch of changes made. Its `joined` and `left` are the nodes that came to the source side or went from it. | A change names no edge, has a negative capacity or limit, or has a NaN (a `ChangeError`, with the first such change's `position` in the batch and its `mistake`). Or `solve` would fail on the network after the whole batch. |
-| `best_subset(items)` | Returns the best subset and its value. Of those that tie, it's the smallest. | A name is repeated or has a NaN, a prerequisite isn't an item, or the sum of the gains doesn't fit in an Int. |
+| `best_subset(items, required, ruled_out)` | Returns the best subset that has every required item and none that's ruled out, and its value. Of those that tie, it's the smallest. Both lists are optional. | Two items have one name, any name has a NaN, a prerequisite isn't an item, or the sum of the gains doesn't fit in an Int, even if the items at fault are ruled out. Or the lists can't be met, as [below](#requiring-items-and-ruling-them-out). |
 
 Results refer to an edge by its position in your list, and list nodes and items in ascending order. Three things may surprise you:
 - An edge goes one way, so give a two-way pipe an edge in each direction. Both may then carry something, and the pipe's real flow is their difference.
 - A limit bounds all that enters a node and all that leaves it, even at a source or a sink. So a limit on a town also holds back the water that passes through it to the next. To limit only what the town uses, make a separate node the sink, and join the town to it by an edge of that capacity. The same goes for a well.
 - The cut can have an edge or a node of capacity 0 that leads to no sink, and so isn't a bottleneck.
+
+## Requiring items, and ruling them out
+To go on from the example above, say that the bridge is under contract, and the mill was refused its permit:
+
+```stet
+plan = best_subset(projects, required: ["bridge"], ruled_out: ["mill"])
+Console.print("{plan.value} from {plan.items}")  // -4 from ["bridge", "market"]
+```
+
+The value is the sum of the chosen items' own values, so it can be negative. Either list may be left out, be in any order, or repeat a name. They add four cases to `SubsetError`, so a `match` on one needs arms for them, or an `else`. A call with no lists never gets them.
+
+| Failure | What's wrong |
+|-|-|
+| `:not_an_item(name)` | A name in either list isn't an item. |
+| `:in_both_lists(name)` | An item is both required and ruled out. |
+| `:needs_ruled_out(name, need)` | A required item needs one that's ruled out, directly or through others. |
+| `:too_costly` | The best value is below the smallest Int. |
 
 ## Changing a solved network
 To go on from the example above, import `Solved` too:
@@ -72,7 +89,7 @@ trial.network.check(trial.solution.flow, trial.solution.cut)
 Changes apply in order, and may name new nodes. The value, the cut and the source side are those that solving afresh would give, though the amounts may differ. Nothing flows into a source or out of a sink. If the last flow, with 0 on new edges, keeps that rule and is still valid and maximum, every edge keeps its amount.
 
 ## Speed
-Making a network sorts its nodes once. Solving takes at worst nodes squared times edges, and usually far less. A node's limit counts as an edge there, and so does each item and prerequisite. Checking takes linear time, plus a sort if the cut's nodes aren't in order. These times are from test/large.stet, on one core, and include making the network and checking the answer.
+Making a network sorts its nodes once. Solving takes at worst nodes squared times edges, and usually far less. A node's limit counts as an edge there, and so does each item and prerequisite. Required and ruled-out items add only the sorting of their lists to that worst case. Checking takes linear time, plus a sort if the cut's nodes aren't in order. These times are from test/large.stet, on one core, and include making the network and checking the answer.
 
 | Problem | Size | Time |
 |-|-|-|
@@ -107,21 +124,21 @@ A new stroke's time grows with the outline of its object. That small disc is 60 
 - `after` returns a network with just the edges, roles and limits that the changes give when they're made in order, and no node that has none of those. It refuses a batch just when the table says, with the first bad change and a mistake that it really has. It fails with `:unbounded` or `:overflow` only if that's true of the changed network.
 - After any run of batches, `check` accepts the solution, and calling `solve` on the changed network gives the same value, cut and source side. `joined` and `left` are exactly the differences between the last two source sides.
 - In no solution does anything flow into a source or out of a sink. If the last flow keeps that rule after a batch, and is still valid and maximum, it's the new flow.
-- `best_subset` returns a subset of your items that has all of its prerequisites and the value that's stated. No other such subset is worth more, and any that ties contains it. It fails just when the table says, and the failure names something that's at fault.
+- `best_subset` returns a subset of your items that has all of its prerequisites, every required item, none that's ruled out, and the value that's stated. No other such subset is worth more, and any that ties contains it. With both lists empty, that's among all the subsets that have their prerequisites. It fails just when the tables say, and the failure names something that's at fault.
 - The cut's edges and nodes, `source_side`, `joined`, `left` and a subset's items are in ascending order, with no repeats.
 - None of the six calls panics or runs forever, as long as there's enough memory.
 - The loops in the solver's phases make at most a constant times nodes squared times edges passes, for a batch too. The proof counts the calls of `work.step()`, which each of those loops makes, so it wouldn't see a new loop that left that out.
 
 A failed batch or another trial can't change a `Solved`, since `after` only reads it, which the compiler enforces.
 
-**Checked on every call, as well:** `solve`, `after` and `best_subset` still put each answer through a checker that shares no code with the solver. That's proved to pass, so it's a safeguard for a change to the solver that's built without its proofs. It works on numbered nodes, so it wouldn't notice a mistake in numbering yours.
+**Checked on every call, as well:** `solve`, `after` and `best_subset` still put each answer through a checker that shares no code with the solver. That's proved to pass, so it's a safeguard for a change to the solver that's built without its proofs. It works on numbered nodes, so it wouldn't notice a mistake in numbering yours. With required or ruled-out items, it only checks the choice among the items that the lists leave open. The rest is proved, but not checked again.
 
 **Only tested:**
 - The time of everything outside the solver's phases, including that `check` is linear. test/growth.sh counts all the work of each call on a few shapes at two sizes, and fails if it grows too fast. It does the same for a long batch, and for one that follows many others.
 - That giving `Network.new` your own changed lists comes to the same as a batch, down to the path in an `:unbounded`. Each is proved to make the network that it's asked for, but no proof compares the two. The tests do, on runs of random batches.
-- That the `Flaw` which `check` reports is really there, and the failures' messages.
+- That the `Flaw` which `check` reports is really there, which of several faults `best_subset` reports, and the failures' messages.
 - Other types of node. The tests use tuples too, and your own program can prove the main rules for its type, as below.
 
 The tests also compare answers with exhaustive search on small inputs, and with a textbook solver on networks of up to 40 nodes and 200 edges that have limits and several sources and sinks.
 
-**In your own proofs,** you can rely on the package's claims, and Stet then proves them again for your type of node. slow/own_type.sh does that for a record, in about a minute. To rule out a panic, put `claim never panics` on your function that makes the calls. Stet refuses them under `must not panic`, which doesn't use the package's claims, but accepts them under `must only panic explicitly`.
+**In your own proofs,** you can rely on the package's claims, and Stet then proves them again for your type of node. slow/own_type.sh does that for a record, in about a minute. A subset is `is_best_allowed` for its two lists, and with no lists it's also `is_best` and `is_smallest`. To rule out a panic, put `claim never panics` on your function that makes the calls. Stet refuses them under `must not panic`, which doesn't use the package's claims, but accepts them under `must only panic explicitly`.
