@@ -189,15 +189,6 @@ proof fn too_costly_by_number_is_so_by_name<N: Ordered + Owned>(
 
   claim required.size > 0 and is_too_costly(items, required, ruled_out)
 
-  a_subset_is_allowed_alike(
-    items,
-    required,
-    ruled_out,
-    listed,
-    wanted,
-    [],
-    listed.names.map(_ => false),
-  )
   prove every chosen: List<N> {
     if is_allowed(items, chosen, required, ruled_out) { worth_of(items, chosen) < Int.min_value() }
   } by {

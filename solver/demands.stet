@@ -46,7 +46,6 @@ pub fn solve(problem: Problem, demands: Demands, edit work: Work) -> Choice fail
   is_out = with_dependents(problem, demands.is_ruled_out)
   for item, is_required in demands.is_required {
     if is_required and is_out[item] {
-      proof an_item_that_is_out_is_blocked(problem, demands.is_ruled_out, is_out, item)
       fail :needs_ruled_out(item, obstacle_to(item, problem, demands.is_ruled_out))
     }
   }
@@ -122,11 +121,6 @@ fn with_prerequisites(problem: Problem, is_given: [Bool]) -> List<Bool> {
   }
 
   is_found = search.from_sources(graph, uncut).arrivals.map(arrival => arrival != :unreached)
-  prove every item, is_start in is_given {
-    if is_start { is_found[item] }
-  } by {
-    rules.a_path_reaches_its_end(graph, uncut, [], item)
-  }
 
   prove every at, need in problem.needs {
     if is_found[need.item] { is_found[need.prerequisite] }

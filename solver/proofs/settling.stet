@@ -29,17 +29,6 @@ spec fn is_blocked(problem: Problem, is_ruled_out: [Bool], item: Size) -> Bool {
     }
 }
 
-proof fn an_item_that_is_out_is_blocked(
-  problem: Problem,
-  is_ruled_out: [Bool],
-  is_out: [Bool],
-  item: Size,
-) {
-  require are_dependents(problem, is_ruled_out, is_out), item < is_out.size, is_out[item]
-
-  claim is_blocked(problem, is_ruled_out, item)
-}
-
 spec fn is_rest_of(problem: Problem, is_in: [Bool], is_out: [Bool], open: Problem) -> Bool {
   open.values.size == problem.values.size
     and is_in.size == problem.values.size
@@ -103,7 +92,6 @@ proof fn only_undecided_items_are_chosen(
   trimmed = range_list(0, is_in.size)
     .map(item => rest.is_chosen[item] and not is_in[item] and not is_out[item])
   prove closure.is_closed(open, trimmed)
-  prove closure.worth_of(open, trimmed) == closure.worth_of(open, rest.is_chosen)
 }
 
 proof fn the_best_of_the_rest_is_best(
