@@ -116,25 +116,26 @@ A batch has the same worst case, beyond sorting the nodes that it names, and ear
 A new stroke's time grows with the outline of its object. That small disc is 60 pixels across. At 100 pixels, adding the stroke takes a quarter of the time of solving afresh, and at 140 nearly two fifths. As the last row shows, a batch that takes back most of the flow can be slower than solving afresh. Where the amounts are so near the largest Int that the last flow can't be reused, `after` solves afresh by itself.
 
 ## What's proved, checked and tested
-**Proved,** for nodes and items that are Ints, F64s or Texts:
-- `Network.new` returns a network with the edges, sources, sinks and limits that you gave it, and no other node. It fails just when the table above says, and the failure names something that's at fault.
+**Proved,** for nodes and items that are Ints, F64s or Texts, except that `Solved.new` is proved only for Ints:
+- `Network.new` returns a network with the edges, sources, sinks and limits that you gave it, and no other node. It fails just when the first table says, and the failure names something that's at fault.
 - `check` accepts a flow and a cut if they're right, and only then. Right means that the flow is within every capacity and limit, it balances at every node that isn't a source or a sink, and its value is what the sources send. It also means that the cut is of the network's own edges and nodes, no path from a source to a sink avoids it, and its capacity is the flow's value. No other flow is then larger, and no other cut smaller.
 - `solve` returns such a pair, unless there's none. It fails with `:unbounded` only with a real path from a source to a sink on which nothing has a limit. It fails with `:overflow` only if the network has a cut, and no cut's capacity fits in an Int.
 - `source_side` is exactly the nodes that a source still reaches once the cut is removed. Any other minimum cut leaves the sources all of those nodes too.
-- `after` returns a network with just the edges, roles and limits that the changes give when they're made in order, and no node that has none of those. It refuses a batch just when the table says, with the first bad change and a mistake that it really has. It fails with `:unbounded` or `:overflow` only if that's true of the changed network.
+- `after` returns a network with just the edges, roles and limits that the changes give when they're made in order, and no node that has none of those. It refuses a batch just when the first table says, with the first bad change and a mistake that it really has. It fails with `:unbounded` or `:overflow` only if that's true of the changed network.
 - After any run of batches, `check` accepts the solution, and calling `solve` on the changed network gives the same value, cut and source side. `joined` and `left` are exactly the differences between the last two source sides.
 - In no solution does anything flow into a source or out of a sink. If the last flow keeps that rule after a batch, and is still valid and maximum, it's the new flow.
-- `best_subset` returns a subset of your items that has all of its prerequisites, every required item, none that's ruled out, and the value that's stated. No other such subset is worth more, and any that ties contains it. With both lists empty, that's among all the subsets that have their prerequisites. It fails just when the tables say, and the failure names something that's at fault.
+- `best_subset` returns a subset of your items, with its real value. The subset has all of its prerequisites, every required item, and none that's ruled out. No other such subset is worth more, and any that ties contains it.
+- `best_subset` fails just when the tables of calls and of failures say, and any item that a failure names is really at fault. But the proof would also allow `:too_costly` when your two lists contradict each other. Only the tests show that you then get `:in_both_lists` or `:needs_ruled_out`.
 - The cut's edges and nodes, `source_side`, `joined`, `left` and a subset's items are in ascending order, with no repeats.
 - None of the six calls panics or runs forever, as long as there's enough memory.
-- The loops in the solver's phases make at most a constant times nodes squared times edges passes, for a batch too. The proof counts the calls of `work.step()`, which each of those loops makes, so it wouldn't see a new loop that left that out.
+- The solver's search for flow takes at most a constant times nodes squared times edges steps, for a batch or a subset too. That's only a worst case, and a batch can be far slower than solving afresh. A step is a call of `work.step()`, which each loop of the search makes, so the proof wouldn't see a new loop that left it out.
 
 A failed batch or another trial can't change a `Solved`, since `after` only reads it, which the compiler enforces.
 
-**Checked on every call, as well:** `solve`, `after` and `best_subset` still put each answer through a checker that shares no code with the solver. That's proved to pass, so it's a safeguard for a change to the solver that's built without its proofs. It works on numbered nodes, so it wouldn't notice a mistake in numbering yours. With required or ruled-out items, it only checks the choice among the items that the lists leave open. The rest is proved, but not checked again.
+**Checked on every call, as well:** `solve`, `after` and `best_subset` put each answer through a checker that shares no code with the solver. It's proved to pass, so it only matters if someone changes the solver and builds it without the proofs. It wouldn't notice a mistake in turning your nodes into the solver's numbers, or in working out which items your two lists force in or out. Both steps are proved to be right.
 
 **Only tested:**
-- The time of everything outside the solver's phases, including that `check` is linear. test/growth.sh counts all the work of each call on a few shapes at two sizes, and fails if it grows too fast. It does the same for a long batch, and for one that follows many others.
+- The time of everything outside the solver's search, including that `check` is linear. test/growth.sh counts all the work of each call on a few shapes at two sizes, and fails if it grows too fast. It does the same for a long batch, and for one that follows many others.
 - That giving `Network.new` your own changed lists comes to the same as a batch, down to the path in an `:unbounded`. Each is proved to make the network that it's asked for, but no proof compares the two. The tests do, on runs of random batches.
 - That the `Flaw` which `check` reports is really there, which of several faults `best_subset` reports, and the failures' messages.
 - Other types of node. The tests use tuples too, and your own program can prove the main rules for its type, as below.
