@@ -398,6 +398,8 @@ pub spec fn Network.is_solution<N: Ordered + Owned>(self, solution: Solution<N>)
   @is_certified(solution.flow, solution.cut)
     and rules.is_optimal(@graph, solution.flow.value)
     and rules.is_one_way(@graph, solution.flow.amounts)
+    and not rules.has_circle(@graph, solution.flow.amounts)
+    and (every amount in solution.flow.amounts { amount <= solution.flow.value })
     and rules.is_nearest(@graph, @marks_of(solution.cut))
     and rules.is_tight(@graph, @marks_of(solution.cut))
     and (every node, name in @names {

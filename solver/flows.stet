@@ -98,9 +98,16 @@ fn answer_of(graph: Graph, split: Split, outcome: dinic.Outcome) -> Answer {
   answer
 }
 
+// It's a maximum, and none of it goes round in a circle.
+pub spec fn is_right(graph: Graph, answer: Answer) -> Bool {
+  is_maximum(graph, answer)
+    and not rules.has_circle(graph, answer.flows)
+    and every amount in answer.flows { amount <= answer.value }
+}
+
 // The flow is valid, and the cut's capacity is its value. No other such cut is nearer to the
 // sources.
-pub spec fn is_right(graph: Graph, answer: Answer) -> Bool {
+spec fn is_maximum(graph: Graph, answer: Answer) -> Bool {
   rules.is_flow(graph, answer.flows)
     and rules.is_one_way(graph, answer.flows)
     and rules.value_of(graph, answer.flows) == answer.value

@@ -38,6 +38,24 @@ pub spec fn is_one_way(graph: Graph, amounts: [Int]) -> Bool {
   }
 }
 
+// `path` is a list of edges that all carry flow. Each starts where the one before it ends, and the
+// first starts where the last ends.
+pub spec fn is_circle(graph: Graph, amounts: [Int], path: [Int]) -> Bool {
+  amounts.size == graph.edges.size
+    and path.size > 0
+    and (every at in path { 0 <= at < amounts.size and amounts[at] > 0 })
+    and (every step in 1..path.size {
+      graph.edges[path[step]].from == graph.edges[path[step - 1]].to
+    })
+    and graph.edges[path[0]].from == graph.edges[path[path.size - 1]].to
+}
+
+pub spec fn has_circle(graph: Graph, amounts: [Int]) -> Bool {
+  opaque
+
+  any path: Path { is_circle(graph, amounts, path.edges) }
+}
+
 // What leaves the sources, less what enters them.
 pub spec fn value_of(graph: Graph, amounts: [Int]) -> Int {
   require amounts.size == graph.edges.size

@@ -95,7 +95,7 @@ fn compare(edit case: Case, edit solved: Solved<Int>, batch: [Change<Int>]) {
   solved = solved.after(batch)
   (flow, cut, side) = (solved.solution.flow, solved.solution.cut, solved.solution.source_side)
   expect flow.value == fresh.flow.value and cut == fresh.cut and side == fresh.source_side
-  expect case.is_flow(flow) and is_one_way(case, flow)
+  expect case.is_flow(flow) and is_one_way(case, flow) and case.only_delivers(flow)
   expect solved.network.check(flow, cut) succeeds
   expect solved.network.check(fresh.flow, cut) succeeds
   expect solved.joined == side.filter(node => not last.source_side.has(node))
@@ -119,4 +119,36 @@ test "after any run of batches, the answer is that of solving afresh" (seed: u64
     batch = List.filled_by(rng.below(6), _ => random_change(case, is_huge, edit rng))
     compare(edit case, edit solved, batch)
   }
+}
+
+// A grid of two-way pipes, with two sources and two sinks anywhere in it.
+fn town(side: Int, edit rng: random.Rng) -> Case {
+  var nodes = List.filled_by(side * side, node => node), edges = List<Edge<Int>>()
+  for node in nodes {
+    for other in [node - side, if node % side > 0 { node - 1 } else { -1 }] {
+      if other < 0 { continue }
+      capacity = rng.between(1, 9)
+      edges.push(Edge { from: node, to: other, capacity })
+      edges.push(Edge { from: other, to: node, capacity })
+    }
+  }
+
+  rng.shuffle(edit nodes)
+  Case { edges, sources: nodes[..2], sinks: nodes[2..4], limits: [], nodes }
+}
+
+test "after pipes are closed and reopened, a town with every source shut is dry" (seed: u64) {
+  var rng = random.new(seed)
+  var case = town(5, edit rng)
+  var solved = Solved.new(case.network())
+  for _ in 0..8 {
+    pipe = 2 * rng.below(case.edges.size / 2)
+    for capacity in [some(0), case.edges[pipe].capacity] {
+      batch: List<Change<Int>> = [:set_capacity(pipe, capacity), :set_capacity(pipe + 1, capacity)]
+      compare(edit case, edit solved, batch)
+    }
+  }
+
+  shut = solved.after(case.sources.map(source => Change<Int>.set_limit(source, 0)))
+  expect shut.solution.flow == Flow { value: 0, amounts: List.filled(case.edges.size, 0) }
 }

@@ -67,6 +67,34 @@ pub fn Case.is_flow(self, flow: Flow) -> Bool {
   sent == flow.value
 }
 
+// All that an edge carries is on its way from a source to a sink. So no edge that carries flow can
+// be followed round to its own start, and each leads on to a sink from a node that a source feeds.
+pub fn Case.only_delivers(self, flow: Flow) -> Bool {
+  var onward = Map<Int, List<Int>>()
+  for at, edge in @edges {
+    if flow.amounts[at] > 0 { onward.get_or_insert(edge.from, []).push(edge.to) }
+  }
+
+  fed = downstream(onward, @sources)
+  every at, edge in @edges {
+    if flow.amounts[at] > 0 {
+      ahead = downstream(onward, [edge.to])
+      fed.has(edge.from) and not ahead.has(edge.from) and @sinks.any(sink => ahead.has(sink))
+    }
+  }
+}
+
+fn downstream(onward: Map<Int, List<Int>>, starts: [Int]) -> Set<Int> {
+  var found = Set<Int>(), waiting = copy starts
+  while waiting.pop() is some(node) {
+    if found.has(node) { continue }
+    found.add(node)
+    if onward.get(node) is some(next) { waiting.extend(next) }
+  }
+
+  found
+}
+
 fn Case.reached_without(self, cut: Cut<Int>) -> List<Int> {
   var reached = @sources.filter(node => not cut.nodes.has(node))
   for _ in @nodes {
@@ -136,7 +164,7 @@ test "the flow is valid, and as large as the smallest of all cuts" (seed: u64) {
   }
 
   expect smallest == i128(solution.flow.value)
-  expect case.is_flow(solution.flow)
+  expect case.is_flow(solution.flow) and case.only_delivers(solution.flow)
   expect case.separates(solution.cut) and case.capacity(solution.cut) == smallest
   expect solution.cut.edges.is_sorted() and solution.cut.nodes.is_sorted()
   expect solution.source_side == case.reached_without(solution.cut)
@@ -337,6 +365,7 @@ test "a larger network has the textbook's value, cut and source side" (seed: u64
   }
 
   expect solution.flow.value == book.value and case.is_flow(solution.flow)
+  expect case.only_delivers(solution.flow)
   nearest = book.paths_from(2 * case.nodes.size).map(path => path is not none)
   expect solution.cut == case.cut_around(nearest)
   expect solution.source_side == case.nodes.filter(node => nearest[case.place(node) + 1]).sorted()

@@ -290,7 +290,7 @@ proof fn a_right_outcome_is_a_right_answer(
     split.is_marked(graph, outcome.is_reached, answer.cut)
   require answer.value == outcome.value, answer.flows == outcome.flows[..graph.edges.size]
 
-  claim is_right(graph, answer)
+  claim is_maximum(graph, answer)
 
   a_flow_on_links_is_a_flow_on_edges(graph, split, outcome.flows)
 
