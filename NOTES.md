@@ -16,18 +16,18 @@
 9. A batch that fails, for any reason, changes nothing. I still have the network and the answer from before it, and can go on from them.
 10. Any subset that I get has every item that I required, and none that I ruled out.
 11. With nothing required and nothing ruled out, I get the smallest of the best of all the subsets that have their prerequisites, whether the lists are empty or left out.
+12. No answer has flow that goes round in a circle. All that an edge carries is on its way from a source to a sink.
 
 ## Other rules
 - If a node has several limits, the smallest applies.
 - A source, a sink or a limit may name a node that has no edges, so a misspelled one isn't refused. It may be repeated. With no sources or no sinks, the flow is 0.
 - Parallel edges and loops are allowed, and each has its own amount.
 - The cut includes edges and nodes of capacity 0, as it does any others, so removing it really separates.
-- `check` takes a cut's edges and nodes in any order, and counts a repeat once. It allows flow into a source or out of a sink, and takes the value to be what leaves the sources less what enters them.
+- `check` takes a cut's edges and nodes in any order, and counts a repeat once. It allows flow round a circle, into a source or out of a sink, and takes the value to be what leaves the sources less what enters them.
 - Items may need themselves or each other. Those in a cycle are chosen together or not at all.
 - Requiring an item brings in all that it needs. Ruling one out also keeps out all that need it.
 - Items that would be refused with no lists are refused with any. So a gain that's ruled out still counts toward the sum that has to fit in an Int.
 - If a call of `best_subset` has several faults, the first of these is reported: a NaN anywhere, a repeated item, a prerequisite that isn't an item, a listed name that isn't an item, a name in both lists, gains that are too large, a required item that needs a ruled-out one, and a value that's too low.
-- Flow that goes round in a circle isn't removed.
 - Nothing flows into a source or out of a sink, in any answer.
 - A batch's changes apply in order. A later one overrides an earlier one, and may refer to an edge that the batch has already added.
 - If the last flow, with 0 on new edges, is still valid and maximum after a batch, and none of it enters a source or leaves a sink, every edge keeps its amount.

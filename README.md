@@ -43,7 +43,7 @@ demo/main.stet also separates a picture's foreground from its background. Build 
 | `best_subset(items, required, ruled_out)` | Returns the best subset that has every required item and none that's ruled out, and its value. Of those that tie, it's the smallest. Both lists are optional. | Two items have one name, any name has a NaN, a prerequisite isn't an item, or the sum of the gains doesn't fit in an Int, even if the items at fault are ruled out. Or the lists can't be met, as [below](#requiring-items-and-ruling-them-out). |
 
 Results refer to an edge by its position in your list, and list nodes and items in ascending order. Three things may surprise you:
-- An edge goes one way, so give a two-way pipe an edge in each direction. Both may then carry something, and the pipe's real flow is their difference.
+- An edge goes one way, so give a two-way pipe an edge in each direction. At most one of them then carries anything, since no answer has flow that goes round in a circle.
 - A limit bounds all that enters a node and all that leaves it, even at a source or a sink. So a limit on a town also holds back the water that passes through it to the next. To limit only what the town uses, make a separate node the sink, and join the town to it by an edge of that capacity. The same goes for a well.
 - The cut can have an edge or a node of capacity 0 that leads to no sink, and so isn't a bottleneck.
 
@@ -123,6 +123,7 @@ A new stroke's time grows with the outline of its object. That small disc is 60 
 - `source_side` is exactly the nodes that a source still reaches once the cut is removed. Any other minimum cut leaves the sources all of those nodes too.
 - `after` returns a network with just the edges, roles and limits that the changes give when they're made in order, and no node that has none of those. It refuses a batch just when the first table says, with the first bad change and a mistake that it really has. It fails with `:unbounded` or `:overflow` only if that's true of the changed network.
 - After any run of batches, `check` accepts the solution, and calling `solve` on the changed network gives the same value, cut and source side. `joined` and `left` are exactly the differences between the last two source sides.
+- No solution, fresh or after a batch, has a circle of edges that all carry flow. No edge carries more than the value, so when that's 0, so is every amount.
 - In no solution does anything flow into a source or out of a sink. If the last flow keeps that rule after a batch, and is still valid and maximum, it's the new flow.
 - `best_subset` returns a subset of your items, with its real value. The subset has all of its prerequisites, every required item, and none that's ruled out. No other such subset is worth more, and any that ties contains it.
 - `best_subset` fails just when the tables of calls and of failures say, and any item that a failure names is really at fault. But the proof would also allow `:too_costly` when your two lists contradict each other. Only the tests show that you then get `:in_both_lists` or `:needs_ruled_out`.

@@ -23,6 +23,9 @@ spec fn edges_after<N: Copy + Owned>(
 ) -> [Edge<N>] {
   require 0 <= count <= batch.size
   claim result.size == first.size + edges_added(batch, count)
+  claim every at, edge in first {
+    identical(result[at].from, edge.from) and identical(result[at].to, edge.to)
+  }
 
   if count == 0 { return first }
   edges_changed(edges_after(first, batch, count - 1), batch[count - 1])
@@ -158,4 +161,32 @@ spec fn Change.is_among<N: Ordered + Owned>(self, names: [N]) -> Bool {
     :add_edge(edge) => names.has(edge.from) and names.has(edge.to)
     :set_limit(node, _) | :set_role(node, _) => names.has(node)
   }
+}
+
+// The old edges still join the same nodes, and the new ones carry nothing yet.
+proof fn a_batch_makes_no_circle<N: Ordered + Copy + Owned>(
+  before: Network<N>,
+  after: Network<N>,
+  batch: [Change<N>],
+  last: [Int],
+) {
+  require after.is_result_of(before, batch), last.size == before.graph.edges.size
+  require not rules.has_circle(before.graph, last)
+
+  spec amounts = padded(last, after.graph.edges.size)
+  claim not rules.has_circle(after.graph, amounts)
+
+  (olds, news) = (before.graph.edges, after.graph.edges)
+  prove every at, edge in olds {
+    after.names[news[at].from] == before.names[edge.from]
+      and after.names[news[at].to] == before.names[edge.to]
+  }
+
+  prove every one in 0..olds.size {
+    every other in 0..olds.size {
+      if news[one].from == news[other].to { olds[one].from == olds[other].to }
+    }
+  }
+
+  rules.a_circle_was_there_before(before.graph, last, after.graph, amounts)
 }

@@ -1,6 +1,7 @@
 // Turns a network into the plain links that Dinic's algorithm takes, and reads the answer back.
 part proofs/restart, proofs/split
 
+import ./circles
 import ./counting { Work }
 import ./dinic { Link }
 import ./numbered { Answer, Graph, Marks }
@@ -23,13 +24,15 @@ pub fn solve(graph: Graph, edit work: Work) -> Answer? {
     return none
   }
 
-  answer_of(graph, split, outcome)
+  answer_of(graph, split, outcome, edit work)
 }
 
 // Does the same, but starts from what the edges carried before the graph was changed.
 pub fn solve_from(graph: Graph, amounts: [Int], edit work: Work) -> Answer? {
   proved require amounts.size == graph.edges.size, every amount in amounts { amount >= 0 }
-  spec is_valid = rules.is_flow(graph, amounts) and rules.is_one_way(graph, amounts)
+  spec is_valid = rules.is_flow(graph, amounts)
+    and rules.is_one_way(graph, amounts)
+    and not rules.has_circle(graph, amounts)
 
   claim if result is some(answer) { is_right(graph, answer) } else { rules.is_too_wide(graph) }
   claim if result is some(answer) and is_valid and rules.value_of(graph, amounts) == answer.value {
@@ -55,7 +58,7 @@ pub fn solve_from(graph: Graph, amounts: [Int], edit work: Work) -> Answer? {
     return none
   }
 
-  answer_of(graph, split, outcome)
+  answer_of(graph, split, outcome, edit work)
 }
 
 // The edges' amounts, and then one for each limit's link. That's what enters its node or what
@@ -78,10 +81,14 @@ fn Split.flows_for(self, amounts: [Int], graph: ProofOnly<Graph>) -> List<Int> {
   })
 }
 
-fn answer_of(graph: Graph, split: Split, outcome: dinic.Outcome) -> Answer {
+fn answer_of(graph: Graph, split: Split, outcome: dinic.Outcome, edit work: Work) -> Answer {
   proved require split.stands_for(graph), outcome.is_right(split.roles, split.links)
-  claim is_right(graph, result)
+  spec amounts = outcome.flows[..graph.edges.size]
+  claim is_right(graph, result) and result.value == outcome.value
+  claim if not rules.has_circle(graph, amounts) { result.flows == amounts }
+  claim work.since(old work) <= 3 * (graph.nodes.size + 1) * (graph.edges.size + 1)
   claim never panics
+  claim terminates
 
   is_reached = outcome.is_reached
   cut = Marks {
@@ -93,8 +100,15 @@ fn answer_of(graph: Graph, split: Split, outcome: dinic.Outcome) -> Answer {
     }),
   }
 
-  answer = Answer { value: outcome.value, flows: outcome.flows[..graph.edges.size], cut }
+  var answer = Answer { value: outcome.value, flows: outcome.flows[..graph.edges.size], cut }
   proof a_right_outcome_is_a_right_answer(graph, split, outcome, answer)
+  order = circles.remove(graph, edit answer.flows, edit work)
+  proof circles.draining_keeps_a_flow(graph, amounts, answer.flows)
+  proof rules.no_circle_runs_downhill(graph, answer.flows, order.heights)
+  prove every at, amount in answer.flows { amount <= answer.value } by {
+    rules.no_edge_exceeds_the_value(graph, answer.flows, order.heights, at)
+  }
+
   answer
 }
 

@@ -56,6 +56,100 @@ pub spec fn has_circle(graph: Graph, amounts: [Int]) -> Bool {
   any path: Path { is_circle(graph, amounts, path.edges) }
 }
 
+pub proof fn one_circle_is_enough(graph: Graph, amounts: [Int], path: [Int]) {
+  require is_circle(graph, amounts, path)
+
+  claim has_circle(graph, amounts)
+}
+
+// If the edges that carry flow did so before, and met in the same way, they form no new circle.
+pub proof fn a_circle_was_there_before(before: Graph, last: [Int], graph: Graph, amounts: [Int]) {
+  require last.size == before.edges.size <= graph.edges.size == amounts.size
+  require every at, amount in amounts {
+    if amount > 0 { at < last.size and last[at] > 0 }
+  }
+
+  require every one in 0..last.size {
+    every other in 0..last.size {
+      if graph.edges[one].from == graph.edges[other].to {
+        before.edges[one].from == before.edges[other].to
+      }
+    }
+  }
+
+  claim if has_circle(graph, amounts) { has_circle(before, last) }
+
+  prove every path: Path {
+    if is_circle(graph, amounts, path.edges) { has_circle(before, last) }
+  } by {
+    one_circle_is_enough(before, last, path.edges)
+  }
+}
+
+// Each edge that carries flow leads to a lower node.
+pub spec fn runs_downhill(graph: Graph, amounts: [Int], heights: [Int]) -> Bool {
+  amounts.size == graph.edges.size
+    and heights.size == graph.nodes.size
+    and every at, edge in graph.edges {
+      if amounts[at] > 0 { heights[edge.to] < heights[edge.from] }
+    }
+}
+
+pub proof fn no_circle_runs_downhill(graph: Graph, amounts: [Int], heights: [Int]) {
+  require runs_downhill(graph, amounts, heights)
+
+  claim not has_circle(graph, amounts)
+
+  prove every path: Path { not is_circle(graph, amounts, path.edges) } by {
+    if is_circle(graph, amounts, path.edges) {
+      each_step_is_lower(graph, amounts, heights, path.edges, path.edges.size - 1)
+    }
+  }
+}
+
+proof fn each_step_is_lower(graph: Graph, amounts: [Int], heights: [Int], path: [Int], step: Int) {
+  require runs_downhill(graph, amounts, heights), is_circle(graph, amounts, path)
+  require 0 <= step < path.size
+
+  claim heights[graph.edges[path[step]].to] < heights[graph.edges[path[0]].from]
+  decreases step
+
+  if step > 0 { each_step_is_lower(graph, amounts, heights, path, step - 1) }
+}
+
+// Nothing enters the nodes that are higher than the edge's end, so the sources among them send all
+// that leaves them.
+pub proof fn no_edge_exceeds_the_value(graph: Graph, amounts: [Int], heights: [Int], at: Int) {
+  require is_flow(graph, amounts), is_one_way(graph, amounts)
+  require runs_downhill(graph, amounts, heights), 0 <= at < amounts.size
+
+  claim amounts[at] <= value_of(graph, amounts)
+
+  (nodes, edges) = (range_list(0, graph.nodes.size), range_list(0, graph.edges.size))
+  is_above = heights.map(height => height > heights[graph.edges[at].to])
+  sums.sum_by_node(graph.edges.map(edge => edge.from), amounts, edges.size, is_above)
+  inflow_by_edge(graph, amounts, is_above)
+  prove every node, each in graph.nodes {
+    inflow(graph, amounts, node) >= 0
+      and outflow(graph, amounts, node) >= 0
+      and (if each.role == :source { inflow(graph, amounts, node) == 0 })
+      and if each.role == :sink { outflow(graph, amounts, node) == 0 }
+  }
+
+  prove nodes.sum(node => if is_above[node] { outflow(graph, amounts, node) } else { 0 })
+    <= nodes.sum(node => if is_above[node] { inflow(graph, amounts, node) } else { 0 })
+      + value_of(graph, amounts)
+  leaving = edges.map(other => {
+    edge = graph.edges[other]
+    if is_above[edge.from] and not is_above[edge.to] { amounts[other] } else { 0 }
+  })
+
+  prove leaving.sum()
+    == edges.sum(other => if is_above[graph.edges[other].from] { amounts[other] } else { 0 })
+      - edges.sum(other => if is_above[graph.edges[other].to] { amounts[other] } else { 0 })
+  prove amounts[at] == leaving[at] <= leaving.sum()
+}
+
 // What leaves the sources, less what enters them.
 pub spec fn value_of(graph: Graph, amounts: [Int]) -> Int {
   require amounts.size == graph.edges.size

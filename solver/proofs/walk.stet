@@ -1,0 +1,161 @@
+// What's true during the walk, and why it leaves a flow of the same value that has no circle.
+part of circles
+
+// What enters a node, less what leaves it.
+spec fn surplus(graph: Graph, amounts: [Int], node: Int) -> Int {
+  opaque
+
+  require amounts.size == graph.edges.size
+
+  rules.inflow(graph, amounts, node) - rules.outflow(graph, amounts, node)
+}
+
+// What it adds to a node's surplus, to take the amount off a path from one node to another.
+spec fn gain(node: Int, from: Int, to: Int, amount: Int) -> Int {
+  (if node == from { amount } else { 0 }) - if node == to { amount } else { 0 }
+}
+
+proof fn taking_from_an_edge(graph: Graph, amounts: [Int], at: Int, amount: Int) {
+  require amounts.size == graph.edges.size, 0 <= at < amounts.size
+
+  spec less = amounts.with_item_at(at, amounts[at] - amount)
+  claim every node in 0..graph.nodes.size {
+    surplus(graph, less, node)
+      == surplus(graph, amounts, node)
+        + gain(node, graph.edges[at].from, graph.edges[at].to, amount)
+  } by {
+    sums.total_after_a_change(graph.edges.map(edge => edge.from), amounts, at, -amount, node)
+    sums.total_after_a_change(graph.edges.map(edge => edge.to), amounts, at, -amount, node)
+  }
+}
+
+// Flow has only been taken away, and as much from what enters each node as from what leaves it.
+pub spec fn is_drained(graph: Graph, before: [Int], after: [Int]) -> Bool {
+  before.size == graph.edges.size
+    and after.size == before.size
+    and (every at, amount in after { 0 <= amount <= before[at] })
+    and every node in 0..graph.nodes.size {
+      surplus(graph, after, node) == surplus(graph, before, node)
+    }
+}
+
+pub proof fn draining_keeps_a_flow(graph: Graph, before: [Int], after: [Int]) {
+  require is_drained(graph, before, after)
+  require rules.is_flow(graph, before), rules.is_one_way(graph, before)
+
+  claim rules.is_flow(graph, after) and rules.is_one_way(graph, after)
+  claim rules.value_of(graph, after) == rules.value_of(graph, before)
+
+  prove every node in 0..graph.nodes.size {
+    rules.inflow(graph, after, node) <= rules.inflow(graph, before, node)
+      and rules.outflow(graph, after, node) - rules.inflow(graph, after, node)
+        == rules.outflow(graph, before, node) - rules.inflow(graph, before, node)
+  } by {
+    unfold surplus(graph, after, node)
+    unfold surplus(graph, before, node)
+  }
+}
+
+// `exit` is an edge from `start` on that leaves this node. No earlier one of those carries flow.
+spec fn is_next(graph: Graph, amounts: [Int], exit: Size?, node: Int, start: Int) -> Bool {
+  require amounts.size == graph.edges.size, start >= 0
+
+  (if exit is some(at) { start <= at < amounts.size and graph.edges[at].from == node })
+    and every at in start..(exit else amounts.size) {
+      graph.edges[at].from != node or amounts[at] <= 0
+    }
+}
+
+spec fn Exits.fit(self, graph: Graph, amounts: [Int]) -> Bool {
+  @first.size == graph.nodes.size
+    and @next.size == graph.edges.size
+    and amounts.size == graph.edges.size
+    and (every node, exit in @first {
+      if exit is some(at) { at < amounts.size and graph.edges[at].from == node }
+    })
+    and every at, exit in @next { is_next(graph, amounts, exit, graph.edges[at].from, at + 1) }
+}
+
+spec fn Exits.have_passed(self, graph: Graph, at: Int) -> Bool {
+  require @first.size == graph.nodes.size, 0 <= at < graph.edges.size
+
+  at < (@first[graph.edges[at].from] else graph.edges.size)
+}
+
+// Each edge carries flow, starts where the one before it ends, and is its node's first exit.
+// `places` says where that node is on the path.
+spec fn is_path(graph: Graph, amounts: [Int], exits: Exits, path: [Size], places: [Size]) -> Bool {
+  require amounts.size == graph.edges.size, exits.first.size == graph.nodes.size
+
+  places.size == graph.nodes.size
+    and (every step, at in path {
+      at < amounts.size
+        and amounts[at] > 0
+        and exits.first[graph.edges[at].from] == at
+        and places[graph.edges[at].from] == step
+    })
+    and every step in 1..path.size {
+      graph.edges[path[step]].from == graph.edges[path[step - 1]].to
+    }
+}
+
+proof fn a_path_closes(
+  graph: Graph,
+  amounts: [Int],
+  exits: Exits,
+  path: [Size],
+  places: [Size],
+  start: Int,
+) {
+  require amounts.size == graph.edges.size, exits.first.size == graph.nodes.size
+  require is_path(graph, amounts, exits, path, places), 0 <= start < path.size
+  require graph.edges[path[start]].from == graph.edges[path[path.size - 1]].to
+
+  spec circle = path[start..].map(at => Int(at))
+  claim rules.is_circle(graph, amounts, circle) and rules.has_circle(graph, amounts)
+  claim path[start..].all_distinct(at => at)
+  claim every step in 0..start { not path[start..].has(path[step]) }
+
+  rules.one_circle_is_enough(graph, amounts, circle)
+}
+
+// So far, `passed`, `ranks` and `heights` are as in an Order.
+spec fn are_passed(
+  graph: Graph,
+  amounts: [Int],
+  exits: Exits,
+  passed: [Size],
+  ranks: [Int],
+  heights: [Int],
+) -> Bool {
+  require amounts.size == graph.edges.size, exits.first.size == graph.nodes.size
+
+  ranks.size == amounts.size
+    and heights.size == graph.nodes.size
+    and (every height in heights { height <= passed.size })
+    and (every rank, at in passed {
+      at < amounts.size and ranks[at] == rank and exits.have_passed(graph, at)
+    })
+    and every at, edge in graph.edges {
+      if amounts[at] > 0 and exits.have_passed(graph, at) {
+        exits.first[edge.to] is none
+          and 0 <= ranks[at] < passed.size
+          and passed[ranks[at]] == at
+          and heights[edge.to] <= ranks[at] < heights[edge.from]
+      }
+    }
+}
+
+pub spec fn Order.sorts(self, graph: Graph, amounts: [Int]) -> Bool {
+  amounts.size == graph.edges.size
+    and @ranks.size == amounts.size
+    and @heights.size == graph.nodes.size
+    and (every rank, at in @edges { at < amounts.size and @ranks[at] == rank })
+    and every at, edge in graph.edges {
+      if amounts[at] > 0 {
+        0 <= @ranks[at] < @edges.size
+          and @edges[@ranks[at]] == at
+          and @heights[edge.to] <= @ranks[at] < @heights[edge.from]
+      }
+    }
+}
