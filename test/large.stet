@@ -4,6 +4,7 @@ import maxflow { Change, Edge, Item, Limit, Network, Solved, best_subset }
 import random
 
 data WrongValue { title: Text, value: Int }
+data TooSlow { title: Text }
 
 // Node -1 is the source, and node -2 is the sink.
 fn solve(title: Str, edges: [Edge<Int>], limits: [Limit<Int>], expected: Int) {
@@ -27,6 +28,19 @@ fn change(title: Str, edges: [Edge<Int>], expected: Int) {
   value = grown.after(cuts).solution.flow.value
   Log.line("{title}: added in {middle - start}, narrowed in {Clock.monotonic() - middle}")
   if value != expected { fail WrongValue { title, value } }
+}
+
+// Makes the source an ordinary node, which should take no longer than the first solve.
+fn shut(title: Str, edges: [Edge<Int>]) {
+  network = Network.new(edges, [-1], [-2])
+  start = Clock.monotonic()
+  solved = Solved.new(network)
+  middle = Clock.monotonic()
+  value = solved.after([:set_role(-1, :inner)]).solution.flow.value
+  (first, again) = (middle - start, Clock.monotonic() - middle)
+  Log.line("{title}: solved in {first}, shut in {again}")
+  if value != 0 { fail WrongValue { title, value } }
+  if again > first { fail TooSlow { title } }
 }
 
 fn choose<N: Ordered + Copy + Owned>(
@@ -128,6 +142,7 @@ fn staircase(steps: Int) -> List<Item<Int>> {
 
 fn main() {
   solve("photo", photo(1000), [], 16_150_608)
+  shut("photo that loses its source", photo(1000))
   solve("mains", mains(300), List.filled_by(300 * 300, node => Limit { node, capacity: 90 }), 9213)
   solve("chain", chain(1_000_000), [], 7)
   change("chain in batches", chain(1_000_000), 1)
