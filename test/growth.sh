@@ -47,6 +47,14 @@ measure "a batch with larger capacities" $same "solved = Solved.new(seesaw(n))" 
   "solved.after([:set_capacity(4, 0)])"
 measure "a batch after many others" $same "solved = wandering(n)" \
   "solved.after([:set_capacity(4, 0)])"
+for seed in 1 2 3 4 5 6; do
+  measure "stopping the flow in trunk $seed" $sorting \
+    "solved = Solved.new(trunk(n, $seed)); batches = stoppages(n, solved)" \
+    "batches.map(batch => solved.after(batch).solution.flow.value)"
+done
+
+measure "narrowing a pipeline" $sorting "solved = Solved.new(pipeline(n)); batches = narrowings(n)" \
+  "batches.map(batch => solved.after(batch).solution.flow.value)"
 measure "choosing from a star" $sorting "items = star(n)" "best_subset(items)"
 measure "choosing from a staircase" $quadratic "items = staircase(n)" "best_subset(items)"
 measure "choosing with long lists" $sorting \

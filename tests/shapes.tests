@@ -78,6 +78,52 @@ fn wandering(n: Int) -> Solved<Int> {
   solved
 }
 
+// A wide main from node 0 to node n, which are the source and the sink. The seed chooses how many
+// junctions have a tap, a well or a bypass, and how wide those are.
+fn trunk(n: Int, seed: u64) -> Network<Int> {
+  var rng = random.new(seed), edges = List.filled_by(n, at => edge(at, at + 1, 100 * n))
+  edges[if rng.chance(0.5) { 0 } else { n - 1 }].capacity = n
+  (taps, wells, bypasses) = (rng.below(3), rng.below(3), rng.below(3))
+  for at in 1..n {
+    if rng.below(2) < taps { edges.push(edge(at, n, rng.between(1, 9))) }
+    if rng.below(2) < wells { edges.push(edge(0, at, rng.between(1, 9))) }
+    if rng.below(2) < bypasses { edges.push(edge(at, min(at + 3, n), rng.between(1, 9))) }
+  }
+
+  rng.shuffle(edit edges)
+  Network.new(edges, [0], [n])
+}
+
+// Each of these batches stops all the flow from node 0 to node n.
+fn stoppages(n: Int, solved: Solved<Int>) -> List<List<Change<Int>>> {
+  [
+    solved.solution.cut.edges.map(at => Change<Int>.set_capacity(at, 0)),
+    [:set_role(0, :inner)],
+    [:set_role(n, :inner)],
+    [:set_limit(0, 0)],
+    [:set_limit(n, 0)],
+  ]
+}
+
+// One path, whose edges are all as wide.
+fn pipeline(n: Int) -> Network<Int> {
+  Network.new(List.filled_by(n, at => edge(at, at + 1, 100 * n)), [0], [n])
+}
+
+// Each of these batches narrows every edge or junction of the pipeline, by amounts that rise, fall
+// or are in no order.
+fn narrowings(n: Int) -> List<List<Change<Int>>> {
+  rising = List.filled_by(n, at => 99 * n + at)
+  var rng = random.new(1), mixed = copy rising, batches = List<List<Change<Int>>>()
+  rng.shuffle(edit mixed)
+  for widths in [rising, rising.reversed(), mixed] {
+    batches.push(List.filled_by(n, at => Change<Int>.set_capacity(at, widths[at])))
+    batches.push(List.filled_by(n, at => Change<Int>.set_limit(at, widths[at])))
+  }
+
+  batches
+}
+
 fn shuffled(take cut: Cut<Int>) -> Cut<Int> {
   var rng = random.new(1)
   rng.shuffle(edit cut.edges)
@@ -103,4 +149,18 @@ test "each shape has the answer that it was built to have" {
     and solution.cut.edges.size == 50
     and solution.cut.nodes.size == 50
   expect hub(100).check(solution.flow, shuffled(solution.cut)) succeeds
+}
+
+test "a stoppage leaves nothing flowing" (seed: u64) {
+  solved = Solved.new(trunk(30, seed))
+  expect solved.solution.flow.value > 0
+  for batch in stoppages(30, solved) {
+    expect solved.after(batch).solution.flow.amounts.all(amount => amount == 0)
+  }
+}
+
+test "a narrowed pipeline carries what its narrowest part does" {
+  for batch in narrowings(100) {
+    expect Solved.new(pipeline(100)).after(batch).solution.flow.amounts == List.filled(100, 9900)
+  }
 }
