@@ -113,7 +113,7 @@ A batch has the same worst case, beyond sorting the nodes that it names, and ear
 | Erasing that stroke again | 3 s | 28 s |
 | Erasing the large disc's stroke instead | 15 s | 12 s |
 
-A new stroke's time grows with the outline of its object. That small disc is 60 pixels across. At 100 pixels, adding the stroke takes a quarter of the time of solving afresh, and at 140 nearly two fifths. As the last row shows, a batch that takes back most of the flow can be slower than solving afresh. Where the amounts are so near the largest Int that the last flow can't be reused, `after` solves afresh by itself.
+A new stroke's time grows with the outline of its object. That small disc is 60 pixels across. At 100 pixels, adding the stroke takes a quarter of the time of solving afresh, and at 140 nearly two fifths. As the last row shows, a batch that takes back most of the flow can be slower than solving afresh.
 
 ## What's proved, checked and tested
 **Proved,** for nodes and items that are Ints, F64s or Texts, except that `Solved.new` is proved only for Ints:

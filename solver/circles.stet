@@ -9,7 +9,6 @@ part proofs/walk
 import ./counting { Work }
 import ./numbered { Graph }
 import ./rules
-import ./sums
 
 // Each edge that carries flow comes after all of those that carry it onward.
 pub type Order {
@@ -149,7 +148,7 @@ fn drain(graph: Graph, circle: [Size], edit amounts: List<Int>, edit work: Work)
     invariant work.since(old work) <= circle.size + step
 
     work.step()
-    proof taking_from_an_edge(graph, amounts, at, least)
+    proof rules.taking_from_an_edge(graph, amounts, at, least)
     amounts[at] -= least
   }
 

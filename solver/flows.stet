@@ -45,14 +45,9 @@ pub fn solve_from(graph: Graph, amounts: [Int], edit work: Work) -> Answer? {
   claim terminates
 
   split = split_limited_nodes(graph)
-  flows = split.flows_for(amounts, proof_only(graph))
-  proof if is_valid {
-    a_flow_on_edges_is_a_flow_on_links(graph, split, amounts, flows)
-  }
-
-  // If more than the largest Int would have to be taken back, it starts from nothing instead.
-  start =
-    repair.mend(split.roles, split.links, flows, edit work) else return solve(graph, edit work)
+  traffic = repair.mend(graph, amounts, edit work)
+  start = split.flows_for(traffic, proof_only(graph))
+  proof a_flow_on_edges_is_a_flow_on_links(graph, split, traffic.amounts, start)
   outcome = dinic.solve_from(split.roles, split.links, start, edit work) else {
     proof wide_links_are_wide_cuts(graph, split)
     return none
@@ -63,21 +58,13 @@ pub fn solve_from(graph: Graph, amounts: [Int], edit work: Work) -> Answer? {
 
 // The edges' amounts, and then one for each limit's link. That's what enters its node or what
 // leaves it, whichever is more.
-fn Split.flows_for(self, amounts: [Int], graph: ProofOnly<Graph>) -> List<Int> {
-  proved require @stands_for(graph), amounts.size == graph.edges.size
-  proved require every amount in amounts { amount >= 0 }
-  claim @are_flows_for(amounts, result), every flow in result { flow >= 0 }
+fn Split.flows_for(self, traffic: repair.Traffic, graph: ProofOnly<Graph>) -> List<Int> {
+  proved require @stands_for(graph), traffic.adds_up(graph), rules.is_flow(graph, traffic.amounts)
+  claim @are_flows_for(graph, traffic.amounts, result)
   claim never panics
 
-  outflows = repair.net_outflows(@roles.size, @links[..amounts.size], amounts)
-  prove every link in @links[amounts.size..] { outflows[link.to] >= 0 } by {
-    prove every at in amounts.size..@links.size { outflows[@links[at].to] >= 0 } by {
-      edges_stop_at_a_limit(graph, self, amounts, at)
-    }
-  }
-
-  amounts + @links[amounts.size..].map(link => {
-    Int(min(max(-outflows[link.from], outflows[link.to]), i128(link.capacity)))
+  traffic.amounts + @links[traffic.amounts.size..].map(link => {
+    Int(max(traffic.entering[link.from], traffic.leaving[link.from]))
   })
 }
 

@@ -1,129 +1,156 @@
 // Makes a valid flow out of one that a change has broken, by only ever taking flow away.
 //
-// Trimming each link to what it may now carry leaves some nodes sending more than they get, and
-// others less. The flow that runs from the first kind to the second has to be taken back. Finding
-// it is itself a maximum flow, on links whose capacities are the trimmed flows, so its time doesn't
-// depend on how large they are. Sources and sinks needn't balance, so they're merged into one hub,
-// where a path can end at a sink and go on from a source.
+// Trimming each edge to what it may now carry leaves some nodes sending more than they get, or
+// than their limit allows, and others getting more. The last flow had no circle, so its edges can
+// be put in order from the sources to the sinks. One pass downstream cuts what each node sends, and
+// one pass upstream cuts what it gets. That takes linear time, however much was changed.
 part proofs/balance
 
+import ./circles { Order }
 import ./counting { Work }
-import ./dinic { Link, Role }
+import ./numbered { Edge, Graph, Node }
+import ./rules
 import ./sums
 
-// Returns none if the amount to take back doesn't fit in an Int. A valid flow is left as it is.
-pub fn mend(roles: [Role], links: [Link], flows: [Int], edit work: Work) -> List<Int>? {
-  proved require dinic.are_within(links, roles.size), flows.size == links.size
-  proved require every flow in flows { flow >= 0 }
-  claim if result is some(mended) { dinic.is_flow(roles, links, mended) }
-  claim if dinic.is_flow(roles, links, flows) { result is some(mended) and mended == flows }
-  claim work.since(old work) <= 4800 * (roles.size + 1) * (roles.size + 1) * (links.size + 1)
+// What each edge carries, and the totals that enter and leave each node.
+pub data Traffic { amounts: List<Int>, entering: List<i128>, leaving: List<i128> }
+
+// A valid flow that has no circle is left as it is.
+pub fn mend(graph: Graph, amounts: [Int], edit work: Work) -> Traffic {
+  proved require amounts.size == graph.edges.size, every amount in amounts { amount >= 0 }
+  spec is_valid = rules.is_flow(graph, amounts) and rules.is_one_way(graph, amounts)
+
+  claim result.adds_up(graph)
+  claim rules.is_flow(graph, result.amounts) and rules.is_one_way(graph, result.amounts)
+  claim if is_valid and not rules.has_circle(graph, amounts) { result.amounts == amounts }
+  claim work.since(old work) <= 5 * (graph.nodes.size + 1) * (graph.edges.size + 1)
+  claim if not rules.has_circle(graph, amounts) {
+    work.since(old work) <= 4 * (graph.nodes.size + graph.edges.size)
+  }
+
   claim never panics
   claim terminates
 
-  hub = roles.size
-  kept = List.filled_by(links.size, at => trimmed(roles, links[at], flows[at]))
-  merged = List.filled_by(links.size, at => Link {
-    from: if roles[links[at].from] == :inner { links[at].from } else { hub },
-    to: if roles[links[at].to] == :inner { links[at].to } else { hub },
-    capacity: u64(kept[at]),
-  })
-
-  outflows = net_outflows(hub + 1, merged, kept)
-  prove if dinic.is_flow(roles, links, flows) { kept == flows }
-  prove every node, role in roles {
-    outflows[node] == if role == :inner { dinic.net_outflow(links, kept, node) } else { 0 }
-  } by {
-    if role == :inner { merging_keeps_an_outflow(links, merged, kept, node) }
-  }
-
-  if outflows[..hub].all(outflow => outflow == 0) { return kept }
-  spec given = merged
-  taken = try flow_with_outflows(merged, outflows, edit work)
-  rest = List.filled_by(links.size, at => kept[at] - taken[at])
-  prove every node, role in roles {
-    if role == :inner { dinic.net_outflow(links, rest, node) == 0 }
-  } by {
-    the_rest_balances(links, given, kept, taken, rest, node)
-  }
-
-  rest
+  var kept = List.filled_by(amounts.size, at => trimmed(graph, graph.edges[at], amounts[at]))
+  prove if is_valid { kept == amounts }
+  proof rules.a_circle_was_there_before(graph, amounts, graph, kept)
+  order = circles.remove(graph, edit kept, edit work)
+  var traffic = traffic_of(graph, kept)
+  traffic.cut_what_is_sent(graph, order, edit work)
+  traffic.cut_what_is_received(graph, order, edit work)
+  traffic
 }
 
-fn trimmed(roles: [Role], link: Link, flow: Int) -> Int {
-  if roles[link.to] == :source or roles[link.from] == :sink { return 0 }
-  Int(min(u64(flow), link.capacity))
+fn trimmed(graph: Graph, edge: Edge, amount: Int) -> Int {
+  if graph.nodes[edge.to].role == :source or graph.nodes[edge.from].role == :sink { return 0 }
+  min(amount, edge.capacity else amount)
 }
 
-// For each node, what leaves it less what enters it.
-pub fn net_outflows(node_count: Size, links: [Link], flows: [Int]) -> List<i128> {
-  proved require dinic.are_within(links, node_count), flows.size == links.size
-  proved require every flow in flows { flow >= 0 }
-  claim result.size == node_count and are_outflows(result, links, flows)
-  claim result.count(outflow => outflow != 0) <= 2 * links.size
+fn traffic_of(graph: Graph, take amounts: List<Int>) -> Traffic {
+  proved require amounts.size == graph.edges.size, every amount in amounts { amount >= 0 }
+  claim result.adds_up(graph) and result.amounts == old amounts
   claim never panics
 
-  spec froms = links.map(link => link.from)
-  spec tos = links.map(link => link.to)
-  var outflows = List<i128>.filled(node_count, 0)
-  for at, link in links {
-    invariant outflows.size == node_count and outflows.count(outflow => outflow != 0) <= 2 * at
-    invariant every outflow in outflows { -at * Int.max_value() <= outflow <= at * Int.max_value() }
-    invariant every node, outflow in outflows {
-      outflow == sums.total_at(froms, flows, at, node) - sums.total_at(tos, flows, at, node)
+  spec froms = graph.edges.map(edge => edge.from)
+  spec tos = graph.edges.map(edge => edge.to)
+  var entering = List<i128>.filled(graph.nodes.size, 0)
+  var leaving = List<i128>.filled(graph.nodes.size, 0)
+  for at, edge in graph.edges {
+    invariant entering.size == graph.nodes.size and leaving.size == graph.nodes.size
+    invariant every node in 0..graph.nodes.size {
+      entering[node] == sums.total_at(tos, amounts, at, node)
+        and leaving[node] == sums.total_at(froms, amounts, at, node)
+        and 0 <= entering[node] <= at * Int.max_value()
+        and 0 <= leaving[node] <= at * Int.max_value()
     }
 
-    outflows[link.from] += flows[at]
-    outflows[link.to] -= flows[at]
+    leaving[edge.from] += amounts[at]
+    entering[edge.to] += amounts[at]
   }
 
-  outflows
+  Traffic { amounts, entering, leaving }
 }
 
-pub spec fn are_outflows(outflows: [i128], links: [Link], flows: [Int]) -> Bool {
-  flows.size == links.size
-    and every node, outflow in outflows { outflow == dinic.net_outflow(links, flows, node) }
-}
-
-spec fn capacities_of(links: [Link]) -> [Int] { links.map(link => Int(link.capacity)) }
-
-// Finds amounts for the links that give each node its net outflow, as filling them all would. A
-// helper source supplies the nodes that send, and a helper sink drains those that receive.
-fn flow_with_outflows(take links: List<Link>, outflows: [i128], edit work: Work) -> List<Int>? {
-  proved require dinic.are_within(links, outflows.size),
-    are_outflows(outflows, links, capacities_of(links))
-  claim if result is some(taken) {
-    are_outflows(outflows, old links, taken)
-      and every at, link in old links { 0 <= taken[at] <= link.capacity }
-  }
-
-  claim work.since(old work)
-    <= 100 * (outflows.size + 3) * (outflows.size + 3)
-      * (old links.size + outflows.count(outflow => outflow != 0) + 1)
+// Goes downstream, so all that enters a node is settled before anything that leaves it.
+fn Traffic.cut_what_is_sent(edit self, graph: Graph, order: Order, edit work: Work) {
+  proved require @adds_up(graph), order.sorts(graph, @amounts)
+  claim @is_within(old self, graph) and every node in 0..graph.nodes.size { @may_send(graph, node) }
+  claim if rules.is_flow(graph, old @amounts) { self == old self }
+  claim work.since(old work) <= order.edges.size
   claim never panics
-  claim terminates
 
-  spec given = links
-  spec var spots: [Size] = []
-  count = links.size
-  (source, sink) = (outflows.size, outflows.size + 1)
-  var roles = List.filled(outflows.size, Role.inner)
-  roles.extend([:source, :sink])
-  for node, outflow in outflows {
-    // `spots` says where each node's link to a helper is.
-    invariant spots.size == node and has_helper_links(given, outflows, links, spots)
-    invariant links.size == count + outflows[..node].count(done => done != 0)
-
-    spec spots = spots + [links.size]
-    if not -Int.max_value() <= outflow <= Int.max_value() { return none }
-    if outflow > 0 {
-      links.push(Link { from: source, to: node, capacity: u64(outflow) })
-    } else if outflow < 0 {
-      links.push(Link { from: node, to: sink, capacity: u64(-outflow) })
+  for rank, at in reverse order.edges {
+    invariant @is_within(old self, graph)
+    invariant every other, edge in graph.edges {
+      if @amounts[other] > 0 and order.ranks[other] >= rank { @may_send(graph, edge.from) }
     }
+
+    invariant if rules.is_flow(graph, old @amounts) { self == old self }
+    invariant work.since(old work) <= order.edges.size - rank
+
+    work.step()
+    from = graph.edges[at].from
+    @take_back(graph, at, excess(graph.nodes[from], @leaving[from], @entering[from]))
   }
 
-  outcome = try dinic.solve(roles, links, edit work)
-  proof a_maximum_flow_has_the_outflows(given, outflows, roles, links, spots, outcome)
-  outcome.flows[..count]
+  prove every node in 0..graph.nodes.size { @may_send(graph, node) } by {
+    empty_edges_add_nothing(graph, @amounts, node)
+  }
+}
+
+// Goes upstream, so all that leaves a node is settled before anything that enters it.
+fn Traffic.cut_what_is_received(edit self, graph: Graph, order: Order, edit work: Work) {
+  proved require @adds_up(graph), order.sorts(graph, @amounts)
+  proved require every node in 0..graph.nodes.size { @may_send(graph, node) }
+  claim @is_within(old self, graph)
+    and every node in 0..graph.nodes.size { @may_send(graph, node) and @may_receive(graph, node) }
+  claim if rules.is_flow(graph, old @amounts) { self == old self }
+  claim work.since(old work) <= order.edges.size
+  claim never panics
+
+  for rank, at in order.edges {
+    invariant @is_within(old self, graph)
+    invariant every node in 0..graph.nodes.size { @may_send(graph, node) }
+    invariant every other, edge in graph.edges {
+      if @amounts[other] > 0 and order.ranks[other] < rank { @may_receive(graph, edge.to) }
+    }
+
+    invariant if rules.is_flow(graph, old @amounts) { self == old self }
+    invariant work.since(old work) <= rank
+
+    work.step()
+    to = graph.edges[at].to
+    @take_back(graph, at, excess(graph.nodes[to], @entering[to], @leaving[to]))
+  }
+
+  prove every node in 0..graph.nodes.size { @may_receive(graph, node) } by {
+    empty_edges_add_nothing(graph, @amounts, node)
+  }
+}
+
+// How far the total on one side of a node is above its limit, or above what the other side
+// balances.
+fn excess(node: Node, total: i128, opposite: i128) -> i128 {
+  proved require total >= 0, opposite >= 0
+
+  allowed = if node.role == :inner { min(total, opposite) } else { total }
+  total - if node.limit is some(most) { min(allowed, i128(most)) } else { allowed }
+}
+
+// Takes the amount off an edge, or else all that it carries.
+fn Traffic.take_back(edit self, graph: Graph, at: Size, wanted: i128) {
+  proved require @adds_up(graph), at < graph.edges.size, wanted >= 0
+  spec taken = min(wanted, old @amounts[at])
+  spec ends = graph.edges[at]
+  claim @adds_up(graph)
+  claim @amounts == (old @amounts).with_item_at(at, old @amounts[at] - taken)
+  claim @leaving == (old @leaving).with_item_at(ends.from, old @leaving[ends.from] - taken)
+  claim @entering == (old @entering).with_item_at(ends.to, old @entering[ends.to] - taken)
+  claim never panics
+
+  amount = Int(min(wanted, i128(@amounts[at])))
+  proof rules.taking_from_an_edge(graph, @amounts, at, amount)
+  @amounts[at] -= amount
+  @leaving[graph.edges[at].from] -= amount
+  @entering[graph.edges[at].to] -= amount
 }

@@ -1,37 +1,48 @@
+import ./numbered { Capacity, Role }
+
 const most = Int.max_value()
 
-fn link(from: Size, to: Size, capacity: u64) -> Link { Link { from, to, capacity } }
+fn edge(from: Size, to: Size, capacity: Capacity?) -> Edge { Edge { from, to, capacity } }
 
-fn mended(roles: [Role], links: [Link], flows: [Int]) -> List<Int>? {
+fn mended(roles: [Role], edges: [Edge], amounts: [Int]) -> List<Int> {
   var work = Work.new()
-  mend(roles, links, flows, edit work)
+  mend(Graph { nodes: roles.map(role => Node { role }), edges }, amounts, edit work).amounts
 }
 
-test "a valid flow is left as it is, even the part that goes round in a circle" {
-  links = [link(0, 1, 9), link(1, 2, 9), link(2, 1, 9), link(2, 3, 9)]
-  expect mended([:source, :inner, :inner, :sink], links, [5, 8, 3, 5]) == [5, 8, 3, 5]
+test "a valid flow is left as it is, except for any part that goes round in a circle" {
+  edges = [edge(0, 1, 9), edge(1, 2, 9), edge(2, 1, 9), edge(2, 3, 9)]
+  amounts = each([5, 5, 0, 5], [5, 8, 3, 5])
+  expect mended([:source, :inner, :inner, :sink], edges, amounts) == [5, 5, 0, 5]
 }
 
-test "what a narrowed link can't carry is taken back along its path, and no other" {
-  links = [link(0, 1, 5), link(1, 2, 2), link(2, 3, 5), link(0, 3, 4)]
-  expect mended([:source, :inner, :inner, :sink], links, [5, 5, 5, 4]) == [2, 2, 2, 4]
+test "what a narrowed edge can't carry is taken back along its path, and no other" {
+  edges = [edge(0, 1, 5), edge(1, 2, 2), edge(2, 3, 5), edge(0, 3, 4)]
+  expect mended([:source, :inner, :inner, :sink], edges, [5, 5, 5, 4]) == [2, 2, 2, 4]
+}
+
+test "a new limit holds at a source, at a sink and in between" {
+  var nodes: List<Node> = [Node { role: :source }, Node {}, Node { role: :sink }], work = Work.new()
+  nodes[each(0..3)].limit = 2
+  graph = Graph { nodes, edges: [edge(0, 1, 5), edge(1, 2, 5)] }
+  expect mend(graph, [5, 5], edit work)
+    == Traffic { amounts: [2, 2], entering: [0, 2, 2], leaving: [2, 2, 0] }
 }
 
 test "a broken circle is emptied, however much it carried" {
-  links = [link(0, 1, dinic.unlimited), link(1, 2, dinic.unlimited), link(2, 0, 0)]
-  expect mended([:inner, :inner, :inner], links, [most, most, most]) == [0, 0, 0]
+  edges = [edge(0, 1, none), edge(1, 2, none), edge(2, 0, 0)]
+  expect mended([:inner, :inner, :inner], edges, [most, most, most]) == [0, 0, 0]
 }
 
 test "the flow follows the nodes' new roles" {
-  links = [link(0, 1, 5), link(1, 2, 5), link(2, 3, 5)]
-  expect mended([:source, :sink, :inner, :sink], links, [5, 5, 5]) == [5, 0, 0]
-  expect mended([:source, :inner, :source, :sink], links, [5, 5, 5]) == [0, 0, 5]
-  expect mended([:inner, :inner, :inner, :sink], links, [5, 5, 5]) == [0, 0, 0]
-  expect mended([:sink, :inner, :inner, :source], links, [5, 5, 5]) == [0, 0, 0]
+  edges = [edge(0, 1, 5), edge(1, 2, 5), edge(2, 3, 5)]
+  expect mended([:source, :sink, :inner, :sink], edges, [5, 5, 5]) == [5, 0, 0]
+  expect mended([:source, :inner, :source, :sink], edges, [5, 5, 5]) == [0, 0, 5]
+  expect mended([:inner, :inner, :inner, :sink], edges, [5, 5, 5]) == [0, 0, 0]
+  expect mended([:sink, :inner, :inner, :source], edges, [5, 5, 5]) == [0, 0, 0]
 }
 
-test "it gives up if more than the largest Int has to be taken back" {
+test "more than the largest Int can be taken back" {
   count = each(2, 3)
-  links = List.filled(count, link(0, 1, dinic.unlimited))
-  expect mended([:inner, :inner], links, List.filled(count, most)) is none
+  edges = List.filled(count, edge(0, 1, none))
+  expect mended([:inner, :inner], edges, List.filled(count, most)) == List.filled(count, 0)
 }

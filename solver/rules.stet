@@ -15,6 +15,25 @@ pub spec fn outflow(graph: Graph, amounts: [Int], node: Int) -> Int {
   sums.total_at(graph.edges.map(edge => edge.from), amounts, amounts.size, node)
 }
 
+pub proof fn taking_from_an_edge(graph: Graph, amounts: [Int], at: Int, amount: Int) {
+  require amounts.size == graph.edges.size, 0 <= at < amounts.size
+
+  spec less = amounts.with_item_at(at, amounts[at] - amount)
+  claim every node in 0..graph.nodes.size {
+    inflow(graph, less, node)
+      == inflow(graph, amounts, node) - if graph.edges[at].to == node { amount } else { 0 }
+  } by {
+    sums.total_after_a_change(graph.edges.map(edge => edge.to), amounts, at, -amount, node)
+  }
+
+  claim every node in 0..graph.nodes.size {
+    outflow(graph, less, node)
+      == outflow(graph, amounts, node) - if graph.edges[at].from == node { amount } else { 0 }
+  } by {
+    sums.total_after_a_change(graph.edges.map(edge => edge.from), amounts, at, -amount, node)
+  }
+}
+
 pub spec fn fits(amount: Int, capacity: Capacity?) -> Bool {
   if capacity is some(most) { amount <= most } else { true }
 }

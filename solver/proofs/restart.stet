@@ -2,45 +2,16 @@
 part of flows
 
 // The flows are the edges' amounts, and then what passes through each limited node.
-spec fn Split.are_flows_for(self, amounts: [Int], flows: [Int]) -> Bool {
-  amounts.size <= @links.size
+spec fn Split.are_flows_for(self, graph: Graph, amounts: [Int], flows: [Int]) -> Bool {
+  graph.edges.size == amounts.size <= @links.size
     and flows.size == @links.size
     and flows[..amounts.size] == amounts
     and every at in amounts.size..@links.size {
-      flows[at] == min(
-        max(
-          -dinic.net_outflow(@links[..amounts.size], amounts, @links[at].from),
-          dinic.net_outflow(@links[..amounts.size], amounts, @links[at].to),
-        ),
-        @links[at].capacity,
+      flows[at] == max(
+        rules.inflow(graph, amounts, @links[at].from),
+        rules.outflow(graph, amounts, @links[at].from),
       )
     }
-}
-
-// The edges only enter a limited node, and only leave its outlet.
-proof fn edges_stop_at_a_limit(graph: Graph, split: Split, amounts: [Int], at: Int) {
-  require split.stands_for(graph),
-    amounts.size == graph.edges.size,
-    amounts.size <= at < split.links.size
-  require every amount in amounts { amount >= 0 }
-
-  spec node = split.links[at].from
-  claim 0
-    <= rules.inflow(graph, amounts, node)
-    == -dinic.net_outflow(split.links[..amounts.size], amounts, node)
-  claim 0
-    <= rules.outflow(graph, amounts, node)
-    == dinic.net_outflow(split.links[..amounts.size], amounts, split.links[at].to)
-
-  (count, outlet) = (amounts.size, split.links[at].to)
-  prove node < graph.nodes.size <= outlet and split.outlets[node] == outlet
-  split.at_a_node(graph, node)
-  links = split.links[..count]
-  (froms, tos) = (links.map(link => link.from), links.map(link => link.to))
-  prove sums.total_at(froms, amounts, count, outlet) == rules.outflow(graph, amounts, node)
-  prove sums.total_at(froms, amounts, count, node) == 0
-  prove sums.total_at(tos, amounts, count, outlet) == 0
-  unfold dinic.net_outflow(links, amounts, outlet)
 }
 
 proof fn a_split_node_balances(
@@ -50,7 +21,9 @@ proof fn a_split_node_balances(
   flows: [Int],
   node: Int,
 ) {
-  require split.stands_for(graph), split.are_flows_for(amounts, flows), 0 <= node < graph.nodes.size
+  require split.stands_for(graph),
+    split.are_flows_for(graph, amounts, flows),
+    0 <= node < graph.nodes.size
   require rules.is_flow(graph, amounts), rules.is_one_way(graph, amounts)
 
   spec outlet = split.outlets[node]
@@ -58,9 +31,10 @@ proof fn a_split_node_balances(
   claim if split.roles[outlet] == :inner { dinic.net_outflow(split.links, flows, outlet) == 0 }
 
   flow_passes_through(graph, split, flows, node)
-  if graph.nodes[node].limit is not none {
-    edges_stop_at_a_limit(graph, split, amounts, split.limit_link(graph, node))
-  }
+  split.at_a_node(graph, node)
+  prove rules.inflow(graph, amounts, node) >= 0 and rules.outflow(graph, amounts, node) >= 0
+  prove if graph.nodes[node].role == :source { rules.inflow(graph, amounts, node) == 0 }
+  prove if graph.nodes[node].role == :sink { rules.outflow(graph, amounts, node) == 0 }
 }
 
 proof fn a_flow_on_edges_is_a_flow_on_links(
@@ -69,7 +43,7 @@ proof fn a_flow_on_edges_is_a_flow_on_links(
   amounts: [Int],
   flows: [Int],
 ) {
-  require split.stands_for(graph), split.are_flows_for(amounts, flows)
+  require split.stands_for(graph), split.are_flows_for(graph, amounts, flows)
   require rules.is_flow(graph, amounts), rules.is_one_way(graph, amounts)
   require every amount in amounts { amount <= Int.max_value() }
 

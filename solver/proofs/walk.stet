@@ -3,8 +3,6 @@ part of circles
 
 // What enters a node, less what leaves it.
 spec fn surplus(graph: Graph, amounts: [Int], node: Int) -> Int {
-  opaque
-
   require amounts.size == graph.edges.size
 
   rules.inflow(graph, amounts, node) - rules.outflow(graph, amounts, node)
@@ -13,20 +11,6 @@ spec fn surplus(graph: Graph, amounts: [Int], node: Int) -> Int {
 // What it adds to a node's surplus, to take the amount off a path from one node to another.
 spec fn gain(node: Int, from: Int, to: Int, amount: Int) -> Int {
   (if node == from { amount } else { 0 }) - if node == to { amount } else { 0 }
-}
-
-proof fn taking_from_an_edge(graph: Graph, amounts: [Int], at: Int, amount: Int) {
-  require amounts.size == graph.edges.size, 0 <= at < amounts.size
-
-  spec less = amounts.with_item_at(at, amounts[at] - amount)
-  claim every node in 0..graph.nodes.size {
-    surplus(graph, less, node)
-      == surplus(graph, amounts, node)
-        + gain(node, graph.edges[at].from, graph.edges[at].to, amount)
-  } by {
-    sums.total_after_a_change(graph.edges.map(edge => edge.from), amounts, at, -amount, node)
-    sums.total_after_a_change(graph.edges.map(edge => edge.to), amounts, at, -amount, node)
-  }
 }
 
 // Flow has only been taken away, and as much from what enters each node as from what leaves it.
@@ -50,9 +34,6 @@ pub proof fn draining_keeps_a_flow(graph: Graph, before: [Int], after: [Int]) {
     rules.inflow(graph, after, node) <= rules.inflow(graph, before, node)
       and rules.outflow(graph, after, node) - rules.inflow(graph, after, node)
         == rules.outflow(graph, before, node) - rules.inflow(graph, before, node)
-  } by {
-    unfold surplus(graph, after, node)
-    unfold surplus(graph, before, node)
   }
 }
 
