@@ -1,6 +1,7 @@
 #!/bin/sh
 # Fails if a call's work grows faster than it should, when a problem of tests/shapes.tests is made 8
-# times as large. Stet counts the work, so the numbers don't depend on the machine or its load.
+# times as large, or when unrelated problems are put in one call. Stet counts the work, so the
+# numbers don't depend on the machine or its load.
 
 status=0
 
@@ -20,6 +21,27 @@ measure() {
       growth = work["2000:"] / work["250:"]
       printf "%s: %.1f times the work, and %s is allowed\n", title, growth, most
       exit growth > most
+    }' || status=1
+}
+
+# combine TITLE PARTS CALL, where CALL is made on each of the PARTS in turn, and then on all of them
+# in one list. That may take twice the work.
+combine() {
+  printf 'parts = %s; whole = parts.flat_map(part => part); how = each(0..3); true
+    _ = (if how == 1 { parts } else if how == 2 { [whole] } else { [] }).map(part => %s); true\n' \
+    "$2" "$3" | stet eval tests/shapes.tests --cost | awk -v title="$1" '
+    { lines = lines $0 "\n" }
+    /=> true \(all 3 cases\)/ { done++ }
+    $1 == "cost" { work[$3] = $4 }
+    END {
+      if (done != 2 || work["1:"] <= work["0:"]) {
+        printf "%s: not measured\n%s", title, lines
+        exit 1
+      }
+
+      factor = (work["2:"] - work["0:"]) / (work["1:"] - work["0:"])
+      printf "%s: %.1f times the work of separate calls, and 2 is allowed\n", title, factor
+      exit factor > 2
     }' || status=1
 }
 
@@ -64,4 +86,11 @@ measure "settling a staircase from its middle" $sorting "items = staircase(n)" \
   "best_subset(items, [n / 2], [n / 2 - 1])"
 measure "finding two items that clash" $sorting "items = staircase(n); required = jumble(0, n)" \
   "best_subset(items, required, [n]).value catch :needs_ruled_out(_, need) { need }"
+
+for seed in 1 2 3 4; do
+  combine "solving districts $seed" "districts(200, $seed)" "supply(part)"
+  combine "changing districts $seed" "districts(200, $seed)" "supply_later(part)"
+  combine "choosing projects $seed" "projects(200, $seed)" "best_subset(part).value"
+done
+
 exit $status

@@ -124,6 +124,54 @@ fn narrowings(n: Int) -> List<List<Change<Int>>> {
   batches
 }
 
+// The edges of one of five kinds of district, between source -1 and sink -2. The first three need a
+// phase for each of their n junctions, and the others have 30 times as many nodes, but are quick.
+// A district's nodes all leave its kind as their remainder by 5, so no two kinds share one.
+fn district(kind: Int, n: Int) -> List<Edge<Int>> {
+  var edges = List<Edge<Int>>()
+  count = if kind < 3 { n } else { 30 * n }
+  for at in 0..count {
+    node = 5 * at + kind
+    next = if at == count - 1 { -2 } else { node + 5 }
+    match kind {
+      0 => edges.extend([edge(-1, node, 1), edge(node, next, n)])
+      1 => edges.extend([edge(-1, node, 3), edge(node, next, unlimited), edge(next, node, 1)])
+      2 => edges.extend([edge(-1, node, 1), edge(node, next, n), edge(-1, -2, 1)])
+      3 => edges.extend([edge(-1, node, 2), edge(node, -2, 1)])
+      else =>
+        edges.extend([edge(if at == 0 { -1 } else { node - 5 }, node, 9), edge(node, next, 1)])
+    }
+  }
+
+  edges
+}
+
+// The districts that the seed draws, of which at least one is slow and one is large.
+fn districts(n: Int, seed: u64) -> List<List<Edge<Int>>> {
+  var rng = random.new(seed)
+  kinds = rng.sample([0, 1, 2], rng.between(1, 3)) + rng.sample([3, 4], rng.between(1, 2))
+  kinds.map(kind => district(kind, n))
+}
+
+fn supply(edges: [Edge<Int>]) -> Int { Network.new(edges, [-1], [-2]).solve().flow.value }
+
+// The same, when a batch opens the source.
+fn supply_later(edges: [Edge<Int>]) -> Int {
+  Solved.new(Network.new(edges, [], [-2])).after([:set_role(-1, :source)]).solution.flow.value
+}
+
+// A staircase, and many small projects that the seed draws. None needs an item of another.
+fn projects(n: Int, seed: u64) -> List<List<Item<Int>>> {
+  var rng = random.new(seed)
+  size = rng.between(1, 4)
+  small = List.filled_by(30 * n * size, at => {
+    needs: List<Int> = if at % size == 0 { [] } else { [-at] }
+    Item { name: -1 - at, value: rng.between(-2, 5), needs }
+  })
+
+  [staircase(n), small]
+}
+
 fn shuffled(take cut: Cut<Int>) -> Cut<Int> {
   var rng = random.new(1)
   rng.shuffle(edit cut.edges)
@@ -163,4 +211,14 @@ test "a narrowed pipeline carries what its narrowest part does" {
   for batch in narrowings(100) {
     expect Solved.new(pipeline(100)).after(batch).solution.flow.amounts == List.filled(100, 9900)
   }
+}
+
+test "unrelated parts come to the sum of their values" (seed: u64) {
+  parts = districts(5, seed)
+  whole = parts.flat_map(part => part)
+  expect supply(whole) == parts.sum(part => supply(part)) and supply_later(whole) == supply(whole)
+
+  lists = projects(5, seed)
+  expect best_subset(lists.flat_map(list => list)).value
+    == lists.sum(list => best_subset(list).value)
 }
