@@ -68,7 +68,7 @@ pub fn solve(roles: [Role], links: [Link], edit work: Work) -> Outcome? {
     is_too_wide(roles, links)
   }
 
-  claim work.since(old work) <= 100 * (roles.size + 1) * (roles.size + 1) * (links.size + 1)
+  claim work.since(old work) <= 45 * (roles.size + 1) * (roles.size + 1) * (links.size + 1)
   claim never panics
   claim terminates
 
@@ -94,7 +94,7 @@ pub fn solve_from(roles: [Role], links: [Link], start: [Int], edit work: Work) -
     outcome.flows == start
   }
 
-  claim work.since(old work) <= 200 * (roles.size + 1) * (roles.size + 1) * (links.size + 1)
+  claim work.since(old work) <= 90 * (roles.size + 1) * (roles.size + 1) * (links.size + 1)
   claim never panics
   claim terminates
 
@@ -121,7 +121,7 @@ pub fn solve_from(roles: [Role], links: [Link], start: [Int], edit work: Work) -
 }
 
 // Returns a flow's value, or none if that doesn't fit in an Int.
-fn sent_by_sources(roles: [Role], links: [Link], flows: [Int]) -> Int? {
+pub fn sent_by_sources(roles: [Role], links: [Link], flows: [Int]) -> Int? {
   proved require is_flow(roles, links, flows)
   claim if result is some(sent) {
     sent >= 0 and sent == value_of(roles, links, flows)
@@ -191,13 +191,13 @@ fn Residual.maximize(edit self, roles: [Role], first_value: Int, edit work: Work
     is_too_wide(roles, old @links)
   }
 
-  claim work.since(old work) <= 100 * (roles.size + 1) * (roles.size + 1) * (old @links.size + 1)
+  claim work.since(old work) <= 45 * (roles.size + 1) * (roles.size + 1) * (old @links.size + 1)
   claim never panics
   claim terminates
 
   var phase = Phase {}, value = first_value
   spec links = @links
-  spec per_phase = 68 * (roles.size + 1) * (links.size + 1)
+  spec per_phase = 45 * (roles.size + 1) * (links.size + 1)
   spec var phases = 0
   spec var floors = roles.map(_ => 0)
   loop {
@@ -431,7 +431,7 @@ fn Phase.send_blocking_flow(
   }
 
   claim if result is not none { is_blocked(old @levels, @levels, old @exits, residual) }
-  claim work.since(old work) <= 30 * (roles.size + 1) * (residual.arcs.size + 1)
+  claim work.since(old work) <= 18 * (roles.size + 1) * (residual.arcs.size + 1)
   claim never panics
 
   spec distances = @levels

@@ -5,6 +5,7 @@ import ./circles
 import ./counting { Work }
 import ./dinic { Link }
 import ./numbered { Answer, Graph, Marks }
+import ./parts
 import ./repair
 import ./rules
 import ./sums
@@ -19,7 +20,7 @@ pub fn solve(graph: Graph, edit work: Work) -> Answer? {
   claim terminates
 
   split = split_limited_nodes(graph)
-  outcome = dinic.solve(split.roles, split.links, edit work) else {
+  outcome = parts.solve(split.roles, split.links, edit work) else {
     proof wide_links_are_wide_cuts(graph, split)
     return none
   }
@@ -48,7 +49,7 @@ pub fn solve_from(graph: Graph, amounts: [Int], edit work: Work) -> Answer? {
   traffic = repair.mend(graph, amounts, edit work)
   start = split.flows_for(traffic, proof_only(graph))
   proof a_flow_on_edges_is_a_flow_on_links(graph, split, traffic.amounts, start)
-  outcome = dinic.solve_from(split.roles, split.links, start, edit work) else {
+  outcome = parts.solve_from(split.roles, split.links, start, edit work) else {
     proof wide_links_are_wide_cuts(graph, split)
     return none
   }

@@ -54,6 +54,30 @@ pub proof fn sum_renumbered(numbers: [Size], amounts: [Int], moved: [Int]) {
   }
 }
 
+// The amounts at some of the positions come to no more than all of them, and to as much if the
+// others are 0.
+pub proof fn sum_of_some(positions: [Size], amounts: [Int]) {
+  require positions.all_distinct(at => at), every at in positions { at < amounts.size }
+
+  claim if every amount in amounts { amount >= 0 } {
+    positions.sum(at => amounts[at]) <= amounts.sum()
+  }
+
+  claim if every at, amount in amounts { amount == 0 or positions.has(at) } {
+    positions.sum(at => amounts[at]) == amounts.sum()
+  }
+
+  chosen = positions.map(at => amounts[at])
+  sum_by_node(positions, chosen, positions.size, amounts.map(_ => true))
+  prove every at in positions {
+    total_at(positions, chosen, positions.size, at) == amounts[at]
+  }
+
+  prove every at, amount in amounts {
+    total_at(positions, chosen, positions.size, at) == if positions.has(at) { amount } else { 0 }
+  }
+}
+
 pub proof fn total_after_a_change(ends: [Size], amounts: [Int], at: Int, change: Int, node: Int) {
   require ends.size == amounts.size, 0 <= at < amounts.size
 

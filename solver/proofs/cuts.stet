@@ -78,7 +78,7 @@ proof fn a_cut_is_the_value_plus_slack(roles: [Role], links: [Link], flows: [Int
       + positions.sum(at => slack(links[at], flows[at], side))
 }
 
-proof fn only_a_filled_cut_equals_the_flow(
+pub proof fn only_a_filled_cut_equals_the_flow(
   roles: [Role],
   links: [Link],
   flows: [Int],
@@ -131,7 +131,7 @@ proof fn the_value_is_what_the_sources_send(roles: [Role], links: [Link], flows:
   net_outflow_of_a_side(links, flows, side)
 }
 
-proof fn a_large_flow_needs_wide_cuts(roles: [Role], links: [Link], flows: [Int]) {
+pub proof fn a_large_flow_needs_wide_cuts(roles: [Role], links: [Link], flows: [Int]) {
   require is_flow(roles, links, flows), value_of(roles, links, flows) > Int.max_value()
 
   claim are_within(links, roles.size) and is_too_wide(roles, links)
