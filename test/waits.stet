@@ -1,6 +1,6 @@
-// Gives large networks the changes that should be quick, and fails if one is slow or wrong. Each
-// takes a small part of the time that it's allowed.
-import maxflow { Change, Edge, Flow, Network, Solution, Solved }
+// Makes the calls that should be quick even on a large network, and fails if one is slow or wrong.
+// Each takes a small part of the time that it's allowed.
+import maxflow { Change, ChangeError, Edge, Flow, Network, Solution, SolveError, Solved, unlimited }
 import random
 
 type Failure = wrong_answer(Text) | too_slow(Text)
@@ -60,7 +60,36 @@ fn narrow_a_pipeline() {
   }
 }
 
+// The call should fail along the first `length` edges.
+fn flood(title: Str, length: Int, call: fn() -> Solution<Int> fails SolveError | ChangeError) {
+  start = Clock.monotonic()
+  _ = call() catch SolveError.unbounded(path) {
+    time(title, start, 1s)
+    if path == List.filled_by(length, at => at) { return }
+    fail Failure.wrong_answer(title)
+  }
+
+  fail Failure.wrong_answer(title)
+}
+
+// Node 0 is the lake, node -1 is the spring, and the town is at the main's end.
+fn forget_a_limit() {
+  length = 100_000
+  segments = List.filled_by(length, at => Edge { from: at, to: at + 1, capacity: unlimited })
+  wells = List.filled_by(length, at => Edge { from: -1, to: at + 1, capacity: 3 })
+  network = Network.new(segments + wells, [0, -1], [length])
+  flood("an unbounded main", length, () => network.solve())
+
+  dry = Solved.new(Network.new(segments, [-1], [length]))
+  batch = wells.map(well => Change<Int>.add_edge(well)) + [:set_role(0, :source)]
+  flood("an unbounded main, in a batch", length, () => dry.after(batch).solution)
+  if dry.solution.flow.value != 0 or dry.after([]).solution.flow.value != 0 {
+    fail Failure.wrong_answer("an empty batch")
+  }
+}
+
 fn main() {
   burst_a_main()
   narrow_a_pipeline()
+  forget_a_limit()
 }
