@@ -10,9 +10,10 @@ import ./repair
 import ./rules
 import ./sums
 
-// Returns a maximum flow and a minimum cut, or none if their value doesn't fit in an Int, or
-// has no bound.
+// Returns a maximum flow and a minimum cut, or none if their value doesn't fit in an Int. The flow
+// has to have a bound, since a search that can't end in an answer could still take very long.
 pub fn solve(graph: Graph, edit work: Work) -> Answer? {
+  proved require rules.has_a_cut(graph)
   claim if result is some(answer) { is_right(graph, answer) } else { rules.is_too_wide(graph) }
   claim work.since(old work)
     <= 500 * (graph.nodes.size + 1) * (graph.nodes.size + 1) * (rules.link_count(graph) + 1)
@@ -30,6 +31,7 @@ pub fn solve(graph: Graph, edit work: Work) -> Answer? {
 
 // Does the same, but starts from what the edges carried before the graph was changed.
 pub fn solve_from(graph: Graph, amounts: [Int], edit work: Work) -> Answer? {
+  proved require rules.has_a_cut(graph)
   proved require amounts.size == graph.edges.size, every amount in amounts { amount >= 0 }
   spec is_valid = rules.is_flow(graph, amounts)
     and rules.is_one_way(graph, amounts)

@@ -62,6 +62,14 @@ measure "checking a shuffled cut" $sorting \
   "network.check(answer.flow, cut)"
 measure "finding an unbounded path" $linear "network = flood(n)" \
   "network.solve().flow.value catch :unbounded(edges) { edges.size }"
+for seed in 1 2 3; do
+  measure "finding flood $seed" $linear "network = Network.new(flooded(n, $seed), [-1], [-2])" \
+    "network.solve().flow.value catch :unbounded(edges) { edges.size }"
+  measure "finding flood $seed in a batch" $sorting \
+    "solved = Solved.new(Network.new(flooded(n, $seed), [], [-2]))" \
+    "solved.after([:set_role(-1, :source)]).solution.flow.value catch :unbounded(edges) { edges.size }"
+done
+
 measure "solving with larger capacities" $same "network = seesaw(n)" "network.solve()"
 measure "a long batch" $sorting "solved = Solved.new(path(n)); batch = bypass(n)" \
   "solved.after(batch)"

@@ -153,6 +153,18 @@ fn districts(n: Int, seed: u64) -> List<List<Edge<Int>>> {
   kinds.map(kind => district(kind, n))
 }
 
+// The districts that the seed draws, and an unlimited main from the source to the sink. A well
+// feeds each of its n junctions.
+fn flooded(n: Int, seed: u64) -> List<Edge<Int>> {
+  var edges = districts(n, seed).flat_map(part => part)
+  edges.push(edge(-1, -2 - n, unlimited))
+  for node in -2 - n..-2 {
+    edges.extend([edge(node, node + 1, unlimited), edge(-1, node, 3)])
+  }
+
+  edges
+}
+
 fn supply(edges: [Edge<Int>]) -> Int { Network.new(edges, [-1], [-2]).solve().flow.value }
 
 // The same, when a batch opens the source.
@@ -221,4 +233,9 @@ test "unrelated parts come to the sum of their values" (seed: u64) {
   lists = projects(5, seed)
   expect best_subset(lists.flat_map(list => list)).value
     == lists.sum(list => best_subset(list).value)
+}
+
+test "a flooded network is unbounded, whatever else is in it" (seed: u64) {
+  expect supply(flooded(5, seed)) fails :unbounded(_)
+  expect supply_later(flooded(5, seed)) fails :unbounded(_)
 }
