@@ -81,6 +81,7 @@ pub fn Solved.after<N: Ordered + Copy + Owned>(self, batch: [Change<N>]) -> Solv
   claim terminates
 
   network = @network.changed(batch)
+  network.check_bounded()
   var amounts = copy @solution.flow.amounts, work = Work.new()
   amounts.grow_to(network.graph.edges.size, 0)
   prove amounts == padded(@solution.flow.amounts, network.graph.edges.size)

@@ -238,8 +238,19 @@ pub fn Network.solve<N: Ordered + Copy + Owned>(self) -> Solution<N> fails Solve
 
   claim if succeeds { @is_solution(result) }
 
+  @check_bounded()
   var work = Work.new()
   @solution_of(flows.solve(@graph, edit work))
+}
+
+// This takes linear time, so it comes before the search for a flow.
+fn Network.check_bounded<N: Ordered + Owned>(self) fails SolveError {
+  claim if succeeds { rules.has_a_cut(@graph) }
+  claim if fails error { @has_fault(error) }
+  claim never panics
+  claim terminates
+
+  if search.unlimited_path(@graph) is some(path) { fail SolveError.unbounded(path) }
 }
 
 // Checks the solver's answer and puts it in the user's terms, or says why there's none.
@@ -248,7 +259,7 @@ fn Network.solution_of<N: Ordered + Copy + Owned>(self, take found: numbered.Ans
   proved require if found is some(answer) {
     flows.is_right(@graph, answer)
   } else {
-    rules.is_too_wide(@graph)
+    @has_fault(:overflow)
   }
 
   claim if succeeds { @is_solution(result) }
@@ -262,11 +273,7 @@ fn Network.solution_of<N: Ordered + Copy + Owned>(self, take found: numbered.Ans
   claim never panics
   claim terminates
 
-  answer = found else {
-    if search.unlimited_path(@graph) is some(path) { fail SolveError.unbounded(path) }
-    fail SolveError.overflow
-  }
-
+  answer = found else fail SolveError.overflow
   flow = Flow { value: answer.value, amounts: answer.flows }
   cut = Cut {
     edges: positions_of(answer.cut.is_edge_cut),
