@@ -143,6 +143,7 @@ pub fn Network.new<N: Ordered + Copy + Owned>(
   }
 
   var numbered_edges = List<numbered.Edge>()
+  numbered_edges.reserve(edges.size)
   for at, edge in edges {
     if edge.capacity is some(amount) and amount < 0 { fail NetworkError<N>.negative_capacity(at) }
     capacity = edge.capacity.map(amount => numbered.Capacity(amount))

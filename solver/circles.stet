@@ -32,16 +32,25 @@ pub fn remove(graph: Graph, edit amounts: List<Int>, edit work: Work) -> Order {
   claim never panics
   claim terminates
 
-  var exits = exits_of(graph, amounts), passed = List<Size>(), root = 0
+  // The path leads from `root` to `node`.
+  var exits = exits_of(graph, amounts), passed = List<Size>(), root: Size = 0, node: Size = 0
   var path = List<Size>(), places = List<Size>.filled(graph.nodes.size, 0)
+  passed.reserve(graph.edges.size)
+  path.reserve(graph.nodes.size)
   spec var ranks = amounts.map(_ => 0)
   spec var heights = places.map(_ => 0)
   spec var drained = 0
   spec per_circle = 3 * graph.nodes.size + 1
   while root < graph.nodes.size {
-    invariant is_drained(graph, old amounts, amounts) and exits.fit(graph, amounts)
+    invariant is_drained(graph, old amounts, amounts) and exits.fit(graph, old amounts)
     invariant 0 <= root <= graph.nodes.size and every done in 0..root { exits.first[done] is none }
     invariant is_path(graph, amounts, exits, path, places)
+    invariant if path.is_empty() {
+      node == root
+    } else {
+      graph.edges[path[0]].from == root and graph.edges[path[path.size - 1]].to == node
+    }
+
     invariant are_passed(graph, amounts, exits, passed, ranks, heights)
     invariant path.size <= graph.nodes.size and passed.size <= graph.edges.size
     invariant 0 <= drained <= graph.edges.size - amounts.count(amount => amount > 0)
@@ -54,25 +63,27 @@ pub fn remove(graph: Graph, edit amounts: List<Int>, edit work: Work) -> Order {
     )
 
     work.step()
-    node = if path.last() is some(last) { graph.edges[last].to } else { root }
     if exits.first[node] is some(exit) and amounts[exit] > 0 {
       start = places[node]
       if path.get(start) == exit {
         proof a_path_closes(graph, amounts, exits, path, places, start)
         path.truncate(start + drain(graph, path[start..], edit amounts, edit work))
+        node = if path.last() is some(last) { graph.edges[last].to } else { root }
         spec drained += 1
       } else {
         places[node] = path.size
         path.push(exit)
+        node = graph.edges[exit].to
       }
     } else if (exits.first[node] else path.pop()) is some(at) {
-      from = graph.edges[at].from
-      exits.first[from] = exits.next[at]
+      node = graph.edges[at].from
+      exits.first[node] = exits.next[at]
       spec ranks = ranks.with_item_at(at, passed.size)
       passed.push(at)
-      spec heights = heights.with_item_at(from, passed.size)
+      spec heights = heights.with_item_at(node, passed.size)
     } else {
       root += 1
+      node = root
     }
 
     proof pigeonhole_in_range(path, at => graph.edges[at].from, 0, graph.nodes.size)
@@ -87,7 +98,7 @@ pub fn remove(graph: Graph, edit amounts: List<Int>, edit work: Work) -> Order {
 type Exits { first: List<Size?>, next: List<Size?> }
 
 fn exits_of(graph: Graph, amounts: [Int]) -> Exits {
-  proved require amounts.size == graph.edges.size
+  proved require amounts.size == graph.edges.size, every amount in amounts { amount >= 0 }
   claim result.fit(graph, amounts)
   claim every at, amount in amounts {
     if amount > 0 { not result.have_passed(graph, at) }
@@ -99,11 +110,14 @@ fn exits_of(graph: Graph, amounts: [Int]) -> Exits {
     invariant first.size == graph.nodes.size and next.size == graph.edges.size
     invariant every node, exit in first { is_next(graph, amounts, exit, node, at) }
     invariant every done in at..next.size {
-      is_next(graph, amounts, next[done], graph.edges[done].from, done + 1)
+      if amounts[done] > 0 {
+        is_next(graph, amounts, next[done], graph.edges[done].from, done + 1)
+      }
     }
 
+    if amounts[at] == 0 { continue }
     next[at] = first[edge.from]
-    if amounts[at] > 0 { first[edge.from] = at }
+    first[edge.from] = at
   }
 
   Exits { first, next }

@@ -196,6 +196,9 @@ fn Residual.maximize(edit self, roles: [Role], first_value: Int, edit work: Work
   claim terminates
 
   var phase = Phase {}, value = first_value
+  phase.levels.reserve(roles.size)
+  phase.queue.reserve(roles.size)
+  phase.path.reserve(roles.size)
   spec links = @links
   spec per_phase = 45 * (roles.size + 1) * (links.size + 1)
   spec var phases = 0
@@ -239,6 +242,7 @@ fn residual_of(node_count: Size, links: [Link]) -> Residual {
 
   starts = starts_of(node_count, links)
   var free = copy starts, backward_arcs = List<Size>()
+  backward_arcs.reserve(links.size)
   var arcs = List.filled(2 * links.size, Arc { to: 0, twin: 0, room: 0 })
   spec var owners = arcs.map(_ => Size(0))
   for at, link in links {

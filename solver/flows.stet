@@ -49,8 +49,9 @@ pub fn solve_from(graph: Graph, amounts: [Int], edit work: Work) -> Answer? {
 
   split = split_limited_nodes(graph)
   traffic = repair.mend(graph, amounts, edit work)
-  start = split.flows_for(traffic, proof_only(graph))
-  proof a_flow_on_edges_is_a_flow_on_links(graph, split, traffic.amounts, start)
+  spec mended = traffic.amounts
+  start = split.flows_for(take traffic, proof_only(graph))
+  proof a_flow_on_edges_is_a_flow_on_links(graph, split, mended, start)
   outcome = parts.solve_from(split.roles, split.links, start, edit work) else {
     proof wide_links_are_wide_cuts(graph, split)
     return none
@@ -61,20 +62,23 @@ pub fn solve_from(graph: Graph, amounts: [Int], edit work: Work) -> Answer? {
 
 // The edges' amounts, and then one for each limit's link. That's what enters its node or what
 // leaves it, whichever is more.
-fn Split.flows_for(self, traffic: repair.Traffic, graph: ProofOnly<Graph>) -> List<Int> {
+fn Split.flows_for(self, take traffic: repair.Traffic, graph: ProofOnly<Graph>) -> List<Int> {
   proved require @stands_for(graph), traffic.adds_up(graph), rules.is_flow(graph, traffic.amounts)
-  claim @are_flows_for(graph, traffic.amounts, result)
+  claim @are_flows_for(graph, (old traffic).amounts, result)
   claim never panics
 
-  traffic.amounts + @links[traffic.amounts.size..].map(link => {
+  var flows = take traffic.amounts
+  flows.append(@links[flows.size..].map(link => {
     Int(max(traffic.entering[link.from], traffic.leaving[link.from]))
-  })
+  }))
+
+  flows
 }
 
-fn answer_of(graph: Graph, split: Split, outcome: dinic.Outcome, edit work: Work) -> Answer {
+fn answer_of(graph: Graph, split: Split, take outcome: dinic.Outcome, edit work: Work) -> Answer {
   proved require split.stands_for(graph), outcome.is_right(split.roles, split.links)
-  spec amounts = outcome.flows[..graph.edges.size]
-  claim is_right(graph, result) and result.value == outcome.value
+  spec amounts = (old outcome).flows[..graph.edges.size]
+  claim is_right(graph, result) and result.value == (old outcome).value
   claim if not rules.has_circle(graph, amounts) { result.flows == amounts }
   claim work.since(old work) <= 3 * (graph.nodes.size + 1) * (graph.edges.size + 1)
   claim never panics
@@ -90,8 +94,9 @@ fn answer_of(graph: Graph, split: Split, outcome: dinic.Outcome, edit work: Work
     }),
   }
 
-  var answer = Answer { value: outcome.value, flows: outcome.flows[..graph.edges.size], cut }
-  proof a_right_outcome_is_a_right_answer(graph, split, outcome, answer)
+  var answer = Answer { value: outcome.value, flows: take outcome.flows, cut }
+  answer.flows.truncate(graph.edges.size)
+  proof a_right_outcome_is_a_right_answer(graph, split, old outcome, answer)
   order = circles.remove(graph, edit answer.flows, edit work)
   proof circles.draining_keeps_a_flow(graph, amounts, answer.flows)
   proof rules.no_circle_runs_downhill(graph, answer.flows, order.heights)

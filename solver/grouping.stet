@@ -28,6 +28,7 @@ pub fn group(roles: [Role], links: [Link], edit work: Work) -> Groups {
 
   sets = sets_of(roles, links, edit work)
   var homes = List<Size>(), latest: Size = 0, filled = 0
+  homes.reserve(roles.size)
   for node, parent in sets.parents {
     invariant homes.size == node and latest <= sets.sizes[..node].sum()
     invariant 0 <= filled <= sets.sizes[..node].sum()

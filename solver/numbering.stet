@@ -23,6 +23,7 @@ pub fn number<N: Ordered + Copy + Owned>(take mentions: List<N>) -> Numbering<N>
 
   if mentions.any(mention => not is_ordered(mention)) { return none }
   var names = List<N>(), numbers = List<Size>.filled(mentions.size, 0), placed = List<(N, Size)>()
+  placed.reserve(mentions.size)
   spec given = mentions
   for at, mention in take mentions {
     invariant placed.size == at

@@ -42,6 +42,7 @@ pub fn mend(graph: Graph, amounts: [Int], edit work: Work) -> Traffic {
 }
 
 fn trimmed(graph: Graph, edge: Edge, amount: Int) -> Int {
+  if amount == 0 { return 0 }
   if graph.nodes[edge.to].role == :source or graph.nodes[edge.from].role == :sink { return 0 }
   min(amount, edge.capacity else amount)
 }
@@ -64,6 +65,7 @@ fn traffic_of(graph: Graph, take amounts: List<Int>) -> Traffic {
         and 0 <= leaving[node] <= at * Int.max_value()
     }
 
+    if amounts[at] == 0 { continue }
     leaving[edge.from] += amounts[at]
     entering[edge.to] += amounts[at]
   }

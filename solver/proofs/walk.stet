@@ -37,11 +37,13 @@ pub proof fn draining_keeps_a_flow(graph: Graph, before: [Int], after: [Int]) {
   }
 }
 
-// `exit` is an edge from `start` on that leaves this node. No earlier one of those carries flow.
+// Of the edges from `start` on that leave this node and carry flow, `exit` is the first.
 spec fn is_next(graph: Graph, amounts: [Int], exit: Size?, node: Int, start: Int) -> Bool {
   require amounts.size == graph.edges.size, start >= 0
 
-  (if exit is some(at) { start <= at < amounts.size and graph.edges[at].from == node })
+  (if exit is some(at) {
+    start <= at < amounts.size and graph.edges[at].from == node and amounts[at] > 0
+  })
     and every at in start..(exit else amounts.size) {
       graph.edges[at].from != node or amounts[at] <= 0
     }
@@ -52,9 +54,13 @@ spec fn Exits.fit(self, graph: Graph, amounts: [Int]) -> Bool {
     and @next.size == graph.edges.size
     and amounts.size == graph.edges.size
     and (every node, exit in @first {
-      if exit is some(at) { at < amounts.size and graph.edges[at].from == node }
+      if exit is some(at) {
+        at < amounts.size and graph.edges[at].from == node and amounts[at] > 0
+      }
     })
-    and every at, exit in @next { is_next(graph, amounts, exit, graph.edges[at].from, at + 1) }
+    and every at, exit in @next {
+      if amounts[at] > 0 { is_next(graph, amounts, exit, graph.edges[at].from, at + 1) }
+    }
 }
 
 spec fn Exits.have_passed(self, graph: Graph, at: Int) -> Bool {
