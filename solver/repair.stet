@@ -3,7 +3,8 @@
 // Trimming each edge to what it may now carry leaves some nodes sending more than they get, or
 // than their limit allows, and others getting more. The last flow had no circle, so its edges can
 // be put in order from the sources to the sinks. One pass downstream cuts what each node sends, and
-// one pass upstream cuts what it gets. That takes linear time, however much was changed.
+// one pass upstream cuts what it gets. Two more come first, to keep those from taking back more
+// than they need to. That all takes linear time, however much was changed.
 part proofs/balance
 
 import ./circles { Order }
@@ -23,9 +24,9 @@ pub fn mend(graph: Graph, amounts: [Int], edit work: Work) -> Traffic {
   claim result.adds_up(graph)
   claim rules.is_flow(graph, result.amounts) and rules.is_one_way(graph, result.amounts)
   claim if is_valid and not rules.has_circle(graph, amounts) { result.amounts == amounts }
-  claim work.since(old work) <= 5 * (graph.nodes.size + 1) * (graph.edges.size + 1)
+  claim work.since(old work) <= 7 * (graph.nodes.size + 1) * (graph.edges.size + 1)
   claim if not rules.has_circle(graph, amounts) {
-    work.since(old work) <= 4 * (graph.nodes.size + graph.edges.size)
+    work.since(old work) <= 6 * (graph.nodes.size + graph.edges.size)
   }
 
   claim never panics
@@ -36,6 +37,7 @@ pub fn mend(graph: Graph, amounts: [Int], edit work: Work) -> Traffic {
   proof rules.a_circle_was_there_before(graph, amounts, graph, kept)
   order = circles.remove(graph, edit kept, edit work)
   var traffic = traffic_of(graph, kept)
+  traffic.cut_toward_surpluses(graph, order, edit work)
   traffic.cut_what_is_sent(graph, order, edit work)
   traffic.cut_what_is_received(graph, order, edit work)
   traffic
@@ -71,6 +73,46 @@ fn traffic_of(graph: Graph, take amounts: List<Int>) -> Traffic {
   }
 
   Traffic { amounts, entering, leaving }
+}
+
+// A node that sends too much first cuts the edges that lead on to one that gets too much, since
+// that mends both. Cutting any other edge would lose flow that then has to be found again.
+fn Traffic.cut_toward_surpluses(edit self, graph: Graph, order: Order, edit work: Work) {
+  proved require @adds_up(graph), order.sorts(graph, @amounts)
+  claim @is_within(old self, graph)
+  claim if rules.is_flow(graph, old @amounts) { self == old self }
+  claim work.since(old work) <= 2 * order.edges.size
+  claim never panics
+
+  // How much of what each node sends isn't wanted further on.
+  var unwanted = List<i128>.filled(graph.nodes.size, 0)
+  for rank, at in order.edges {
+    invariant unwanted.size == graph.nodes.size
+    invariant every amount in unwanted { 0 <= amount <= rank * Int.max_value() }
+    invariant work.since(old work) <= rank
+
+    work.step()
+    edge = graph.edges[at]
+    unwanted[edge.from] += min(@surplus(graph, edge.to, unwanted[edge.to]), i128(@amounts[at]))
+  }
+
+  for rank, at in reverse order.edges {
+    invariant @is_within(old self, graph)
+    invariant if rules.is_flow(graph, old @amounts) { self == old self }
+    invariant work.since(old work) <= 2 * order.edges.size - rank
+
+    work.step()
+    edge = graph.edges[at]
+    shortfall = excess(graph.nodes[edge.from], @leaving[edge.from], @entering[edge.from])
+    @take_back(graph, at, min(shortfall, @surplus(graph, edge.to, unwanted[edge.to])))
+  }
+}
+
+// How much too much would enter a node, if it sent this much less.
+fn Traffic.surplus(self, graph: Graph, node: Size, less: i128) -> i128 {
+  proved require @adds_up(graph), node < graph.nodes.size, less >= 0
+
+  excess(graph.nodes[node], @entering[node], max(@leaving[node] - less, 0))
 }
 
 // Goes downstream, so all that enters a node is settled before anything that leaves it.

@@ -20,6 +20,14 @@ test "what a narrowed edge can't carry is taken back along its path, and no othe
   expect mended([:source, :inner, :inner, :sink], edges, [5, 5, 5, 4]) == [2, 2, 2, 4]
 }
 
+test "what two narrowed edges of one path can't carry is only taken back once" {
+  // The main is 0 1 2 3, and node 1 has a tap, which is listed first or last.
+  roles: List<Role> = [:source, :inner, :inner, :sink]
+  segments: List<Edge> = [edge(0, 1, 7), edge(1, 2, 5), edge(2, 3, 3)]
+  expect mended(roles, segments + [edge(1, 3, 4)], [9, 5, 5, 4]) == [7, 3, 3, 4]
+  expect mended(roles, [edge(1, 3, 4)] + segments, [4, 9, 5, 5]) == [4, 7, 3, 3]
+}
+
 test "a new limit holds at a source, at a sink and in between" {
   var nodes: List<Node> = [Node { role: :source }, Node {}, Node { role: :sink }], work = Work.new()
   nodes[each(0..3)].limit = 2

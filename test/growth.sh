@@ -85,6 +85,8 @@ done
 
 measure "narrowing a pipeline" $sorting "solved = Solved.new(pipeline(n)); batches = narrowings(n)" \
   "batches.map(batch => solved.after(batch).solution.flow.value)"
+measure "narrowing a street" $sorting "solved = Solved.new(street(n)); batch = measurements(n)" \
+  "solved.after(batch)"
 measure "choosing from a star" $sorting "items = star(n)" "best_subset(items)"
 measure "choosing from a staircase" $quadratic "items = staircase(n)" "best_subset(items)"
 measure "choosing with long lists" $sorting \

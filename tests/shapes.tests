@@ -105,6 +105,18 @@ fn stoppages(n: Int, solved: Solved<Int>) -> List<List<Change<Int>>> {
   ]
 }
 
+// A main from node 0, whose junctions each have a tap of 3 to node -1.
+fn street(n: Int) -> Network<Int> {
+  segments = List.filled_by(n, at => edge(at, at + 1, 10 * n))
+  Network.new(segments + List.filled_by(n, at => edge(at + 1, -1, 3)), [0], [-1])
+}
+
+// Narrows each segment of the street by up to a tenth of what it carries.
+fn measurements(n: Int) -> List<Change<Int>> {
+  var rng = random.new(1)
+  List.filled_by(n, at => Change<Int>.set_capacity(at, 3 * (n - at) * rng.between(90, 100) / 100))
+}
+
 // One path, whose edges are all as wide.
 fn pipeline(n: Int) -> Network<Int> {
   Network.new(List.filled_by(n, at => edge(at, at + 1, 100 * n)), [0], [n])
