@@ -1,7 +1,7 @@
-// Times three kinds of problem that a user could well have, and that Dinic's algorithm is slow on.
+// Times the kinds of problem and of batch that the package is known to be slow on.
 //
 //     stet build slow/bad_shapes.stet -o tmp/bad_shapes && tmp/bad_shapes
-import maxflow { Edge, Item, Network, best_subset }
+import maxflow { Change, Edge, Item, Network, Solved, best_subset }
 import random
 
 data WrongValue { title: Text, value: Int }
@@ -10,6 +10,20 @@ fn solve(title: Str, edges: [Edge<Int>], sources: [Int], sinks: [Int], expected:
   start = Clock.monotonic()
   value = Network.new(edges, sources, sinks).solve().flow.value
   Log.line("{title}: {edges.size} edges, solved in {Clock.monotonic() - start}")
+  if value != expected { fail WrongValue { title, value } }
+}
+
+fn change(title: Str, solved: Solved<Int>, batch: [Change<Int>], expected: Int) {
+  start = Clock.monotonic()
+  value = solved.after(batch).solution.flow.value
+  Log.line("{title}: changed in {Clock.monotonic() - start}")
+  if value != expected { fail WrongValue { title, value } }
+}
+
+fn choose(title: Str, items: [Item<Int>], expected: Int) {
+  start = Clock.monotonic()
+  value = best_subset(items).value
+  Log.line("{title}: {items.size} items, solved in {Clock.monotonic() - start}")
   if value != expected { fail WrongValue { title, value } }
 }
 
@@ -65,12 +79,54 @@ fn ladder(rungs: Int) -> List<Item<Int>> {
     + [Item { name: rungs, value: 0 }, Item { name: -1, value: rungs + 1, needs: [0] }]
 }
 
-fn main() {
-  start = Clock.monotonic()
-  value = best_subset(ladder(40_000)).value
-  Log.line("ladder: solved in {Clock.monotonic() - start}")
-  if value != 1 { fail WrongValue { title: "ladder", value } }
+// One path from node 0 to node `length`.
+fn line(length: Int, capacity: Int) -> List<Edge<Int>> {
+  List.filled_by(length, at => Edge { from: at, to: at + 1, capacity })
+}
 
+// A trunk that fans out to as many towns as it has segments. They each drain to node -1.
+fn fan(towns: Int) -> List<Edge<Int>> {
+  line(towns, towns) + List.filled(towns, Edge { from: towns, to: -1, capacity: 1 })
+}
+
+// Two pipes side by side, which meet at each junction. Each segment's two capacities add up to the
+// same, but split it differently, and each split takes a path.
+fn twins(length: Int) -> List<Edge<Int>> {
+  List.filled_by(length, at => Edge { from: at, to: at + 1, capacity: at + 1 })
+    + List.filled_by(length, at => Edge { from: at, to: at + 1, capacity: 2 * length - at - 1 })
+}
+
+// A chain of gains needs a phase for each step. One item needs both its last step and a free item
+// that the other gains need. So they're all one part, and each phase searches them too.
+fn crowded_chain(steps: Int, others: Int) -> List<Item<Int>> {
+  List.filled_by(steps, name => Item { name, value: 1, needs: [name + 1] })
+    + [Item { name: steps, value: -steps }]
+    + List.filled_by(others, at => Item { name: -1 - at, value: 2, needs: [steps + 1] })
+    + [
+      Item { name: steps + 1, value: 0 },
+      Item { name: steps + 2, value: 0, needs: [steps, steps + 1] },
+    ]
+}
+
+// Feeds a line's far end and drains its near end, with many small pipes that lead back from one to
+// the other. Each of those closes a circle through the whole line.
+fn returns(length: Int) -> List<Change<Int>> {
+  List.filled(length, Change<Int>.add_edge(Edge { from: length - 1, to: 1, capacity: 1 })) + [
+    :add_edge(Edge { from: 0, to: length - 1, capacity: length }),
+    :add_edge(Edge { from: 1, to: length, capacity: length }),
+  ]
+}
+
+fn main() {
+  choose("ladder", ladder(40_000), 1)
+  choose("crowded chain", crowded_chain(1000, 1_000_000), 2_000_000)
   solve("street", street(40_000), [0], [-1], 120_000)
+  solve("fan", fan(40_000), [0], [-1], 40_000)
+  solve("twins", twins(40_000), [0], [40_000], 80_000)
   solve("marked photo", disc(1000), stroke(500_500), stroke(0), 2656)
+
+  shut = Solved.new(Network.new(street(40_000), [], [-1]))
+  change("opening a street", shut, [:set_role(0, :source)], 120_000)
+  full = Solved.new(Network.new(line(40_000, 40_000), [0], [40_000]))
+  change("closing many long circles", full, returns(40_000), 80_000)
 }

@@ -1,4 +1,4 @@
-// Times changes to a solved photo, and fails if one that should be quick takes more than a quarter
+// Times changes to a solved photo, and fails if one takes more than a quarter
 // of the time of building and solving the changed photo afresh, or if the two answers differ.
 //
 //     stet build slow/strokes.stet -o tmp/strokes && tmp/strokes
@@ -49,13 +49,7 @@ fn paint(pixels: [Int], role: Role) -> List<Change<Int>> {
 fn Photo.solved(self) -> Solved<Int> { Solved.new(Network.new(@edges, @sources, @sinks)) }
 
 // `photo` has the batch's changes already made.
-fn trial(
-  title: Str,
-  from: Solved<Int>,
-  batch: [Change<Int>],
-  photo: Photo,
-  must_be_quick: Bool = true,
-) -> Solved<Int> {
+fn trial(title: Str, from: Solved<Int>, batch: [Change<Int>], photo: Photo) -> Solved<Int> {
   start = Clock.monotonic()
   solved = from.after(batch)
   middle = Clock.monotonic()
@@ -68,7 +62,7 @@ fn trial(
     fail Failure.different_answer(title)
   }
 
-  if must_be_quick and again > afresh / 4 { fail Failure.too_slow(title) }
+  if again > afresh / 4 { fail Failure.too_slow(title) }
   solved
 }
 
@@ -85,9 +79,9 @@ fn main() {
   pixels = stroke(small.x, small.y, 10)
   with_stroke = Photo { ..photo, sources: photo.sources + pixels }
   marked = trial("add a stroke", start, paint(pixels, :source), with_stroke)
-  _ = trial("erase it", marked, paint(pixels, :inner), photo, must_be_quick: false)
+  _ = trial("erase it", marked, paint(pixels, :inner), photo)
 
   only_small = Photo { ..photo, sources: pixels }
   erasure = paint(photo.sources, :inner)
-  _ = trial("erase the first stroke", marked, erasure, only_small, must_be_quick: false)
+  _ = trial("erase the first stroke", marked, erasure, only_small)
 }
