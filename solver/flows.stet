@@ -31,11 +31,9 @@ pub fn solve(graph: Graph, edit work: Work) -> Answer? {
 
 // Does the same, but starts from what the edges carried before the graph was changed.
 pub fn solve_from(graph: Graph, amounts: [Int], edit work: Work) -> Answer? {
-  proved require rules.has_a_cut(graph)
+  proved require rules.has_a_cut(graph), not rules.has_circle(graph, amounts)
   proved require amounts.size == graph.edges.size, every amount in amounts { amount >= 0 }
-  spec is_valid = rules.is_flow(graph, amounts)
-    and rules.is_one_way(graph, amounts)
-    and not rules.has_circle(graph, amounts)
+  spec is_valid = rules.is_flow(graph, amounts) and rules.is_one_way(graph, amounts)
 
   claim if result is some(answer) { is_right(graph, answer) } else { rules.is_too_wide(graph) }
   claim if result is some(answer) and is_valid and rules.value_of(graph, amounts) == answer.value {

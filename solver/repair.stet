@@ -16,27 +16,27 @@ import ./sums
 // What each edge carries, and the totals that enter and leave each node.
 pub data Traffic { amounts: List<Int>, entering: List<i128>, leaving: List<i128> }
 
-// A valid flow that has no circle is left as it is.
+// A valid flow is left as it is.
 pub fn mend(graph: Graph, amounts: [Int], edit work: Work) -> Traffic {
   proved require amounts.size == graph.edges.size, every amount in amounts { amount >= 0 }
+  proved require not rules.has_circle(graph, amounts)
   spec is_valid = rules.is_flow(graph, amounts) and rules.is_one_way(graph, amounts)
 
   claim result.adds_up(graph)
   claim rules.is_flow(graph, result.amounts) and rules.is_one_way(graph, result.amounts)
-  claim if is_valid and not rules.has_circle(graph, amounts) { result.amounts == amounts }
-  claim work.since(old work) <= 7 * (graph.nodes.size + 1) * (graph.edges.size + 1)
-  claim if not rules.has_circle(graph, amounts) {
-    work.since(old work) <= 6 * (graph.nodes.size + graph.edges.size)
-  }
-
+  claim if is_valid { result.amounts == amounts }
+  claim work.since(old work) <= 6 * (graph.nodes.size + graph.edges.size)
   claim never panics
   claim terminates
 
-  var kept = List.filled_by(amounts.size, at => trimmed(graph, graph.edges[at], amounts[at]))
+  kept = List.filled_by(amounts.size, at => trimmed(graph, graph.edges[at], amounts[at]))
   prove if is_valid { kept == amounts }
   proof rules.a_circle_was_there_before(graph, amounts, graph, kept)
-  order = circles.remove(graph, edit kept, edit work)
   var traffic = traffic_of(graph, kept)
+  if traffic.is_balanced(graph) { return traffic }
+
+  // There's no circle to remove, so this only finds the order.
+  order = circles.remove(graph, edit traffic.amounts, edit work)
   traffic.cut_toward_surpluses(graph, order, edit work)
   traffic.cut_what_is_sent(graph, order, edit work)
   traffic.cut_what_is_received(graph, order, edit work)
@@ -75,12 +75,22 @@ fn traffic_of(graph: Graph, take amounts: List<Int>) -> Traffic {
   Traffic { amounts, entering, leaving }
 }
 
+fn Traffic.is_balanced(self, graph: Graph) -> Bool {
+  proved require @adds_up(graph)
+  claim result
+    == every node in 0..graph.nodes.size { @may_send(graph, node) and @may_receive(graph, node) }
+
+  every at, node in graph.nodes {
+    excess(node, @leaving[at], @entering[at]) == 0
+      and excess(node, @entering[at], @leaving[at]) == 0
+  }
+}
+
 // A node that sends too much first cuts the edges that lead on to one that gets too much, since
 // that mends both. Cutting any other edge would lose flow that then has to be found again.
 fn Traffic.cut_toward_surpluses(edit self, graph: Graph, order: Order, edit work: Work) {
   proved require @adds_up(graph), order.sorts(graph, @amounts)
   claim @is_within(old self, graph)
-  claim if rules.is_flow(graph, old @amounts) { self == old self }
   claim work.since(old work) <= 2 * order.edges.size
   claim never panics
 
@@ -98,7 +108,6 @@ fn Traffic.cut_toward_surpluses(edit self, graph: Graph, order: Order, edit work
 
   for rank, at in reverse order.edges {
     invariant @is_within(old self, graph)
-    invariant if rules.is_flow(graph, old @amounts) { self == old self }
     invariant work.since(old work) <= 2 * order.edges.size - rank
 
     work.step()
@@ -119,7 +128,6 @@ fn Traffic.surplus(self, graph: Graph, node: Size, less: i128) -> i128 {
 fn Traffic.cut_what_is_sent(edit self, graph: Graph, order: Order, edit work: Work) {
   proved require @adds_up(graph), order.sorts(graph, @amounts)
   claim @is_within(old self, graph) and every node in 0..graph.nodes.size { @may_send(graph, node) }
-  claim if rules.is_flow(graph, old @amounts) { self == old self }
   claim work.since(old work) <= order.edges.size
   claim never panics
 
@@ -129,7 +137,6 @@ fn Traffic.cut_what_is_sent(edit self, graph: Graph, order: Order, edit work: Wo
       if @amounts[other] > 0 and order.ranks[other] >= rank { @may_send(graph, edge.from) }
     }
 
-    invariant if rules.is_flow(graph, old @amounts) { self == old self }
     invariant work.since(old work) <= order.edges.size - rank
 
     work.step()
@@ -148,7 +155,6 @@ fn Traffic.cut_what_is_received(edit self, graph: Graph, order: Order, edit work
   proved require every node in 0..graph.nodes.size { @may_send(graph, node) }
   claim @is_within(old self, graph)
     and every node in 0..graph.nodes.size { @may_send(graph, node) and @may_receive(graph, node) }
-  claim if rules.is_flow(graph, old @amounts) { self == old self }
   claim work.since(old work) <= order.edges.size
   claim never panics
 
@@ -159,7 +165,6 @@ fn Traffic.cut_what_is_received(edit self, graph: Graph, order: Order, edit work
       if @amounts[other] > 0 and order.ranks[other] < rank { @may_receive(graph, edge.to) }
     }
 
-    invariant if rules.is_flow(graph, old @amounts) { self == old self }
     invariant work.since(old work) <= rank
 
     work.step()
