@@ -1,8 +1,7 @@
 # Notes
 
 ## Open questions
-- What should happen if a required item needs one that's ruled out, directly or through others? The ticket doesn't say, and no subset keeps both rule 5 and rule 10. For now it's refused with `:needs_ruled_out`, which names the two items.
-- What if required items cost so much that the best value is below the smallest Int? For now it's refused with `:too_costly`, by rule 7. Only the final value has to fit, and not the sum of the costs.
+None.
 
 ## Rules that must always hold
 1. No edge carries more than its capacity, and no node more than its limit.
@@ -20,12 +19,13 @@
 
 ## Other rules
 - If a node has several limits, the smallest applies.
-- A source, a sink or a limit may name a node that has no edges, so a misspelled one isn't refused. It may be repeated. With no sources or no sinks, the flow is 0.
+- A source, a sink or a limit may be repeated. With no sources or no sinks, the flow is 0.
 - Parallel edges and loops are allowed, and each has its own amount.
 - The cut includes edges and nodes of capacity 0, as it does any others, so removing it really separates.
 - `check` takes a cut's edges and nodes in any order, and counts a repeat once. It allows flow round a circle, into a source or out of a sink, and takes the value to be what leaves the sources less what enters them.
 - Items may need themselves or each other. Those in a cycle are chosen together or not at all.
 - Requiring an item brings in all that it needs. Ruling one out also keeps out all that need it.
+- When required items cost a great deal, only the best subset's value has to fit in an Int, and not the sum of its costs.
 - Items that would be refused with no lists are refused with any. So a gain that's ruled out still counts toward the sum that has to fit in an Int.
 - If a call of `best_subset` has several faults, the first of these is reported: a NaN anywhere, a repeated item, a prerequisite that isn't an item, a listed name that isn't an item, a name in both lists, gains that are too large, a required item that needs a ruled-out one, and a value that's too low.
 - Nothing flows into a source or out of a sink, in any answer.

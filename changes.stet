@@ -4,7 +4,7 @@ part of maxflow
 // `inner` is neither a source nor a sink.
 pub type Role = numbered.Role
 
-// A change may name a node that the network doesn't have yet.
+// A change may name a node that the network doesn't have yet, so a misspelled one isn't refused.
 pub type Change<N: Owned> =
   // The edge's position, and its new capacity.
   | set_capacity(Int, Int?)

@@ -77,7 +77,8 @@ SolveError is Shown {
 pub type Flaw<N: Owned> = checker.Flaw<N>
 
 // The network's nodes are all those that the arguments mention. This sorts the mentions once.
-// If a node has several limits, the smallest applies.
+// If a node has several limits, the smallest applies. A misspelled source, sink or limit isn't
+// refused, but is taken as a new node that has no edges.
 pub fn Network.new<N: Ordered + Copy + Owned>(
   edges: [Edge<N>],
   sources: [N],
@@ -210,7 +211,7 @@ fn smallest_limits<N: Ordered + Copy + Owned>(
   smallest
 }
 
-// Finds a maximum flow, and the minimum cut that's nearest to the sources.
+// Finds a maximum flow that has no circle, and the minimum cut that's nearest to the sources.
 pub fn Network.solve<N: Ordered + Copy + Owned>(self) -> Solution<N> fails SolveError {
   claim if succeeds {
     @is_certified(result.flow, result.cut) and rules.is_optimal(@graph, result.flow.value)

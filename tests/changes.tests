@@ -170,3 +170,14 @@ test "a batch can take back more than the largest Int" {
   expect solution.flow == Flow { value: 2, amounts: List.filled(7, 2) }
     and solution.cut.edges == [3]
 }
+
+test "a misspelled source, sink or limit is taken as a new node, in a batch too" {
+  pipes = [pipe("lake", "town", 9)]
+  limits: List<Limit<Text>> = [Limit { node: "tonw", capacity: 1 }]
+  expect Network.new(pipes, ["laek"], ["town"]).solve().source_side == ["laek"]
+  expect Network.new(pipes, ["lake"], ["tonw"]).solve().flow.value == 0
+  expect Network.new(pipes, ["lake"], ["town"], limits).solve().flow.value == 9
+
+  changed = mains().after([:set_limit("pmup", 0), :set_role("wlel", :source)])
+  expect changed.solution.flow == mains().solution.flow and changed.joined == ["wlel"]
+}
