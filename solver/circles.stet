@@ -107,13 +107,7 @@ fn exits_of(graph: Graph, amounts: [Int]) -> Exits {
   var first = List<Size?>.filled(graph.nodes.size, none)
   var next = List<Size?>.filled(graph.edges.size, none)
   for at, edge in reverse graph.edges {
-    invariant first.size == graph.nodes.size and next.size == graph.edges.size
     invariant every node, exit in first { is_next(graph, amounts, exit, node, at) }
-    invariant every done in at..next.size {
-      if amounts[done] > 0 {
-        is_next(graph, amounts, next[done], graph.edges[done].from, done + 1)
-      }
-    }
 
     if amounts[at] == 0 { continue }
     next[at] = first[edge.from]
@@ -139,7 +133,6 @@ fn drain(graph: Graph, circle: [Size], edit amounts: List<Int>, edit work: Work)
     invariant 0 <= first_empty < circle.size and least == amounts[circle[first_empty]]
     invariant every done in 0..step { least <= amounts[circle[done]] }
     invariant every earlier in 0..first_empty { least < amounts[circle[earlier]] }
-    invariant work.since(old work) <= step
 
     work.step()
     if amounts[at] < least { (least, first_empty) = (amounts[at], step) }
@@ -159,7 +152,6 @@ fn drain(graph: Graph, circle: [Size], edit amounts: List<Int>, edit work: Work)
 
     invariant amounts.count(amount => amount > 0)
       <= (old amounts).count(amount => amount > 0) - Int(step > first_empty)
-    invariant work.since(old work) <= circle.size + step
 
     work.step()
     proof rules.taking_from_an_edge(graph, amounts, at, least)

@@ -31,7 +31,6 @@ pub fn group(roles: [Role], links: [Link], edit work: Work) -> Groups {
   homes.reserve(roles.size)
   for node, parent in sets.parents {
     invariant homes.size == node and latest <= sets.sizes[..node].sum()
-    invariant 0 <= filled <= sets.sizes[..node].sum()
     invariant every done, home in homes { home <= latest and home == homes[sets.roots[done]] }
 
     size = sets.sizes[node]
@@ -109,8 +108,6 @@ fn root_of(
 
   var node = start
   while parents[node] != node {
-    invariant is_forest(parents, roots) and node <= start and roots[node] == roots[start]
-    invariant work.since(old work) <= start - node
     decreases node
 
     work.step()

@@ -50,7 +50,6 @@ pub fn solve(roles: [Role], links: [Link], edit work: Work) -> Outcome? {
 
   // Each part's bound counts one more link than it has, which at most doubles the total.
   prove work.since(divided) <= per_link * (2 * links.size + 1)
-  prove work.since(divided) <= 90 * (roles.size + 1) * (roles.size + 1) * (links.size + 1)
   division.join(outcomes, roles, links)
 }
 

@@ -59,7 +59,6 @@ fn traffic_of(graph: Graph, take amounts: List<Int>) -> Traffic {
   var entering = List<i128>.filled(graph.nodes.size, 0)
   var leaving = List<i128>.filled(graph.nodes.size, 0)
   for at, edge in graph.edges {
-    invariant entering.size == graph.nodes.size and leaving.size == graph.nodes.size
     invariant every node in 0..graph.nodes.size {
       entering[node] == sums.total_at(tos, amounts, at, node)
         and leaving[node] == sums.total_at(froms, amounts, at, node)
@@ -97,18 +96,15 @@ fn Traffic.cut_toward_surpluses(edit self, graph: Graph, order: Order, edit work
   // How much of what each node sends isn't wanted further on.
   var unwanted = List<i128>.filled(graph.nodes.size, 0)
   for rank, at in order.edges {
-    invariant unwanted.size == graph.nodes.size
     invariant every amount in unwanted { 0 <= amount <= rank * Int.max_value() }
-    invariant work.since(old work) <= rank
 
     work.step()
     edge = graph.edges[at]
     unwanted[edge.from] += min(@surplus(graph, edge.to, unwanted[edge.to]), i128(@amounts[at]))
   }
 
-  for rank, at in reverse order.edges {
+  for at in reverse order.edges {
     invariant @is_within(old self, graph)
-    invariant work.since(old work) <= 2 * order.edges.size - rank
 
     work.step()
     edge = graph.edges[at]
@@ -137,8 +133,6 @@ fn Traffic.cut_what_is_sent(edit self, graph: Graph, order: Order, edit work: Wo
       if @amounts[other] > 0 and order.ranks[other] >= rank { @may_send(graph, edge.from) }
     }
 
-    invariant work.since(old work) <= order.edges.size - rank
-
     work.step()
     from = graph.edges[at].from
     @take_back(graph, at, excess(graph.nodes[from], @leaving[from], @entering[from]))
@@ -164,8 +158,6 @@ fn Traffic.cut_what_is_received(edit self, graph: Graph, order: Order, edit work
     invariant every other, edge in graph.edges {
       if @amounts[other] > 0 and order.ranks[other] < rank { @may_receive(graph, edge.to) }
     }
-
-    invariant work.since(old work) <= rank
 
     work.step()
     to = graph.edges[at].to

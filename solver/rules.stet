@@ -97,12 +97,6 @@ pub proof fn a_circle_was_there_before(before: Graph, last: [Int], graph: Graph,
   }
 
   claim if has_circle(graph, amounts) { has_circle(before, last) }
-
-  prove every path: Path {
-    if is_circle(graph, amounts, path.edges) { has_circle(before, last) }
-  } by {
-    one_circle_is_enough(before, last, path.edges)
-  }
 }
 
 // Each edge that carries flow leads to a lower node.

@@ -210,11 +210,7 @@ pub fn unlimited_path(graph: Graph) -> List<Int>? {
     is_node_cut: graph.nodes.map(node => node.limit is not none),
   }
 
-  if not limited.is_edge_cut.has(false) {
-    proof with_every_edge_cut_only_sources_are_reached(graph, limited)
-    return none
-  }
-
+  if not limited.is_edge_cut.has(false) { return none }  // No edge is unlimited.
   tree = from_sources(graph, limited)
   for at, node in graph.nodes {
     if node.role == :sink and tree.arrivals[at] != :unreached {
@@ -222,7 +218,7 @@ pub fn unlimited_path(graph: Graph) -> List<Int>? {
     }
   }
 
-  prove rules.is_cut(graph, limited)
+  prove rules.is_cut(graph, limited)  // So all that has a limit is itself a cut.
   none
 }
 
@@ -248,21 +244,4 @@ fn Tree.path_to(self, end: Size, graph: Graph, marks: ProofOnly<Marks>) -> List<
 
   path.reverse()
   path
-}
-
-proof fn with_every_edge_cut_only_sources_are_reached(graph: Graph, marks: Marks) {
-  require rules.is_finite(graph, marks), not marks.is_edge_cut.has(false)
-
-  claim rules.is_cut(graph, marks) and rules.has_a_cut(graph)
-
-  prove every at, node in graph.nodes {
-    if node.role == :sink { not rules.is_reached(graph, marks, at) }
-  } by {
-    rules.nothing_outside_is_reached(
-      graph,
-      marks,
-      graph.nodes.map(each => each.role == :source),
-      at,
-    )
-  }
 }

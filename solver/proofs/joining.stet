@@ -82,11 +82,6 @@ proof fn two_nodes_are_not_inner(roles: [Role]) {
   require roles.has(:source), roles.has(:sink)
 
   claim roles.count(role => role == :inner) + 2 <= roles.size
-
-  prove roles.count(role => role == :inner)
-      + roles.count(role => role == :source)
-      + roles.count(role => role == :sink)
-    == roles.size
 }
 
 spec fn are_right(parts: [Part], outcomes: [Outcome]) -> Bool {
@@ -165,21 +160,6 @@ proof fn a_node_has_the_same_outflow(
   prove sums.total_at(part.links.map(link => link.to), share, share.size, number)
     == part.positions.sum(at => entering[at])
   prove sums.total_at(links.map(link => link.from), flows, flows.size, node) == leaving.sum()
-  prove sums.total_at(links.map(link => link.to), flows, flows.size, node) == entering.sum()
-  unfold dinic.net_outflow(part.links, share, number)
-  unfold dinic.net_outflow(links, flows, node)
-}
-
-// The ends of a part's links have the roles that they have in the whole.
-proof fn a_part_has_its_ends(division: Division, roles: [Role], links: [Link], home: Int) {
-  require division.divides(roles, links), 0 <= home < division.parts.size
-
-  spec part = division.parts[home]
-  claim dinic.are_within(part.links, part.roles.size)
-  claim every place, at in part.positions {
-    part.roles[part.links[place].from] == roles[links[at].from]
-      and part.roles[part.links[place].to] == roles[links[at].to]
-  }
 }
 
 proof fn a_flow_is_one_in_each_part(
@@ -195,7 +175,6 @@ proof fn a_flow_is_one_in_each_part(
   spec part = division.parts[home]
   claim dinic.is_flow(part.roles, part.links, part.share_of(flows))
 
-  a_part_has_its_ends(division, roles, links, home)
   prove every number, role in part.roles {
     if role == :inner {
       dinic.net_outflow(part.links, part.share_of(flows), number) == 0
@@ -203,27 +182,6 @@ proof fn a_flow_is_one_in_each_part(
   } by {
     a_node_has_the_same_outflow(division, roles, links, flows, part.nodes[number - 2])
   }
-}
-
-proof fn a_side_is_one_in_each_part(
-  division: Division,
-  roles: [Role],
-  links: [Link],
-  home: Int,
-  side: [Bool],
-) {
-  require division.divides(roles, links), 0 <= home < division.parts.size
-  require dinic.is_side(roles, side)
-
-  spec part = division.parts[home]
-  spec within = part.side_of(side)
-  claim dinic.is_side(part.roles, within) and dinic.are_within(part.links, part.roles.size)
-  claim every place, at in part.positions {
-    within[part.links[place].from] == side[links[at].from]
-      and within[part.links[place].to] == side[links[at].to]
-  }
-
-  a_part_has_its_ends(division, roles, links, home)
 }
 
 // It takes no more steps for each link, and if it has no cut that fits, the whole has none.
@@ -237,18 +195,14 @@ proof fn a_part_is_no_harder(division: Division, roles: [Role], links: [Link], h
     <= (roles.size + 1) * (roles.size + 1) * (part.links.size + 1)
   claim if dinic.is_too_wide(part.roles, part.links) { dinic.is_too_wide(roles, links) }
 
-  a_part_has_its_ends(division, roles, links, home)
   prove every side: List<Bool> {
     if dinic.is_side(roles, side) {
       dinic.is_side(part.roles, part.side_of(side))
         and dinic.capacity_of(part.links, part.side_of(side)) <= dinic.capacity_of(links, side)
     }
   } by {
-    a_side_is_one_in_each_part(division, roles, links, home, side)
     widths = links.map(link => if dinic.leaves(link, side) { Int(link.capacity) } else { 0 })
     sums.sum_of_some(part.positions, widths)
-    prove dinic.capacity_of(part.links, part.side_of(side)) == part.positions.sum(at => widths[at])
-    prove dinic.capacity_of(links, side) == widths.sum()
   }
 }
 
@@ -273,8 +227,6 @@ proof fn a_filled_cut_is_one_in_each_part(
 
   dinic.only_a_filled_cut_equals_the_flow(roles, links, flows, side)
   a_flow_is_one_in_each_part(division, roles, links, home, flows)
-  a_side_is_one_in_each_part(division, roles, links, home, side)
-  prove dinic.fills(part.links, part.share_of(flows), part.side_of(side))
   dinic.only_a_filled_cut_equals_the_flow(
     part.roles,
     part.links,
@@ -315,25 +267,11 @@ proof fn the_parts_fill_a_cut(
   claim dinic.is_flow(roles, links, flows) and dinic.is_side(roles, side)
   claim dinic.fills(links, flows, side)
 
-  prove dinic.is_side(roles, side)
   prove every node, role in roles {
     if role == :inner { dinic.net_outflow(links, flows, node) == 0 }
   } by {
     a_part_has_its_outcome(division, roles, links, outcomes, flows, side, division.homes[node])
     a_node_has_the_same_outflow(division, roles, links, flows, node)
-  }
-
-  prove every at, link in links {
-    0 <= flows[at] <= link.capacity
-      and (if roles[link.to] == :source or roles[link.from] == :sink { flows[at] == 0 })
-      and (if side[link.from] and not side[link.to] { flows[at] == link.capacity })
-      and if side[link.to] and not side[link.from] { flows[at] == 0 }
-  } by {
-    home = home_of(link, roles, division.homes)
-    a_part_has_its_ends(division, roles, links, home)
-    a_part_has_its_outcome(division, roles, links, outcomes, flows, side, home)
-    a_side_is_one_in_each_part(division, roles, links, home, side)
-    prove division.parts[home].positions[division.places[at]] == at
   }
 }
 
@@ -367,7 +305,6 @@ proof fn the_whole_is_right(
       home = division.homes[node]
       a_part_has_its_outcome(division, roles, links, outcomes, flows, reached, home)
       a_filled_cut_is_one_in_each_part(division, roles, links, home, flows, side)
-      prove division.parts[home].side_of(side)[division.numbers[node]]
     }
   }
 }
@@ -395,6 +332,5 @@ proof fn each_part_keeps_a_maximum(
       division, roles, links, outcomes, outcome.flows, outcome.is_reached, home,
     )
     a_filled_cut_is_one_in_each_part(division, roles, links, home, start, outcome.is_reached)
-    prove outcomes[home].flows == division.parts[home].share_of(start)
   }
 }

@@ -32,9 +32,6 @@ proof fn a_split_node_balances(
 
   flow_passes_through(graph, split, flows, node)
   split.at_a_node(graph, node)
-  prove rules.inflow(graph, amounts, node) >= 0 and rules.outflow(graph, amounts, node) >= 0
-  prove if graph.nodes[node].role == :source { rules.inflow(graph, amounts, node) == 0 }
-  prove if graph.nodes[node].role == :sink { rules.outflow(graph, amounts, node) == 0 }
 }
 
 proof fn a_flow_on_edges_is_a_flow_on_links(
@@ -51,10 +48,6 @@ proof fn a_flow_on_edges_is_a_flow_on_links(
   claim dinic.value_of(split.roles, split.links, flows) == rules.value_of(graph, amounts)
 
   limits = split.links[graph.edges.size..]
-  prove every at, link in split.links {
-    0 <= flows[at] <= link.capacity
-      and if split.roles[link.to] == :source or split.roles[link.from] == :sink { flows[at] == 0 }
-  }
 
   prove every node, role in split.roles {
     if role == :inner { dinic.net_outflow(split.links, flows, node) == 0 }

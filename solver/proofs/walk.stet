@@ -102,8 +102,6 @@ proof fn a_path_closes(
   claim rules.is_circle(graph, amounts, circle) and rules.has_circle(graph, amounts)
   claim path[start..].all_distinct(at => at)
   claim every step in 0..start { not path[start..].has(path[step]) }
-
-  rules.one_circle_is_enough(graph, amounts, circle)
 }
 
 // So far, `passed`, `ranks` and `heights` are as in an Order.
