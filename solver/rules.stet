@@ -75,12 +75,6 @@ pub spec fn has_circle(graph: Graph, amounts: [Int]) -> Bool {
   any path: Path { is_circle(graph, amounts, path.edges) }
 }
 
-pub proof fn one_circle_is_enough(graph: Graph, amounts: [Int], path: [Int]) {
-  require is_circle(graph, amounts, path)
-
-  claim has_circle(graph, amounts)
-}
-
 // If the edges that carry flow did so before, and met in the same way, they form no new circle.
 pub proof fn a_circle_was_there_before(before: Graph, last: [Int], graph: Graph, amounts: [Int]) {
   require last.size == before.edges.size <= graph.edges.size == amounts.size

@@ -58,23 +58,28 @@ pub proof fn sum_renumbered(numbers: [Size], amounts: [Int], moved: [Int]) {
 // others are 0.
 pub proof fn sum_of_some(positions: [Size], amounts: [Int]) {
   require positions.all_distinct(at => at), every at in positions { at < amounts.size }
+  require every amount in amounts { amount >= 0 }
 
-  claim if every amount in amounts { amount >= 0 } {
-    positions.sum(at => amounts[at]) <= amounts.sum()
-  }
+  claim positions.sum(at => amounts[at]) <= amounts.sum()
+  claim if are_zero_except(positions, amounts) { positions.sum(at => amounts[at]) == amounts.sum() }
+  decreases positions.size
 
-  claim if every at, amount in amounts { amount == 0 or positions.has(at) } {
-    positions.sum(at => amounts[at]) == amounts.sum()
-  }
+  if positions.size == 0 { return }
 
-  chosen = positions.map(at => amounts[at])
-  sum_by_node(positions, chosen, positions.size, amounts.map(_ => true))
-  prove every at in positions {
-    total_at(positions, chosen, positions.size, at) == amounts[at]
-  }
+  // Importers prove this again, and would need a long search without these steps.
+  (earlier, last) = (positions[..positions.size - 1], positions[positions.size - 1])
+  rest = amounts.with_item_at(last, 0)
+  prove rest.sum() == amounts.sum() - amounts[last]
+  prove every at in earlier { at != last }
+  prove earlier.sum(at => rest[at]) == earlier.sum(at => amounts[at])
+  prove positions.sum(at => amounts[at]) == earlier.sum(at => amounts[at]) + amounts[last]
+  prove if are_zero_except(positions, amounts) { are_zero_except(earlier, rest) }
+  sum_of_some(earlier, rest)
+}
 
-  prove every at, amount in amounts {
-    total_at(positions, chosen, positions.size, at) == if positions.has(at) { amount } else { 0 }
+spec fn are_zero_except(positions: [Size], amounts: [Int]) -> Bool {
+  every at, amount in amounts {
+    amount == 0 or any other in positions { other == at }
   }
 }
 

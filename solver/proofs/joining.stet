@@ -135,7 +135,7 @@ proof fn a_node_has_the_same_outflow(
   node: Int,
 ) {
   require division.divides(roles, links), flows.size == links.size
-  require 0 <= node < roles.size, roles[node] == :inner
+  require 0 <= node < roles.size, roles[node] == :inner, every flow in flows { flow >= 0 }
 
   spec part = division.parts[division.homes[node]]
   claim dinic.net_outflow(part.links, part.share_of(flows), division.numbers[node])
