@@ -105,7 +105,7 @@ Unrelated parts are solved one at a time, so in one call they take about as long
 An `:unbounded` failure takes linear time once the network is built or changed, whatever else is in it. For a main of 100,000 segments and as many wells, that's 5 ms.
 
 ### Shapes that are still slow
-In each of the first four, the time grows with the square of the length. Apart from the table's chain, these are from slow/bad_shapes.stet.
+In each of the first four, the time grows with the square of the length. The first row is from slow/parts.stet, and the others from slow/bad_shapes.stet.
 
 | Shape | Size | Time |
 |-|-|-|
@@ -116,7 +116,7 @@ In each of the first four, the time grows with the square of the length. Apart f
 | A slow part that's joined to a large one, even by a single prerequisite or edge | A chain of 1,000, and 1,000,000 other items | 27 s |
 | A photo in which only two strokes are marked as foreground and background | 1,000,000 pixels | 75 s |
 
-In the noisy photo, by contrast, every pixel has its own edge to the source or the sink.
+That last photo takes 2 s with 100,000 pixels. In the noisy photo, by contrast, every pixel has its own edge to the source or the sink.
 
 ### Batches
 A batch has the same worst case, beyond sorting the nodes that it names, and earlier batches add nothing to its time or memory. Even an empty one copies the network and checks the answer. Taking back the flow that no longer fits takes linear time, so a batch that has no new flow to find is quick. These times are from test/waits.stet and test/large.stet.
@@ -159,7 +159,7 @@ Even a batch that changes little takes somewhat longer than solving afresh if th
 - The cut's edges and nodes, `source_side`, `joined`, `left` and a subset's items are in ascending order, with no repeats.
 - The search for flow is never started on a network that's unbounded.
 - None of the six calls panics or runs forever, as long as there's enough memory.
-- The solver's search for flow takes at most a constant times nodes squared times edges steps, for a batch or a subset too. That's only a worst case, and a batch can be far slower than solving afresh. That includes finding the parts and removing circles. Taking back the flow that a batch leaves no room for takes at most a constant times nodes plus edges steps. A step is a call of `work.step()`, which each loop of the search makes, so the proof wouldn't see a new loop that left it out.
+- The solver's search for flow takes at most a constant times nodes squared times edges steps, for a batch or a subset too, including the steps that find the parts and remove circles. That's only a worst case, and a batch can be far slower than solving afresh. Taking back the flow that a batch leaves no room for takes at most a constant times nodes plus edges steps. A step is a call of `work.step()`, which each loop of the search makes, so the proof wouldn't see a new loop that left it out.
 
 A failed batch or another trial can't change a `Solved`, since `after` only reads it, which the compiler enforces.
 
