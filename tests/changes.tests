@@ -1,8 +1,5 @@
 import maxflow { Change, ChangeError, Cut, Edge, Flow, Limit, Network, Solved, unlimited }
-
-const most = Int.max_value()
-
-fn pipe(from: Str, to: Str, capacity: Int?) -> Edge<Text> { Edge { from, to, capacity } }
+import ./helpers { most, pipe }
 
 fn mains() -> Solved<Text> {
   pipes = [pipe("lake", "pump", unlimited), pipe("pump", "town", 60), pipe("well", "town", 15)]

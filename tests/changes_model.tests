@@ -4,9 +4,8 @@ import maxflow {
   Change, ChangeError, Cut, Edge, Flow, Limit, Mistake, Role, SolveError, Solved, unlimited,
 }
 import random
+import ./helpers { most }
 import ./network_model { Case, larger_case, random_case }
-
-const most = Int.max_value()
 
 // Makes one change to the lists, or says what's wrong with it.
 fn make(edit case: Case, change: Change<Int>) -> Mistake? {

@@ -1,8 +1,6 @@
 import maxflow { Cut, Edge, Flow, Limit, Network, unlimited }
+import ./helpers { edge, most }
 
-const most = Int.max_value()
-
-fn edge(from: Int, to: Int, capacity: Int?) -> Edge<Int> { Edge { from, to, capacity } }
 fn flow(value: Int, amounts: [Int]) -> Flow { Flow { value, amounts } }
 fn cut(edges: [Int], nodes: [Int]) -> Cut<Int> { Cut { edges, nodes } }
 

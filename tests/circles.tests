@@ -1,14 +1,19 @@
 // No answer has flow that goes round in a circle.
 import maxflow { Cut, Edge, Flow, Network, Solved }
-
-fn pipe(from: Str, to: Str) -> Edge<Text> { Edge { from, to, capacity: 5 } }
+import ./helpers { pipe }
 
 test "a batch leaves no circle behind, so nothing flows once the lake is shut" {
-  pipes = [pipe("lake", "a"), pipe("a", "b"), pipe("b", "c"), pipe("c", "a"), pipe("c", "town")]
+  pipes = [
+    pipe("lake", "a", 5),
+    pipe("a", "b", 5),
+    pipe("b", "c", 5),
+    pipe("c", "a", 5),
+    pipe("c", "town", 5),
+  ]
   start = Solved.new(Network.new(pipes, ["lake"], ["town"]))
   expect start.solution.flow == Flow { value: 5, amounts: [5, 5, 5, 0, 5] }
 
-  doubled = start.after([:add_edge(pipe("lake", "c")), :add_edge(pipe("a", "town"))])
+  doubled = start.after([:add_edge(pipe("lake", "c", 5)), :add_edge(pipe("a", "town", 5))])
   expect doubled.solution.flow == Flow { value: 10, amounts: [5, 0, 0, 0, 5, 5, 5] }
 
   shut = doubled.after([:set_limit("lake", 0)]).solution

@@ -1,10 +1,7 @@
 import maxflow { Cut, Edge, Limit, Network, unlimited }
+import ./helpers { edge, most, pipe }
 
-const most = Int.max_value()
-
-fn edge(from: Int, to: Int, capacity: Int?) -> Edge<Int> { Edge { from, to, capacity } }
 fn limit(node: Int, capacity: Int) -> Limit<Int> { Limit { node, capacity } }
-fn pipe(from: Str, to: Str, capacity: Int) -> Edge<Text> { Edge { from, to, capacity } }
 
 test "a textbook network" {
   pipes = [

@@ -2,8 +2,7 @@
 // a textbook solver on larger ones.
 import maxflow { Cut, Edge, Flaw, Flow, Limit, Network, unlimited }
 import random
-
-const most = Int.max_value()
+import ./helpers { most }
 
 pub data Case {
   nodes: List<Int>,

@@ -1,8 +1,6 @@
 // The best subset, when some items are required and some are ruled out.
 import maxflow { Item, Subset, best_subset }
-
-const most = Int.max_value()
-const least = Int.min_value()
+import ./helpers { item, least, most }
 
 const town: List<Item<Text>> = [
   Item { name: "bridge", value: -10 },
@@ -11,8 +9,6 @@ const town: List<Item<Text>> = [
   Item { name: "market", value: 6, needs: ["bridge"] },
   Item { name: "mill", value: 7, needs: ["bridge"] },
 ]
-
-fn item(name: Int, value: Int, needs: [Int] = []) -> Item<Int> { Item { name, value, needs } }
 
 fn subset(value: Int, items: [Text]) -> Subset<Text> { Subset { value, items } }
 

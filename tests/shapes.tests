@@ -2,8 +2,7 @@
 // take.
 import maxflow { Change, Cut, Edge, Item, Limit, Network, Solved, best_subset, unlimited }
 import random
-
-fn edge(from: Int, to: Int, capacity: Int?) -> Edge<Int> { Edge { from, to, capacity } }
+import ./helpers { edge }
 
 // One path, whose edges are listed from its end.
 fn path(n: Int) -> Network<Int> {

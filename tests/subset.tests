@@ -1,9 +1,6 @@
 import maxflow { Item, Subset, best_subset }
 import random
-
-const most = Int.max_value()
-
-fn item(name: Int, value: Int, needs: [Int] = []) -> Item<Int> { Item { name, value, needs } }
+import ./helpers { item, least, most }
 
 test "two gains together pay for a cost that neither could alone" {
   items: List<Item<Text>> = [
@@ -34,7 +31,6 @@ test "bad input is refused" {
 }
 
 test "costs may be of any size, and gains have to fit in an Int together" {
-  least = Int.min_value()
   expect best_subset([item(1, most, [2, 3]), item(2, least), item(3, least)]).value == 0
   expect best_subset([item(1, most, [2]), item(2, -1)]).value == most - 1
   expect best_subset([item(1, most), item(2, 1)]) fails :overflow
