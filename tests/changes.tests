@@ -1,5 +1,5 @@
 import maxflow { Change, ChangeError, Cut, Edge, Flow, Limit, Network, Solved, unlimited }
-import ./helpers { most, pipe }
+import ./helpers { edge, most, pipe }
 
 fn mains() -> Solved<Text> {
   pipes = [pipe("lake", "pump", unlimited), pipe("pump", "town", 60), pipe("well", "town", 15)]
@@ -177,4 +177,72 @@ test "a misspelled source, sink or limit is taken as a new node, in a batch too"
 
   changed = mains().after([:set_limit("pmup", 0), :set_role("wlel", :source)])
   expect changed.solution.flow == mains().solution.flow and changed.joined == ["wlel"]
+}
+
+test "a two-way pipe turns round" {
+  pipes = [
+    pipe("lake", "a", 5),
+    pipe("lake", "b", 0),
+    pipe("a", "b", 5),
+    pipe("b", "a", 5),
+    pipe("a", "town", 0),
+    pipe("b", "town", 5),
+  ]
+
+  start = Solved.new(Network.new(pipes, ["lake"], ["town"]))
+  turned = start.after([
+    :set_capacity(0, 0),
+    :set_capacity(1, 4),
+    :set_capacity(4, 9),
+    :set_capacity(5, 0),
+  ])
+  expect start.solution.flow == Flow { value: 5, amounts: [5, 0, 5, 0, 0, 5] }
+  expect turned.solution.flow == Flow { value: 4, amounts: [0, 4, 0, 4, 4, 0] }
+  for solved in [start, turned] {
+    expect solved.solution.cut == Cut { edges: [0, 1], nodes: [] }
+    expect solved.solution.source_side == ["lake"]
+  }
+}
+
+test "a source and a sink swap their roles" {
+  pipes = [pipe("east", "west", 5), pipe("west", "east", 3)]
+  start = Solved.new(Network.new(pipes, ["east"], ["west"]))
+  swapped = start.after([:set_role("east", :sink), :set_role("west", :source)])
+  expect swapped.solution.flow == Flow { value: 3, amounts: [0, 3] }
+  expect swapped.solution.cut == Cut { edges: [1], nodes: [] }
+  expect swapped.joined == ["west"] and swapped.left == ["east"]
+}
+
+test "lifting a source's limit turns one part into many" {
+  (source, sink) = (-1, -2)
+  houses = List.filled_by(200, house => house)
+  edges = houses.flat_map(house => [edge(source, house, 2), edge(house, sink, 1)])
+  start = Solved.new(Network.new(edges, [source], [sink], [Limit { node: source, capacity: 150 }]))
+  expect start.solution.flow.value == 150
+  expect start.solution.cut == Cut { edges: [], nodes: [source] }
+  expect start.solution.source_side == []
+
+  lifted = start.after([:set_limit(source, unlimited)])
+  expect lifted.solution.flow == Flow { value: 200, amounts: List.filled(400, 1) }
+  expect lifted.solution.cut == Cut { edges: houses.map(house => 2 * house + 1), nodes: [] }
+  expect lifted.joined == [source] + houses and lifted.left == []
+}
+
+test "of a change's two faults, the first in the notes' order is reported" {
+  nan = 0.0 / 0.0
+  start = Solved.new(Network.new([Edge { from: 0.0, to: 1.0, capacity: 7 }], [0.0], [1.0]))
+  refusals: List<(Change<F64>, Text)> = [
+    (:set_capacity(9, -1), "change 0 names no edge"),
+    (:add_edge(Edge { from: nan, to: 1.0, capacity: -1 }), "change 0 has a negative capacity"),
+    (:set_limit(nan, -1), "change 0 has a negative limit"),
+  ]
+
+  for (change, message) in refusals {
+    _ = start.after([change]) catch ChangeError(error) {
+      expect error.position == 0 and "{error}" == message
+      continue
+    }
+
+    panic("the change was accepted")
+  }
 }

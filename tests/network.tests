@@ -1,4 +1,4 @@
-import maxflow { Cut, Edge, Limit, Network, unlimited }
+import maxflow { Cut, Edge, Flow, Limit, Network, unlimited }
 import ./helpers { edge, most, pipe }
 
 fn limit(node: Int, capacity: Int) -> Limit<Int> { Limit { node, capacity } }
@@ -43,6 +43,15 @@ test "parallel edges, opposite edges and loops each have their own amount" {
 
 test "an edge with no capacity is still cut" {
   expect Network.new([edge(1, 2, 0)], sources: [1], sinks: [2]).solve().cut.edges == [0]
+}
+
+test "an edge or a node with no capacity is cut even if it leads to no sink" {
+  pipes = [pipe("lake", "town", 5), pipe("lake", "pond", 0), pipe("lake", "marsh", 3)]
+  limits: List<Limit<Text>> = [Limit { node: "marsh", capacity: 0 }]
+  solution = Network.new(pipes, ["lake"], ["town"], limits).solve()
+  expect solution.flow == Flow { value: 5, amounts: [5, 0, 0] }
+  expect solution.cut == Cut { edges: [0, 1], nodes: ["marsh"] }
+  expect solution.source_side == ["lake"]
 }
 
 test "a node can be a pair of floats" {

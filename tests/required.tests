@@ -93,3 +93,10 @@ test "of several faults, the first in the notes' order is reported" {
   expect best_subset(items, [1], [2]) fails :overflow
   expect best_subset(costs, [1], [2]) fails :needs_ruled_out(1, 2)
 }
+
+test "a NaN is reported before a repeated item, and that before an unknown one" {
+  items = [Item { name: 1.0, value: 1, needs: [2.0] }, Item { name: 1.0, value: 1 }]
+  expect best_subset(items, required: [0.0 / 0.0]) fails :unordered_item
+  expect best_subset(items, required: [3.0]) fails :repeated_item(name) and name == 1.0
+  expect best_subset(items[..1], required: [3.0]) fails :unknown_item(name) and name == 2.0
+}
