@@ -5,8 +5,8 @@
 
 sh test/importer.sh "$(cat <<'END'
 import you/maxflow {
-  Change, Edge, Item, Limit, Network, Solved, Subset, best_subset, is_best, is_best_allowed,
-  is_smallest,
+  Change, Cut, Edge, Flow, Item, Limit, Network, Solution, Solved, Subset, best_subset, is_best,
+  is_best_allowed, is_smallest,
 }
 
 // No proof in the package is about this type.
@@ -24,6 +24,11 @@ fn choose(sites: [Item<Place>]) -> Subset<Place> {
 
 fn plan(sites: [Item<Place>], signed: [Place], refused: [Place]) -> Subset<Place> {
   claim if succeeds { is_best_allowed(sites, result, signed, refused) }
+  claim if succeeds {
+    (every place in signed { result.items.has(place) })
+      and every place in result.items { not refused.has(place) }
+  }
+
   claim never panics
   claim terminates
 
@@ -42,6 +47,23 @@ fn supply(pipes: [Edge<Place>], wells: [Place], towns: [Place], limits: [Limit<P
   solution.flow.value
 }
 
+// These only follow from what's inside the package's spec functions.
+fn survey(network: Network<Place>, flow: Flow, cut: Cut<Place>) -> Solution<Place> {
+  claim if succeeds and network.is_certified(flow, cut) { result.flow.value == flow.value }
+  claim if succeeds {
+    every at in 1..result.cut.edges.size { result.cut.edges[at - 1] < result.cut.edges[at] }
+  }
+
+  claim if succeeds {
+    every at in 1..result.source_side.size { result.source_side[at - 1] < result.source_side[at] }
+  }
+
+  claim if fails :unbounded(path) { path.size > 0 and every edge in path { edge >= 0 } }
+  claim if fails :overflow { not network.is_certified(flow, cut) }
+
+  network.solve()
+}
+
 fn what_if(network: Network<Place>, batch: [Change<Place>]) -> Int {
   claim never panics
   claim terminates
@@ -55,7 +77,9 @@ fn what_if(network: Network<Place>, batch: [Change<Place>]) -> Int {
 
 fn main() {
   Console.print("{choose([]).value} {plan([], [], []).value} {supply([], [], [], [])}")
-  Console.print("{what_if(Network<Place>.new([], [], []), [])}")
+  empty = Network<Place>.new([], [], [])
+  solution = survey(empty, Flow { value: 0, amounts: [] }, Cut { edges: [], nodes: [] })
+  Console.print("{solution.flow.value} {what_if(empty, [])}")
 }
 END
 )"
