@@ -3,28 +3,18 @@
 //     stet build slow/bad_shapes.stet -o tmp/bad_shapes && tmp/bad_shapes
 import maxflow { Change, Edge, Item, Network, Solved, best_subset }
 import random
-
-data WrongValue { title: Text, value: Int }
+import /test/support/timing { time_value }
 
 fn solve(title: Str, edges: [Edge<Int>], sources: [Int], sinks: [Int], expected: Int) {
-  start = Clock.monotonic()
-  value = Network.new(edges, sources, sinks).solve().flow.value
-  Log.line("{title}: {edges.size} edges, solved in {Clock.monotonic() - start}")
-  if value != expected { fail WrongValue { title, value } }
+  time_value(title, expected, () => Network.new(edges, sources, sinks).solve().flow.value)
 }
 
 fn change(title: Str, solved: Solved<Int>, batch: [Change<Int>], expected: Int) {
-  start = Clock.monotonic()
-  value = solved.after(batch).solution.flow.value
-  Log.line("{title}: changed in {Clock.monotonic() - start}")
-  if value != expected { fail WrongValue { title, value } }
+  time_value(title, expected, () => solved.after(batch).solution.flow.value)
 }
 
 fn choose(title: Str, items: [Item<Int>], expected: Int) {
-  start = Clock.monotonic()
-  value = best_subset(items).value
-  Log.line("{title}: {items.size} items, solved in {Clock.monotonic() - start}")
-  if value != expected { fail WrongValue { title, value } }
+  time_value(title, expected, () => best_subset(items).value)
 }
 
 // Each pixel is tied to its four neighbors, and only weakly on the rim of a disc. The rim's pixels

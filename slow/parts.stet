@@ -3,35 +3,22 @@
 //
 //     stet build slow/parts.stet -o tmp/parts && tmp/parts
 import maxflow { Edge, Item, Network, best_subset }
-
-type Failure = wrong_answer(Text) | too_slow(Text)
-
-fn compare(title: Str, one: Duration, other: Duration, together: Duration) {
-  Log.line("{title}: {together} together, against {one} and {other}")
-  if together > (one + other) * 2 { fail Failure.too_slow(title) }
-}
+import /test/support/timing { check_answer, check_time, timed }
 
 // Every item should be chosen.
-fn choose(items: [Item<Int>], value: Int) -> Duration {
-  start = Clock.monotonic()
-  best = best_subset(items)
-  taken = Clock.monotonic() - start
-  if best.value != value or best.items.size != items.size { fail Failure.wrong_answer("subset") }
+fn choose(title: Str, items: [Item<Int>], value: Int) -> Duration {
+  (best, taken) = timed(title, () => best_subset(items))
+  check_answer(title, best.value == value and best.items.size == items.size)
   taken
 }
 
 // Node -1 is the source, and node -2 is the sink. The cut should be the edges of capacity 1.
-fn solve(edges: [Edge<Int>], value: Int) -> Duration {
+fn solve(title: Str, edges: [Edge<Int>], value: Int) -> Duration {
   network = Network.new(edges, [-1], [-2])
-  start = Clock.monotonic()
-  solution = network.solve()
-  taken = Clock.monotonic() - start
-  if solution.flow.value != value
-      or solution.cut.edges.size != value
-      or solution.cut.edges.any(at => edges[at].capacity != 1) {
-    fail Failure.wrong_answer("network")
-  }
-
+  (solution, taken) = timed(title, () => network.solve())
+  cut = solution.cut.edges
+  check_answer(title, solution.flow.value == value and cut.size == value)
+  check_answer(title, cut.all(at => edges[at].capacity == 1))
   taken
 }
 
@@ -39,8 +26,10 @@ fn chain_and_gains() {
   chain = List.filled_by(10_000, name => Item { name, value: 1, needs: [name + 1] })
     + [Item { name: 10_000, value: -9999 }]
   gains = List.filled_by(1_000_000, at => Item { name: 10_001 + at, value: 1 })
-  together = choose(chain + gains, 1_000_001)
-  compare("a chain and free gains", choose(chain, 1), choose(gains, 1_000_000), together)
+  title = "a chain and free gains"
+  together = choose(title, chain + gains, 1_000_001)
+  apart = choose("the chain alone", chain, 1) + choose("the gains alone", gains, 1_000_000)
+  check_time(title, together, most: apart * 2)
 }
 
 fn two_districts() {
@@ -55,8 +44,10 @@ fn two_districts() {
     junctions.push(Edge { from: at, to: if at == 9999 { -2 } else { at + 1 }, capacity: 10_000 })
   }
 
-  together = solve(houses + junctions, 510_000)
-  compare("two districts", solve(houses, 500_000), solve(junctions, 10_000), together)
+  title = "two districts"
+  together = solve(title, houses + junctions, 510_000)
+  apart = solve("the houses alone", houses, 500_000) + solve("the main alone", junctions, 10_000)
+  check_time(title, together, most: apart * 2)
 }
 
 fn main() {

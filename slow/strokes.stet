@@ -4,6 +4,7 @@
 //     stet build slow/strokes.stet -o tmp/strokes && tmp/strokes
 import maxflow { Change, Edge, Network, Role, Solved }
 import random
+import /test/support/timing { check_answer, check_time, timed }
 
 const side = 700
 
@@ -12,8 +13,6 @@ data Disc { x: Int, y: Int, radius: Int }
 
 const large = Disc { x: 350, y: 350, radius: 233 }
 const small = Disc { x: 620, y: 620, radius: 30 }
-
-type Failure = different_answer(Text) | too_slow(Text)
 
 fn Disc.has_on_rim(self, x: Int, y: Int) -> Bool {
   (((x - @x).pow(2) + (y - @y).pow(2)).isqrt() - @radius).abs() <= 1
@@ -50,19 +49,15 @@ fn Photo.solved(self) -> Solved<Int> { Solved.new(Network.new(@edges, @sources, 
 
 // `photo` has the batch's changes already made.
 fn trial(title: Str, from: Solved<Int>, batch: [Change<Int>], photo: Photo) -> Solved<Int> {
-  start = Clock.monotonic()
-  solved = from.after(batch)
-  middle = Clock.monotonic()
-  fresh = photo.solved().solution
-  (again, afresh) = (middle - start, Clock.monotonic() - middle)
-  Log.line("{title}: {again}, against {afresh} afresh")
-  if solved.solution.flow.value != fresh.flow.value
-      or solved.solution.cut != fresh.cut
-      or solved.solution.source_side != fresh.source_side {
-    fail Failure.different_answer(title)
-  }
-
-  if again > afresh / 4 { fail Failure.too_slow(title) }
+  (solved, again) = timed(title, () => from.after(batch))
+  (fresh, afresh) = timed("{title}, afresh", () => photo.solved().solution)
+  check_answer(
+    title,
+    solved.solution.flow.value == fresh.flow.value
+      and solved.solution.cut == fresh.cut
+      and solved.solution.source_side == fresh.source_side,
+  )
+  check_time(title, again, most: afresh / 4)
   solved
 }
 

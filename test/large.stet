@@ -2,45 +2,30 @@
 // answer itself, and panics if one isn't optimal.
 import maxflow { Change, Edge, Item, Limit, Network, Solved, best_subset }
 import random
-
-data WrongValue { title: Text, value: Int }
-data TooSlow { title: Text }
+import ./support/timing { check_answer, check_time, time_value, timed }
 
 // Node -1 is the source, and node -2 is the sink.
 fn solve(title: Str, edges: [Edge<Int>], limits: [Limit<Int>], expected: Int) {
-  start = Clock.monotonic()
-  network = Network.new(edges, [-1], [-2], limits)
-  built = Clock.monotonic()
-  value = network.solve().flow.value
-  Log.line(
-    "{title}: {edges.size} edges, built in {built - start}, solved in {Clock.monotonic() - built}"
-  )
-  if value != expected { fail WrongValue { title, value } }
+  (network, _) = timed("{title}, built", () => Network.new(edges, [-1], [-2], limits))
+  time_value("{title}, solved", expected, () => network.solve().flow.value)
 }
 
 // Starts with no edges, adds them all in one batch, and then narrows every thousandth to 1.
 fn change(title: Str, edges: [Edge<Int>], expected: Int) {
   additions = edges.map(edge => Change<Int>.add_edge(edge))
-  cuts = List.filled_by(edges.size / 1000, at => Change<Int>.set_capacity(1000 * at, 1))
-  start = Clock.monotonic()
-  grown = Solved.new(Network<Int>.new([], [-1], [-2])).after(additions)
-  middle = Clock.monotonic()
-  value = grown.after(cuts).solution.flow.value
-  Log.line("{title}: added in {middle - start}, narrowed in {Clock.monotonic() - middle}")
-  if value != expected { fail WrongValue { title, value } }
+  narrowings = List.filled_by(edges.size / 1000, at => Change<Int>.set_capacity(1000 * at, 1))
+  empty = Solved.new(Network<Int>.new([], [-1], [-2]))
+  (grown, _) = timed("{title}, added", () => empty.after(additions))
+  time_value("{title}, narrowed", expected, () => grown.after(narrowings).solution.flow.value)
 }
 
 // Makes the source an ordinary node, which should take no longer than the first solve.
 fn shut(title: Str, edges: [Edge<Int>]) {
   network = Network.new(edges, [-1], [-2])
-  start = Clock.monotonic()
-  solved = Solved.new(network)
-  middle = Clock.monotonic()
-  value = solved.after([:set_role(-1, :inner)]).solution.flow.value
-  (first, again) = (middle - start, Clock.monotonic() - middle)
-  Log.line("{title}: solved in {first}, shut in {again}")
-  if value != 0 { fail WrongValue { title, value } }
-  if again > first { fail TooSlow { title } }
+  (solved, first) = timed("{title}, solved", () => Solved.new(network))
+  (dry, again) = timed("{title}, shut", () => solved.after([:set_role(-1, :inner)]))
+  check_answer(title, dry.solution.flow.value == 0)
+  check_time(title, again, most: first)
 }
 
 fn choose<N: Ordered + Copy + Owned>(
@@ -50,10 +35,9 @@ fn choose<N: Ordered + Copy + Owned>(
   required: [N] = [],
   ruled_out: [N] = [],
 ) {
-  start = Clock.monotonic()
-  value = best_subset(items, required, ruled_out).value catch _ { panic("the items are valid") }
-  Log.line("{title}: {items.size} items, solved in {Clock.monotonic() - start}")
-  if value != expected { fail WrongValue { title, value } }
+  time_value(title, expected, () => {
+    best_subset(items, required, ruled_out).value catch _ { panic("the items are valid") }
+  })
 }
 
 // A bright disc on a dark ground, under heavy noise. Each pixel is tied to its four neighbors.

@@ -1,15 +1,10 @@
 // Makes the calls that should be quick even on a large network, and fails if one is slow or wrong.
 // Each takes a small part of the time that it's allowed.
-import maxflow { Change, ChangeError, Edge, Flow, Network, Solution, SolveError, Solved, unlimited }
-import random
-
-type Failure = wrong_answer(Text) | too_slow(Text)
-
-fn time(title: Str, start: MonotonicTime, most: Duration) {
-  taken = Clock.monotonic() - start
-  Log.line("{title}: {taken}")
-  if taken > most { fail Failure.too_slow(title) }
+import maxflow {
+  Change, ChangeError, Cut, Edge, Flow, Network, Solution, SolveError, Solved, unlimited,
 }
+import random
+import ./support/timing { check_answer, check_time, timed }
 
 // Every edge should then carry the whole value, and the cut should be one edge.
 fn change(
@@ -20,15 +15,13 @@ fn change(
   value: Int,
   cut_edge: Int,
 ) -> Solution<Int> {
-  start = Clock.monotonic()
-  solution = solved.after(batch).solution
-  time(title, start, most)
-  if solution.flow != Flow { value, amounts: solved.solution.flow.amounts.map(_ => value) }
-      or solution.cut.edges != [cut_edge]
-      or solution.cut.nodes != [] {
-    fail Failure.wrong_answer(title)
-  }
-
+  (solution, taken) = timed(title, () => solved.after(batch).solution)
+  check_time(title, taken, most)
+  flow = Flow { value, amounts: solved.solution.flow.amounts.map(_ => value) }
+  check_answer(
+    title,
+    solution.flow == flow and solution.cut == Cut { edges: [cut_edge], nodes: [] },
+  )
   solution
 }
 
@@ -37,9 +30,7 @@ fn burst_a_main() {
   taps = List.filled_by(10_000, at => Edge { from: at + 1, to: -1, capacity: 3 })
   solved = Solved.new(Network.new(segments + taps, [0], [-1]))
   burst = change("bursting a main", solved, [:set_capacity(0, 0)], 100ms, value: 0, cut_edge: 0)
-  if solved.solution.flow.value != 30_000 or burst.source_side != [0] {
-    fail Failure.wrong_answer("bursting a main")
-  }
+  check_answer("bursting a main", solved.solution.flow.value == 30_000 and burst.source_side == [0])
 }
 
 fn narrow_a_pipeline() {
@@ -62,14 +53,13 @@ fn narrow_a_pipeline() {
 
 // The call should fail along the first `length` edges.
 fn flood(title: Str, length: Int, call: fn() -> Solution<Int> fails SolveError | ChangeError) {
-  start = Clock.monotonic()
-  _ = call() catch SolveError.unbounded(path) {
-    time(title, start, 1s)
-    if path == List.filled_by(length, at => at) { return }
-    fail Failure.wrong_answer(title)
-  }
+  (path, taken) = timed(title, () => {
+    _ = call() catch SolveError.unbounded(edges) { return edges }
+    List<Int>()
+  })
 
-  fail Failure.wrong_answer(title)
+  check_time(title, taken, most: 1s)
+  check_answer(title, path == List.filled_by(length, at => at))
 }
 
 // Node 0 is the lake, node -1 is the spring, and the town is at the main's end.
@@ -83,9 +73,8 @@ fn forget_a_limit() {
   dry = Solved.new(Network.new(segments, [-1], [length]))
   batch = wells.map(well => Change<Int>.add_edge(well)) + [:set_role(0, :source)]
   flood("an unbounded main, in a batch", length, () => dry.after(batch).solution)
-  if dry.solution.flow.value != 0 or dry.after([]).solution.flow.value != 0 {
-    fail Failure.wrong_answer("an empty batch")
-  }
+  again = dry.after([])
+  check_answer("an empty batch", dry.solution.flow.value == 0 and again.solution.flow.value == 0)
 }
 
 fn main() {
