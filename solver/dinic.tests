@@ -15,7 +15,7 @@ fn end_to_end(node_count: Size) -> List<Role> {
   })
 }
 
-test "the narrowest link of a chain sets the flow" {
+test "the narrowest link of a pipeline sets the flow" {
   expect solved(end_to_end(4), [link(0, 1, 5), link(1, 2, 3), link(2, 3, 4)])
     == Outcome { value: 3, flows: [3, 3, 3], is_reached: [true, true, false, false] }
 }

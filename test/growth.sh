@@ -1,5 +1,5 @@
 #!/bin/sh
-# Fails if a call's work grows faster than it should, when a problem of tests/shapes.tests is made 8
+# Fails if a call's work grows faster than it should, when a problem of tests/growth.tests is made 8
 # times as large, or when unrelated problems are put in one call. Stet counts the work, so the
 # numbers don't depend on the machine or its load.
 
@@ -8,7 +8,7 @@ status=0
 # measure TITLE MOST SETUP CALL, where MOST is the factor by which the call's work may grow.
 measure() {
   printf 'n = each(250, 2000); %s; n\n  _ = %s; true\n' "$3" "$4" |
-    stet eval tests/shapes.tests --cost | awk -v title="$1" -v most="$2" '
+    stet eval tests/growth.tests --cost | awk -v title="$1" -v most="$2" '
     { lines = lines $0 "\n" }
     /=> true \(all 2 cases\)/ { is_done = 1 }
     $1 == "cost" { work[$3] = $4 - work[$3] }  # The second count includes the setup.
@@ -29,7 +29,7 @@ measure() {
 combine() {
   printf 'parts = %s; whole = parts.flat_map(part => part); how = each(0..3); true
     _ = (if how == 1 { parts } else if how == 2 { [whole] } else { [] }).map(part => %s); true\n' \
-    "$2" "$3" | stet eval tests/shapes.tests --cost | awk -v title="$1" '
+    "$2" "$3" | stet eval tests/growth.tests --cost | awk -v title="$1" '
     { lines = lines $0 "\n" }
     /=> true \(all 3 cases\)/ { done++ }
     $1 == "cost" { work[$3] = $4 }
@@ -50,7 +50,7 @@ linear=9
 sorting=13
 quadratic=70
 
-for shape in path hub maze; do
+for shape in tapering_pipeline hub maze; do
   measure "making a $shape" $sorting "_ = n" "$shape(n)"
   measure "solving a $shape" $linear "network = $shape(n)" "network.solve()"
   measure "checking a $shape" $linear "network = $shape(n); answer = network.solve()" \
@@ -60,18 +60,19 @@ done
 measure "checking a shuffled cut" $sorting \
   "network = hub(n); answer = network.solve(); cut = shuffled(answer.cut)" \
   "network.check(answer.flow, cut)"
-measure "finding an unbounded path" $linear "network = flood(n)" \
+measure "finding an unbounded path" $linear "network = even_pipeline(n, unlimited)" \
   "network.solve().flow.value catch :unbounded(edges) { edges.size }"
 for seed in 1 2 3; do
-  measure "finding flood $seed" $linear "network = Network.new(flooded(n, $seed), [-1], [-2])" \
+  measure "finding flood $seed" $linear \
+    "network = Network.new(flooded(n, $seed), [source], [sink])" \
     "network.solve().flow.value catch :unbounded(edges) { edges.size }"
   measure "finding flood $seed in a batch" $sorting \
-    "solved = Solved.new(Network.new(flooded(n, $seed), [], [-2]))" \
-    "solved.after([:set_role(-1, :source)]).solution.flow.value catch :unbounded(edges) { edges.size }"
+    "solved = Solved.new(Network.new(flooded(n, $seed), [], [sink])); batch = opening()" \
+    "solved.after(batch).solution.flow.value catch :unbounded(edges) { edges.size }"
 done
 
 measure "solving with larger capacities" $same "network = seesaw(n)" "network.solve()"
-measure "a long batch" $sorting "solved = Solved.new(path(n)); batch = bypass(n)" \
+measure "a long batch" $sorting "solved = Solved.new(tapering_pipeline(n)); batch = bypass(n)" \
   "solved.after(batch)"
 measure "a batch with larger capacities" $same "solved = Solved.new(seesaw(n))" \
   "solved.after([:set_capacity(4, 0)])"
@@ -83,9 +84,10 @@ for seed in 1 2 3 4 5 6; do
     "batches.map(batch => solved.after(batch).solution.flow.value)"
 done
 
-measure "narrowing a pipeline" $sorting "solved = Solved.new(pipeline(n)); batches = narrowings(n)" \
+measure "narrowing a pipeline" $sorting \
+  "solved = Solved.new(even_pipeline(n, 100 * n)); batches = narrowings(n)" \
   "batches.map(batch => solved.after(batch).solution.flow.value)"
-measure "narrowing a street" $sorting "solved = Solved.new(street(n)); batch = measurements(n)" \
+measure "narrowing a street" $sorting "solved = solved_street(n); batch = measurements(n)" \
   "solved.after(batch)"
 measure "choosing from a star" $sorting "items = star(n)" "best_subset(items)"
 measure "choosing from a staircase" $quadratic "items = staircase(n)" "best_subset(items)"

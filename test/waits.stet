@@ -4,6 +4,7 @@ import maxflow {
   Change, ChangeError, Cut, Edge, Flow, Network, Solution, SolveError, Solved, unlimited,
 }
 import random
+import ./support/shapes { pipeline, sink, source, street }
 import ./support/timing { check_answer, check_time, timed }
 
 // Every edge should then carry the whole value, and the cut should be one edge.
@@ -25,18 +26,18 @@ fn change(
   solution
 }
 
-fn burst_a_main() {
-  segments = List.filled_by(10_000, at => Edge { from: at, to: at + 1, capacity: 100_000 })
-  taps = List.filled_by(10_000, at => Edge { from: at + 1, to: -1, capacity: 3 })
-  solved = Solved.new(Network.new(segments + taps, [0], [-1]))
-  burst = change("bursting a main", solved, [:set_capacity(0, 0)], 100ms, value: 0, cut_edge: 0)
-  check_answer("bursting a main", solved.solution.flow.value == 30_000 and burst.source_side == [0])
+fn burst_a_street() {
+  solved = Solved.new(Network.new(street(10_000), [0], [sink]))
+  burst = change("bursting a street", solved, [:set_capacity(0, 0)], 100ms, value: 0, cut_edge: 0)
+  check_answer(
+    "bursting a street",
+    solved.solution.flow.value == 30_000 and burst.source_side == [0],
+  )
 }
 
 fn narrow_a_pipeline() {
   length = 100_000
-  segments = List.filled_by(length, at => Edge { from: at, to: at + 1, capacity: 10_000_000 })
-  solved = Solved.new(Network.new(segments, [0], [length]))
+  solved = Solved.new(Network.new(pipeline(length, _ => 10_000_000), [0], [length]))
   falling = List.filled_by(length, at => 10_000_000 - at)
   var rng = random.new(1), shuffled = copy falling
   rng.shuffle(edit shuffled)
@@ -62,23 +63,23 @@ fn flood(title: Str, length: Int, call: fn() -> Solution<Int> fails SolveError |
   check_answer(title, path == List.filled_by(length, at => at))
 }
 
-// Node 0 is the lake, node -1 is the spring, and the town is at the main's end.
+// An unlimited pipeline leads from a lake, node 0, to a town. Each junction also has a well.
 fn forget_a_limit() {
   length = 100_000
-  segments = List.filled_by(length, at => Edge { from: at, to: at + 1, capacity: unlimited })
-  wells = List.filled_by(length, at => Edge { from: -1, to: at + 1, capacity: 3 })
-  network = Network.new(segments + wells, [0, -1], [length])
-  flood("an unbounded main", length, () => network.solve())
+  segments = pipeline(length, _ => unlimited)
+  wells = List.filled_by(length, at => Edge { from: source, to: at + 1, capacity: 3 })
+  network = Network.new(segments + wells, [0, source], [length])
+  flood("an unbounded pipeline", length, () => network.solve())
 
-  dry = Solved.new(Network.new(segments, [-1], [length]))
+  dry = Solved.new(Network.new(segments, [source], [length]))
   batch = wells.map(well => Change<Int>.add_edge(well)) + [:set_role(0, :source)]
-  flood("an unbounded main, in a batch", length, () => dry.after(batch).solution)
+  flood("an unbounded pipeline, in a batch", length, () => dry.after(batch).solution)
   again = dry.after([])
   check_answer("an empty batch", dry.solution.flow.value == 0 and again.solution.flow.value == 0)
 }
 
 fn main() {
-  burst_a_main()
+  burst_a_street()
   narrow_a_pipeline()
   forget_a_limit()
 }

@@ -1,5 +1,6 @@
 import maxflow { Change, ChangeError, Cut, Edge, Flow, Limit, Network, Solved, unlimited }
-import ./helpers { edge, most, pipe }
+import /test/support/shapes { houses, pipeline, sink, source }
+import ./helpers { most, pipe }
 
 fn mains() -> Solved<Text> {
   pipes = [pipe("lake", "pump", unlimited), pipe("pump", "town", 60), pipe("well", "town", 15)]
@@ -161,8 +162,7 @@ test "flow is only rerouted when it has to be" {
 }
 
 test "a batch can take back more than the largest Int" {
-  chain = List.filled_by(7, at => Edge { from: at, to: at + 1, capacity: most })
-  start = Solved.new(Network.new(chain, [0], [7]))
+  start = Solved.new(Network.new(pipeline(7, _ => most), [0], [7]))
   solution = start.after([:set_capacity(1, 3), :set_capacity(3, 2), :set_capacity(5, 4)]).solution
   expect solution.flow == Flow { value: 2, amounts: List.filled(7, 2) }
     and solution.cut.edges == [3]
@@ -214,9 +214,7 @@ test "a source and a sink swap their roles" {
 }
 
 test "lifting a source's limit turns one part into many" {
-  (source, sink) = (-1, -2)
-  houses = List.filled_by(200, house => house)
-  edges = houses.flat_map(house => [edge(source, house, 2), edge(house, sink, 1)])
+  edges = houses(200)
   start = Solved.new(Network.new(edges, [source], [sink], [Limit { node: source, capacity: 150 }]))
   expect start.solution.flow.value == 150
   expect start.solution.cut == Cut { edges: [], nodes: [source] }
@@ -224,8 +222,8 @@ test "lifting a source's limit turns one part into many" {
 
   lifted = start.after([:set_limit(source, unlimited)])
   expect lifted.solution.flow == Flow { value: 200, amounts: List.filled(400, 1) }
-  expect lifted.solution.cut == Cut { edges: houses.map(house => 2 * house + 1), nodes: [] }
-  expect lifted.joined == [source] + houses and lifted.left == []
+  expect lifted.solution.cut == Cut { edges: List.filled_by(200, at => 2 * at + 1), nodes: [] }
+  expect lifted.joined == [source] + List.filled_by(200, house => house) and lifted.left == []
 }
 
 test "of a change's two faults, the first in the notes' order is reported" {

@@ -4,6 +4,7 @@ import maxflow {
   Change, ChangeError, Cut, Edge, Flow, Limit, Mistake, Role, SolveError, Solved, unlimited,
 }
 import random
+import /test/support/shapes { join }
 import ./helpers { most }
 import ./network_model { Case, larger_case, random_case }
 
@@ -125,10 +126,7 @@ fn town(side: Int, edit rng: random.Rng) -> Case {
   var nodes = List.filled_by(side * side, node => node), edges = List<Edge<Int>>()
   for node in nodes {
     for other in [node - side, if node % side > 0 { node - 1 } else { -1 }] {
-      if other < 0 { continue }
-      capacity = rng.between(1, 9)
-      edges.push(Edge { from: node, to: other, capacity })
-      edges.push(Edge { from: other, to: node, capacity })
+      if other >= 0 { join(edit edges, node, other, rng.between(1, 9)) }
     }
   }
 

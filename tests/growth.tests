@@ -2,16 +2,17 @@
 // take.
 import maxflow { Change, Cut, Edge, Item, Limit, Network, Solved, best_subset, unlimited }
 import random
+import /test/support/shapes { pipeline, sink, source, staircase, street }
 import ./helpers { edge }
 
-// One path, whose edges are listed from its end.
-fn path(n: Int) -> Network<Int> {
-  Network.new(List.filled_by(n, at => edge(n - at - 1, n - at, 1 + at)), [0], [n])
+// A pipeline that narrows toward its end, and whose edges are listed from there.
+fn tapering_pipeline(n: Int) -> Network<Int> {
+  Network.new(pipeline(n, at => n - at).reversed(), [0], [n])
 }
 
-// One path with no limit at all.
-fn flood(n: Int) -> Network<Int> {
-  Network.new(List.filled_by(n, at => edge(at, at + 1, unlimited)), [0], [n])
+// A pipeline whose edges are all as wide.
+fn even_pipeline(n: Int, capacity: Int?) -> Network<Int> {
+  Network.new(pipeline(n, _ => capacity), [0], [n])
 }
 
 // n routes that meet at a hub and part again. Half are cut at a node, and the rest at an edge.
@@ -48,12 +49,6 @@ fn star(n: Int) -> List<Item<Int>> {
     + [Item { name: n, value: n + 1, needs: List.filled_by(n, at => n - 1 - at) }]
 }
 
-// Each step gains 1 and needs the next, and the last has the only cost. This takes n phases.
-fn staircase(n: Int) -> List<Item<Int>> {
-  List.filled_by(n, name => Item { name, value: 1, needs: [name + 1] })
-    + [Item { name: n, value: 1 - n }]
-}
-
 // The names from `start` up to `end`, each twice, in no order.
 fn jumble(start: Int, end: Int) -> List<Int> {
   var rng = random.new(1), names = List.filled_by(2 * (end - start), at => start + at / 2)
@@ -61,7 +56,7 @@ fn jumble(start: Int, end: Int) -> List<Int> {
   names
 }
 
-// Adds a second path beside that of `path`, through n new nodes, and closes the first.
+// Adds a second path beside a pipeline, through n new nodes, and closes the first.
 fn bypass(n: Int) -> List<Change<Int>> {
   List.filled_by(n, at => Change<Int>.add_edge(edge(-at, -at - 1, 2)))
     + [:add_edge(edge(-n, n, 2)), :set_capacity(n / 2, 0)]
@@ -77,10 +72,10 @@ fn wandering(n: Int) -> Solved<Int> {
   solved
 }
 
-// A wide main from node 0 to node n, which are the source and the sink. The seed chooses how many
-// junctions have a tap, a well or a bypass, and how wide those are.
+// A wide pipeline from node 0 to node n, which are the source and the sink. The seed chooses how
+// many junctions have a tap, a well or a bypass, and how wide those are.
 fn trunk(n: Int, seed: u64) -> Network<Int> {
-  var rng = random.new(seed), edges = List.filled_by(n, at => edge(at, at + 1, 100 * n))
+  var rng = random.new(seed), edges = pipeline(n, _ => 100 * n)
   edges[if rng.chance(0.5) { 0 } else { n - 1 }].capacity = n
   (taps, wells, bypasses) = (rng.below(3), rng.below(3), rng.below(3))
   for at in 1..n {
@@ -104,11 +99,7 @@ fn stoppages(n: Int, solved: Solved<Int>) -> List<List<Change<Int>>> {
   ]
 }
 
-// A main from node 0, whose junctions each have a tap of 3 to node -1.
-fn street(n: Int) -> Network<Int> {
-  segments = List.filled_by(n, at => edge(at, at + 1, 10 * n))
-  Network.new(segments + List.filled_by(n, at => edge(at + 1, -1, 3)), [0], [-1])
-}
+fn solved_street(n: Int) -> Solved<Int> { Solved.new(Network.new(street(n), [0], [sink])) }
 
 // Narrows each segment of the street by up to a tenth of what it carries.
 fn measurements(n: Int) -> List<Change<Int>> {
@@ -116,13 +107,8 @@ fn measurements(n: Int) -> List<Change<Int>> {
   List.filled_by(n, at => Change<Int>.set_capacity(at, 3 * (n - at) * rng.between(90, 100) / 100))
 }
 
-// One path, whose edges are all as wide.
-fn pipeline(n: Int) -> Network<Int> {
-  Network.new(List.filled_by(n, at => edge(at, at + 1, 100 * n)), [0], [n])
-}
-
-// Each of these batches narrows every edge or junction of the pipeline, by amounts that rise, fall
-// or are in no order.
+// Each of these batches narrows every edge or junction of a pipeline of width 100n, by amounts that
+// rise, fall or are in no order.
 fn narrowings(n: Int) -> List<List<Change<Int>>> {
   rising = List.filled_by(n, at => 99 * n + at)
   var rng = random.new(1), mixed = copy rising, batches = List<List<Change<Int>>>()
@@ -135,22 +121,22 @@ fn narrowings(n: Int) -> List<List<Change<Int>>> {
   batches
 }
 
-// The edges of one of five kinds of district, between source -1 and sink -2. The first three need a
-// phase for each of their n junctions, and the others have 30 times as many nodes, but are quick.
+// The edges of one of five kinds of district. The first three are like an aqueduct, and need a
+// phase for each of their n junctions. The others have 30 times as many nodes, but are quick.
 // A district's nodes all leave its kind as their remainder by 5, so no two kinds share one.
 fn district(kind: Int, n: Int) -> List<Edge<Int>> {
   var edges = List<Edge<Int>>()
   count = if kind < 3 { n } else { 30 * n }
   for at in 0..count {
     node = 5 * at + kind
-    next = if at == count - 1 { -2 } else { node + 5 }
+    next = if at == count - 1 { sink } else { node + 5 }
     match kind {
-      0 => edges.extend([edge(-1, node, 1), edge(node, next, n)])
-      1 => edges.extend([edge(-1, node, 3), edge(node, next, unlimited), edge(next, node, 1)])
-      2 => edges.extend([edge(-1, node, 1), edge(node, next, n), edge(-1, -2, 1)])
-      3 => edges.extend([edge(-1, node, 2), edge(node, -2, 1)])
+      0 => edges.extend([edge(source, node, 1), edge(node, next, n)])
+      1 => edges.extend([edge(source, node, 3), edge(node, next, unlimited), edge(next, node, 1)])
+      2 => edges.extend([edge(source, node, 1), edge(node, next, n), edge(source, sink, 1)])
+      3 => edges.extend([edge(source, node, 2), edge(node, sink, 1)])
       else =>
-        edges.extend([edge(if at == 0 { -1 } else { node - 5 }, node, 9), edge(node, next, 1)])
+        edges.extend([edge(if at == 0 { source } else { node - 5 }, node, 9), edge(node, next, 1)])
     }
   }
 
@@ -164,23 +150,25 @@ fn districts(n: Int, seed: u64) -> List<List<Edge<Int>>> {
   kinds.map(kind => district(kind, n))
 }
 
-// The districts that the seed draws, and an unlimited main from the source to the sink. A well
+// The districts that the seed draws, and an unlimited pipeline from the source to the sink. A well
 // feeds each of its n junctions.
 fn flooded(n: Int, seed: u64) -> List<Edge<Int>> {
   var edges = districts(n, seed).flat_map(part => part)
-  edges.push(edge(-1, -2 - n, unlimited))
-  for node in -2 - n..-2 {
-    edges.extend([edge(node, node + 1, unlimited), edge(-1, node, 3)])
+  edges.push(edge(source, sink - n, unlimited))
+  for node in sink - n..sink {
+    edges.extend([edge(node, node + 1, unlimited), edge(source, node, 3)])
   }
 
   edges
 }
 
-fn supply(edges: [Edge<Int>]) -> Int { Network.new(edges, [-1], [-2]).solve().flow.value }
+fn supply(edges: [Edge<Int>]) -> Int { Network.new(edges, [source], [sink]).solve().flow.value }
 
-// The same, when a batch opens the source.
+fn opening() -> List<Change<Int>> { [:set_role(source, :source)] }
+
+// What `supply` finds, when a batch opens the source.
 fn supply_later(edges: [Edge<Int>]) -> Int {
-  Solved.new(Network.new(edges, [], [-2])).after([:set_role(-1, :source)]).solution.flow.value
+  Solved.new(Network.new(edges, [], [sink])).after(opening()).solution.flow.value
 }
 
 // A staircase, and many small projects that the seed draws. None needs an item of another.
@@ -203,8 +191,8 @@ fn shuffled(take cut: Cut<Int>) -> Cut<Int> {
 }
 
 test "each shape has the answer that it was built to have" {
-  expect path(100).solve().flow.value == 1
-  expect flood(100).solve() fails :unbounded(_)
+  expect tapering_pipeline(100).solve().flow.value == 1
+  expect even_pipeline(100, unlimited).solve() fails :unbounded(_)
   expect maze(100).solve().flow.value == 1
   expect seesaw(100).solve().flow.value == 200
   expect best_subset(star(100)).items.size == 101
@@ -212,7 +200,7 @@ test "each shape has the answer that it was built to have" {
   expect best_subset(staircase(100), jumble(50, 100), jumble(0, 50)).value == -49
   expect best_subset(staircase(100), [50], [49]).value == -49
   expect best_subset(staircase(100), jumble(0, 100), [100]) fails :needs_ruled_out(0, 100)
-  expect Solved.new(path(100)).after(bypass(100)).solution.flow.value == 2
+  expect Solved.new(tapering_pipeline(100)).after(bypass(100)).solution.flow.value == 2
   expect wandering(100).solution.source_side == [0, 109]
 
   solution = hub(100).solve()
@@ -231,8 +219,9 @@ test "a stoppage leaves nothing flowing" (seed: u64) {
 }
 
 test "a narrowed pipeline carries what its narrowest part does" {
+  solved = Solved.new(even_pipeline(100, 10_000))
   for batch in narrowings(100) {
-    expect Solved.new(pipeline(100)).after(batch).solution.flow.amounts == List.filled(100, 9900)
+    expect solved.after(batch).solution.flow.amounts == List.filled(100, 9900)
   }
 }
 
