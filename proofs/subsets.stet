@@ -1,5 +1,110 @@
-// Why the best subset of the numbered items is the best of the user's named ones.
+// What a best subset is, in terms of the user's own items, and why the best of the numbered items
+// is one. Nothing here is compiled.
 part of maxflow
+
+// The subset is of the user's items, has all of its own prerequisites, and is worth what it says.
+// No other subset that has its prerequisites is worth more.
+pub spec fn is_best<N: Ordered + Owned>(items: [Item<N>], subset: Subset<N>) -> Bool {
+  (every name in subset.items { is_item(items, name) })
+    and is_closed(items, subset.items)
+    and worth_of(items, subset.items) == subset.value
+    and every other: List<N> {
+      if is_closed(items, other) { worth_of(items, other) <= subset.value }
+    }
+}
+
+// Every other subset that's as good contains this one.
+pub spec fn is_smallest<N: Ordered + Owned>(items: [Item<N>], subset: Subset<N>) -> Bool {
+  every other: List<N> {
+    if is_closed(items, other) and worth_of(items, other) >= subset.value {
+      every name in subset.items { other.has(name) }
+    }
+  }
+}
+
+// What `is_best` and `is_smallest` say, but among just the subsets that the two lists allow.
+pub spec fn is_best_allowed<N: Ordered + Owned>(
+  items: [Item<N>],
+  subset: Subset<N>,
+  required: [N],
+  ruled_out: [N],
+) -> Bool {
+  (every name in subset.items { is_item(items, name) })
+    and is_allowed(items, subset.items, required, ruled_out)
+    and worth_of(items, subset.items) == subset.value
+    and every other: List<N> {
+      if is_allowed(items, other, required, ruled_out) and worth_of(items, other) >= subset.value {
+        worth_of(items, other) == subset.value and every name in subset.items { other.has(name) }
+      }
+    }
+}
+
+// The subset has all of its own prerequisites, every required item, and none that's ruled out.
+pub spec fn is_allowed<N: Ordered + Owned>(
+  items: [Item<N>],
+  chosen: [N],
+  required: [N],
+  ruled_out: [N],
+) -> Bool {
+  is_closed(items, chosen)
+    and (every name in required { chosen.has(name) })
+    and every name in ruled_out { not chosen.has(name) }
+}
+
+pub spec fn is_closed<N: Ordered + Owned>(items: [Item<N>], chosen: [N]) -> Bool {
+  every item in items {
+    if chosen.has(item.name) {
+      every need in item.needs { chosen.has(need) }
+    }
+  }
+}
+
+pub spec fn worth_of<N: Ordered + Owned>(items: [Item<N>], chosen: [N]) -> Int {
+  items.sum(item => if chosen.has(item.name) { item.value } else { 0 })
+}
+
+// No subset that has its prerequisites has `name` without `need`.
+spec fn depends_on<N: Ordered + Owned>(items: [Item<N>], name: N, need: N) -> Bool {
+  every chosen: List<N> {
+    if is_closed(items, chosen) and chosen.has(name) { chosen.has(need) }
+  }
+}
+
+// No subset that's allowed has a value that fits in an Int.
+spec fn is_too_costly<N: Ordered + Owned>(items: [Item<N>], required: [N], ruled_out: [N]) -> Bool {
+  every chosen: List<N> {
+    if is_allowed(items, chosen, required, ruled_out) { worth_of(items, chosen) < Int.min_value() }
+  }
+}
+
+spec fn gains_of<N: Owned>(items: [Item<N>]) -> Int { items.sum(item => max(item.value, 0)) }
+
+// No two items have the same name, and each prerequisite is an item.
+spec fn is_well_formed<N: Ordered + Owned>(items: [Item<N>]) -> Bool {
+  every item in items {
+    not is_repeated(items, item.name) and every need in item.needs { is_item(items, need) }
+  }
+}
+
+spec fn is_item<N: Ordered + Owned>(items: [Item<N>], name: N) -> Bool {
+  any item in items { item.name == name }
+}
+
+spec fn is_needed<N: Ordered + Owned>(items: [Item<N>], name: N) -> Bool {
+  any item in items { item.needs.has(name) }
+}
+
+spec fn is_repeated<N: Ordered + Owned>(items: [Item<N>], name: N) -> Bool {
+  any later in 0..items.size {
+    items[later].name == name and any earlier in 0..later { items[earlier].name == name }
+  }
+}
+
+spec fn has_unordered_name<N: Ordered + Owned>(items: [Item<N>]) -> Bool {
+  any item in items {
+    item.name != item.name or any need in item.needs { need != need }
+  }
+}
 
 // Each item has a number of its own and each number an item, with the same name and value. The
 // numbered needs are the items' own, all of them and no others.
