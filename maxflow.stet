@@ -216,32 +216,10 @@ fn smallest_limits<N: Ordered + Copy + Owned>(
 
 // Finds a maximum flow that has no circle, and the minimum cut that's nearest to the sources.
 pub fn Network.solve<N: Ordered + Copy + Owned>(self) -> Solution<N> fails SolveError {
-  claim if succeeds {
-    @is_certified(result.flow, result.cut) and rules.is_optimal(@graph, result.flow.value)
-  }
-
-  // It only fails if there's no answer to give, and then says truly why.
-  claim if fails :unbounded(path) { rules.is_unlimited_path(@graph, path) }
-  claim if fails :overflow { rules.has_a_cut(@graph) and rules.is_too_wide(@graph) }
+  claim if succeeds { @is_solution(result) }
+  claim if fails error { @has_fault(error) }
   claim never panics
   claim terminates
-
-  claim if succeeds { rules.is_nearest(@graph, @marks_of(result.cut)) }
-
-  // The source side is just what a source still reaches, and has no helper in it.
-  claim if succeeds {
-    (every node, name in @names {
-      result.source_side.has(name) == rules.is_reached(@graph, @marks_of(result.cut), node)
-    }) and every name in result.source_side { @names.has(name) }
-  }
-
-  claim if succeeds {
-    numbering.ascends(result.source_side)
-      and numbering.ascends(result.cut.nodes)
-      and numbering.ascends(result.cut.edges)
-  }
-
-  claim if succeeds { @is_solution(result) }
 
   @check_bounded()
   var work = Work.new()

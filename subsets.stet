@@ -49,14 +49,9 @@ pub fn best_subset<N: Ordered + Copy + Owned>(
     is_best_allowed(items, result, required, ruled_out) and numbering.ascends(result.items)
   }
 
+  // This follows from the claim above. It saves a caller who gives no lists from proving that.
   claim if succeeds and required.is_empty() and ruled_out.is_empty() {
     is_best(items, result) and is_smallest(items, result)
-  }
-
-  // No contract is dropped, and nothing is built without its permit.
-  claim if succeeds {
-    (every name in required { result.items.has(name) })
-      and every name in result.items { not ruled_out.has(name) }
   }
 
   claim never panics

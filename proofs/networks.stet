@@ -70,7 +70,9 @@ pub spec fn Network.is_certified<N: Ordered + Owned>(self, flow: Flow, cut: Cut<
     and rules.capacity_of(@graph, @marks_of(cut)) == flow.value
 }
 
-// All that `solve` promises. Two of these can differ only in their flows' amounts.
+// All that `solve` promises. The flow is a maximum, all of which goes from the sources to the
+// sinks. The cut is the minimum that's nearest to the sources, and the source side is just what
+// they still reach. Two of these can differ only in their flows' amounts.
 pub spec fn Network.is_solution<N: Ordered + Owned>(self, solution: Solution<N>) -> Bool {
   @is_certified(solution.flow, solution.cut)
     and rules.is_optimal(@graph, solution.flow.value)
