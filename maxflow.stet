@@ -248,7 +248,7 @@ fn Network.solution_of<N: Ordered + Copy + Owned>(self, take found: numbered.Ans
   claim if succeeds { @is_solution(result) }
   claim if succeeds {
     old found is some(answer)
-      and result.flow.amounts == answer.flows
+      and result.flow.amounts == answer.amounts
       and result.flow.value == answer.value
   }
 
@@ -257,7 +257,7 @@ fn Network.solution_of<N: Ordered + Copy + Owned>(self, take found: numbered.Ans
   claim terminates
 
   answer = found else fail SolveError.overflow
-  flow = Flow { value: answer.value, amounts: answer.flows }
+  flow = Flow { value: answer.value, amounts: answer.amounts }
   cut = Cut {
     edges: positions_of(answer.cut.is_edge_cut),
     nodes: numbering.marked(@names, answer.cut.is_node_cut),

@@ -145,8 +145,8 @@ fn drain(graph: Graph, circle: [Size], edit amounts: List<Int>, edit work: Work)
     }
 
     invariant every node in 0..graph.nodes.size {
-      surplus(graph, amounts, node)
-        == surplus(graph, old amounts, node)
+      net_inflow(graph, amounts, node)
+        == net_inflow(graph, old amounts, node)
           + if step == 0 { 0 } else { gain(node, start, graph.edges[circle[step - 1]].to, least) }
     }
 

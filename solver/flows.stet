@@ -37,7 +37,7 @@ pub fn solve_from(graph: Graph, amounts: [Int], edit work: Work) -> Answer? {
 
   claim if result is some(answer) { is_right(graph, answer) } else { rules.is_too_wide(graph) }
   claim if result is some(answer) and is_valid and rules.value_of(graph, amounts) == answer.value {
-    answer.flows == amounts
+    answer.amounts == amounts
   }
 
   claim work.since(old work)
@@ -77,7 +77,7 @@ fn answer_of(graph: Graph, split: Split, take outcome: dinic.Outcome, edit work:
   proved require split.stands_for(graph), outcome.is_right(split.roles, split.links)
   spec amounts = (old outcome).flows[..graph.edges.size]
   claim is_right(graph, result) and result.value == (old outcome).value
-  claim if not rules.has_circle(graph, amounts) { result.flows == amounts }
+  claim if not rules.has_circle(graph, amounts) { result.amounts == amounts }
   claim work.since(old work) <= 3 * (graph.nodes.size + 1) * (graph.edges.size + 1)
   claim never panics
   claim terminates
@@ -92,14 +92,14 @@ fn answer_of(graph: Graph, split: Split, take outcome: dinic.Outcome, edit work:
     }),
   }
 
-  var answer = Answer { value: outcome.value, flows: take outcome.flows, cut }
-  answer.flows.truncate(graph.edges.size)
+  var answer = Answer { value: outcome.value, amounts: take outcome.flows, cut }
+  answer.amounts.truncate(graph.edges.size)
   proof a_right_outcome_is_a_right_answer(graph, split, old outcome, answer)
-  order = circles.remove(graph, edit answer.flows, edit work)
-  proof circles.draining_keeps_a_flow(graph, amounts, answer.flows)
-  proof rules.no_circle_runs_downhill(graph, answer.flows, order.heights)
-  prove every at, amount in answer.flows { amount <= answer.value } by {
-    rules.no_edge_exceeds_the_value(graph, answer.flows, order.heights, at)
+  order = circles.remove(graph, edit answer.amounts, edit work)
+  proof circles.draining_keeps_a_flow(graph, amounts, answer.amounts)
+  proof rules.no_circle_runs_downhill(graph, answer.amounts, order.heights)
+  prove every at, amount in answer.amounts { amount <= answer.value } by {
+    rules.no_edge_exceeds_the_value(graph, answer.amounts, order.heights, at)
   }
 
   answer
@@ -108,16 +108,16 @@ fn answer_of(graph: Graph, split: Split, take outcome: dinic.Outcome, edit work:
 // It's a maximum, and none of it goes round in a circle.
 pub spec fn is_right(graph: Graph, answer: Answer) -> Bool {
   is_maximum(graph, answer)
-    and not rules.has_circle(graph, answer.flows)
-    and every amount in answer.flows { amount <= answer.value }
+    and not rules.has_circle(graph, answer.amounts)
+    and every amount in answer.amounts { amount <= answer.value }
 }
 
 // The flow is valid, and the cut's capacity is its value. No other such cut is nearer to the
 // sources.
 spec fn is_maximum(graph: Graph, answer: Answer) -> Bool {
-  rules.is_flow(graph, answer.flows)
-    and rules.is_one_way(graph, answer.flows)
-    and rules.value_of(graph, answer.flows) == answer.value
+  rules.is_flow(graph, answer.amounts)
+    and rules.is_one_way(graph, answer.amounts)
+    and rules.value_of(graph, answer.amounts) == answer.value
     and rules.is_cut(graph, answer.cut)
     and rules.capacity_of(graph, answer.cut) == answer.value
     and rules.is_nearest(graph, answer.cut)

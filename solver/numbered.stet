@@ -14,5 +14,5 @@ pub data Graph { nodes: List<Node>, edges: List<Edge> }
 // What's removed from a graph, with an entry for each edge or node.
 pub data Marks { is_edge_cut: List<Bool>, is_node_cut: List<Bool> }
 
-// `flows` has an amount for each edge.
-pub data Answer { value: Int, flows: List<Int>, cut: Marks }
+// `amounts` has what each edge carries.
+pub data Answer { value: Int, amounts: List<Int>, cut: Marks }

@@ -1,10 +1,17 @@
 // Makes a valid flow out of one that a change has broken, by only ever taking flow away.
 //
-// Trimming each edge to what it may now carry leaves some nodes sending more than they get, or
-// than their limit allows, and others getting more. The last flow had no circle, so its edges can
-// be put in order from the sources to the sinks. One pass downstream cuts what each node sends, and
-// one pass upstream cuts what it gets. Two more come first, to keep those from taking back more
-// than they need to. That all takes linear time, however much was changed.
+// Trimming each edge to what it may now carry leaves some nodes with a shortfall, because they send
+// more than they get or than their limit allows. Others have a surplus, because they get more than
+// they send or than it allows. The last flow had no circle, so its edges can be put in order from
+// the sources to the sinks. Four passes then follow that order:
+//
+// 1. Going upstream, find which edges lead on to a surplus.
+// 2. Going downstream, take each shortfall back along those edges.
+// 3. Going downstream, take any shortfall that's left from what its node sends.
+// 4. Going upstream, take any surplus that's left from what its node gets.
+//
+// The last two alone would make a valid flow, but could take back more than they need to. It all
+// takes linear time, however much was changed.
 part proofs/balance
 
 import ./circles { Order }
@@ -37,9 +44,10 @@ pub fn mend(graph: Graph, amounts: [Int], edit work: Work) -> Traffic {
 
   // There's no circle to remove, so this only finds the order.
   order = circles.remove(graph, edit traffic.amounts, edit work)
-  traffic.cut_toward_surpluses(graph, order, edit work)
-  traffic.cut_what_is_sent(graph, order, edit work)
-  traffic.cut_what_is_received(graph, order, edit work)
+  unwanted = traffic.unwanted(graph, order, edit work)
+  traffic.take_back_unwanted(graph, order, unwanted, edit work)
+  traffic.take_back_shortfalls(graph, order, edit work)
+  traffic.take_back_surpluses(graph, order, edit work)
   traffic
 }
 
@@ -85,15 +93,13 @@ fn Traffic.is_balanced(self, graph: Graph) -> Bool {
   }
 }
 
-// A node that sends too much first cuts the edges that lead on to one that gets too much, since
-// that mends both. Cutting any other edge would lose flow that then has to be found again.
-fn Traffic.cut_toward_surpluses(edit self, graph: Graph, order: Order, edit work: Work) {
+// Returns how much of what each node sends leads on to a surplus.
+fn Traffic.unwanted(self, graph: Graph, order: Order, edit work: Work) -> List<i128> {
   proved require @adds_up(graph), order.sorts(graph, @amounts)
-  claim @is_within(old self, graph)
-  claim work.since(old work) <= 2 * order.edges.size
+  claim result.size == graph.nodes.size and every amount in result { amount >= 0 }
+  claim work.since(old work) <= order.edges.size
   claim never panics
 
-  // How much of what each node sends isn't wanted further on.
   var unwanted = List<i128>.filled(graph.nodes.size, 0)
   for rank, at in order.edges {
     invariant every amount in unwanted { 0 <= amount <= rank * Int.max_value() }
@@ -102,6 +108,24 @@ fn Traffic.cut_toward_surpluses(edit self, graph: Graph, order: Order, edit work
     edge = graph.edges[at]
     unwanted[edge.from] += min(@surplus(graph, edge.to, unwanted[edge.to]), i128(@amounts[at]))
   }
+
+  unwanted
+}
+
+// Taking a shortfall from an edge that leads on to a surplus mends both. Taking it from any other
+// edge would lose flow that then has to be found again.
+fn Traffic.take_back_unwanted(
+  edit self,
+  graph: Graph,
+  order: Order,
+  unwanted: [i128],
+  edit work: Work,
+) {
+  proved require @adds_up(graph), order.sorts(graph, @amounts)
+  proved require unwanted.size == graph.nodes.size, every amount in unwanted { amount >= 0 }
+  claim @is_within(old self, graph)
+  claim work.since(old work) <= order.edges.size
+  claim never panics
 
   for at in reverse order.edges {
     invariant @is_within(old self, graph)
@@ -113,7 +137,7 @@ fn Traffic.cut_toward_surpluses(edit self, graph: Graph, order: Order, edit work
   }
 }
 
-// How much too much would enter a node, if it sent this much less.
+// The surplus that a node would have, if it sent this much less.
 fn Traffic.surplus(self, graph: Graph, node: Size, less: i128) -> i128 {
   proved require @adds_up(graph), node < graph.nodes.size, less >= 0
 
@@ -121,7 +145,7 @@ fn Traffic.surplus(self, graph: Graph, node: Size, less: i128) -> i128 {
 }
 
 // Goes downstream, so all that enters a node is settled before anything that leaves it.
-fn Traffic.cut_what_is_sent(edit self, graph: Graph, order: Order, edit work: Work) {
+fn Traffic.take_back_shortfalls(edit self, graph: Graph, order: Order, edit work: Work) {
   proved require @adds_up(graph), order.sorts(graph, @amounts)
   claim @is_within(old self, graph) and every node in 0..graph.nodes.size { @may_send(graph, node) }
   claim work.since(old work) <= order.edges.size
@@ -144,7 +168,7 @@ fn Traffic.cut_what_is_sent(edit self, graph: Graph, order: Order, edit work: Wo
 }
 
 // Goes upstream, so all that leaves a node is settled before anything that enters it.
-fn Traffic.cut_what_is_received(edit self, graph: Graph, order: Order, edit work: Work) {
+fn Traffic.take_back_surpluses(edit self, graph: Graph, order: Order, edit work: Work) {
   proved require @adds_up(graph), order.sorts(graph, @amounts)
   proved require every node in 0..graph.nodes.size { @may_send(graph, node) }
   claim @is_within(old self, graph)

@@ -288,7 +288,7 @@ proof fn a_right_outcome_is_a_right_answer(
   require split.stands_for(graph),
     outcome.is_right(split.roles, split.links),
     split.is_marked(graph, outcome.is_reached, answer.cut)
-  require answer.value == outcome.value, answer.flows == outcome.flows[..graph.edges.size]
+  require answer.value == outcome.value, answer.amounts == outcome.flows[..graph.edges.size]
 
   claim is_maximum(graph, answer)
 

@@ -2,13 +2,13 @@
 part of circles
 
 // What enters a node, less what leaves it.
-spec fn surplus(graph: Graph, amounts: [Int], node: Int) -> Int {
+spec fn net_inflow(graph: Graph, amounts: [Int], node: Int) -> Int {
   require amounts.size == graph.edges.size
 
   rules.inflow(graph, amounts, node) - rules.outflow(graph, amounts, node)
 }
 
-// What it adds to a node's surplus, to take the amount off a path from one node to another.
+// What it adds to a node's net inflow, to take the amount off a path from one node to another.
 spec fn gain(node: Int, from: Int, to: Int, amount: Int) -> Int {
   (if node == from { amount } else { 0 }) - if node == to { amount } else { 0 }
 }
@@ -19,7 +19,7 @@ pub spec fn is_drained(graph: Graph, before: [Int], after: [Int]) -> Bool {
     and after.size == before.size
     and (every at, amount in after { 0 <= amount <= before[at] })
     and every node in 0..graph.nodes.size {
-      surplus(graph, after, node) == surplus(graph, before, node)
+      net_inflow(graph, after, node) == net_inflow(graph, before, node)
     }
 }
 
