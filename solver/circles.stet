@@ -1,9 +1,10 @@
-// Takes away the flow that goes round in circles.
+// Takes away the flow that goes round in circles, and puts the edges of any other flow in order.
 //
-// A depth-first walk follows the edges that carry flow. When it comes back to a node on its own
-// path, it takes as much as it can from that circle, which empties an edge. It passes an edge for
-// good once that's empty, or leads to a node whose edges have all been passed. So it takes linear
-// time, plus the length of each circle, and there are no more of those than edges.
+// A depth-first walk follows the edges that carry flow, and stops when it comes back to a node on
+// its own path. Taking all that it can from that circle empties an edge, and then it goes on. It
+// passes an edge for good once that's empty, or leads to a node whose edges have all been passed.
+// So it takes linear time, plus the length of each circle, and there are no more of those than
+// edges.
 part proofs/walk
 
 import ./counting { Work }
@@ -25,73 +26,132 @@ pub fn remove(graph: Graph, edit amounts: List<Int>, edit work: Work) -> Order {
   claim is_drained(graph, old amounts, amounts) and result.sorts(graph, amounts)
   claim result.edges.size <= graph.edges.size
   claim work.since(old work) <= 3 * (graph.nodes.size + 1) * (graph.edges.size + 1)
-  claim if not rules.has_circle(graph, old amounts) {
-    amounts == old amounts and work.since(old work) <= 2 * (graph.nodes.size + graph.edges.size)
-  }
-
+  claim if not rules.has_circle(graph, old amounts) { amounts == old amounts }
   claim never panics
   claim terminates
 
-  // The path leads from `root` to `node`.
-  var exits = exits_of(graph, amounts), passed = List<Size>(), root: Size = 0, node: Size = 0
-  var path = List<Size>(), places = List<Size>.filled(graph.nodes.size, 0)
-  passed.reserve(graph.edges.size)
-  path.reserve(graph.nodes.size)
-  spec var ranks = amounts.map(_ => 0)
-  spec var heights = places.map(_ => 0)
+  var walk = Walk.new(graph, amounts)
   spec var drained = 0
   spec per_circle = 3 * graph.nodes.size + 1
-  while root < graph.nodes.size {
-    invariant is_drained(graph, old amounts, amounts) and exits.fit(graph, old amounts)
-    invariant 0 <= root <= graph.nodes.size and every done in 0..root { exits.first[done] is none }
-    invariant is_path(graph, amounts, exits, path, places)
-    invariant if path.is_empty() {
-      node == root
-    } else {
-      graph.edges[path[0]].from == root and graph.edges[path[path.size - 1]].to == node
-    }
-
-    invariant are_passed(graph, amounts, exits, passed, ranks, heights)
-    invariant path.size <= graph.nodes.size and passed.size <= graph.edges.size
+  loop {
+    invariant is_drained(graph, old amounts, amounts) and walk.is_partway(graph, amounts)
     invariant 0 <= drained <= graph.edges.size - amounts.count(amount => amount > 0)
-    invariant rules.has_circle(graph, old amounts) or (drained == 0 and amounts == old amounts)
-    invariant work.since(old work) <= root + path.size + 2 * passed.size + drained * per_circle
-    decreases (
-      graph.edges.size - drained,
-      graph.edges.size - passed.size,
-      2 * graph.nodes.size - root - path.size,
-    )
+    invariant rules.has_circle(graph, old amounts) or amounts == old amounts
+    invariant work.since(old work) <= walk.progress() + drained * per_circle
+    decreases graph.edges.size - drained
 
-    work.step()
-    if exits.first[node] is some(exit) and amounts[exit] > 0 {
-      start = places[node]
-      if path.get(start) == exit {
-        proof a_path_closes(graph, amounts, exits, path, places, start)
-        path.truncate(start + drain(graph, path[start..], edit amounts, edit work))
-        node = if path.last() is some(last) { graph.edges[last].to } else { root }
-        spec drained += 1
-      } else {
-        places[node] = path.size
-        path.push(exit)
-        node = graph.edges[exit].to
-      }
-    } else if (exits.first[node] else path.pop()) is some(at) {
-      node = graph.edges[at].from
-      exits.first[node] = exits.next[at]
-      spec ranks = ranks.with_item_at(at, passed.size)
-      passed.push(at)
-      spec heights = heights.with_item_at(node, passed.size)
-    } else {
-      root += 1
-      node = root
-    }
-
-    proof pigeonhole_in_range(path, at => graph.edges[at].from, 0, graph.nodes.size)
-    proof pigeonhole_in_range(passed, at => at, 0, graph.edges.size)
+    start = walk.next_circle(graph, amounts, edit work) else break
+    walk.back_up(graph, start + drain(graph, walk.path[start..], edit amounts, edit work))
+    spec drained += 1
   }
 
-  Order { edges: passed, ranks: proof_only(ranks), heights: proof_only(heights) }
+  walk.order()
 }
+
+// Puts the edges of a flow that has no circle in order.
+pub fn order_of(graph: Graph, amounts: [Int], edit work: Work) -> Order {
+  proved require amounts.size == graph.edges.size, every amount in amounts { amount >= 0 }
+  proved require not rules.has_circle(graph, amounts)
+  claim result.sorts(graph, amounts) and result.edges.size <= graph.edges.size
+  claim work.since(old work) <= 2 * (graph.nodes.size + graph.edges.size)
+  claim never panics
+  claim terminates
+
+  var walk = Walk.new(graph, amounts)
+  if walk.next_circle(graph, amounts, edit work) is not none { panic("there's no circle") }
+  walk.order()
+}
+
+type Walk {
+  exits: Exits,
+  // The edges that lead from `root` to `node`. The nodes before `root` are finished.
+  path: List<Size> = [],
+  root: Size = 0,
+  node: Size = 0,
+  // For each node on the path, the position of the edge that leaves it.
+  places: List<Size>,
+  // These three become an Order.
+  passed: List<Size> = [],
+  ranks: ProofOnly<List<Int>>,
+  heights: ProofOnly<List<Int>>,
+  // What each edge carried when the walk began.
+  first_amounts: ProofOnly<List<Int>>,
+}
+
+fn Walk.new(graph: Graph, amounts: [Int]) -> Walk {
+  proved require amounts.size == graph.edges.size, every amount in amounts { amount >= 0 }
+  claim result.is_partway(graph, amounts) and result.progress() == 0
+  claim never panics
+
+  var walk = Walk {
+    exits: exits_of(graph, amounts),
+    places: List.filled(graph.nodes.size, 0),
+    ranks: proof_only(amounts.map(_ => 0)),
+    heights: proof_only(graph.nodes.map(_ => 0)),
+    first_amounts: proof_only(amounts),
+  }
+
+  walk.passed.reserve(graph.edges.size)
+  walk.path.reserve(graph.nodes.size)
+  walk
+}
+
+// Walks on until the path ends in a circle, and returns the step at which that begins. Returns none
+// once every edge has been passed.
+fn Walk.next_circle(edit self, graph: Graph, amounts: [Int], edit work: Work) -> Size? {
+  proved require @is_partway(graph, amounts)
+  claim @is_partway(graph, amounts)
+  claim if result is some(start) {
+    @has_circle_from(graph, amounts, start)
+  } else {
+    @root == graph.nodes.size and @path.is_empty()
+  }
+
+  claim work.since(old work) <= @progress() - (old self).progress() + Int(result is not none)
+  claim never panics
+  claim terminates
+
+  while @root < graph.nodes.size {
+    invariant @is_partway(graph, amounts)
+    invariant work.since(old work) <= @progress() - (old self).progress()
+    decreases 2 * (graph.nodes.size + graph.edges.size) - @progress()
+
+    work.step()
+    if @exits.first[@node] is some(exit) and amounts[exit] > 0 {
+      start = @places[@node]
+      if @path.get(start) == exit {
+        proof a_path_closes(graph, amounts, @exits, @path, @places, start)
+        return start
+      }
+
+      @places[@node] = @path.size
+      @path.push(exit)
+      @node = graph.edges[exit].to
+    } else if (@exits.first[@node] else @path.pop()) is some(at) {
+      @node = graph.edges[at].from
+      @exits.first[@node] = @exits.next[at]
+      @ranks = proof_only(@ranks.with_item_at(at, @passed.size))
+      @passed.push(at)
+      @heights = proof_only(@heights.with_item_at(@node, @passed.size))
+    } else {
+      @root += 1
+      @node = @root
+    }
+
+    proof pigeonhole_in_range(@path, at => graph.edges[at].from, 0, graph.nodes.size)
+    proof pigeonhole_in_range(@passed, at => at, 0, graph.edges.size)
+  }
+
+  none
+}
+
+// Keeps only the first steps of the path.
+fn Walk.back_up(edit self, graph: Graph, steps: Size) {
+  @path.truncate(steps)
+  @node = if @path.last() is some(last) { graph.edges[last].to } else { @root }
+}
+
+fn Walk.order(take self) -> Order { Order { edges: @passed, ranks: @ranks, heights: @heights } }
 
 // The edges that leave each node and haven't been passed, as a linked list in ascending order.
 // Those that were empty from the start are left out.

@@ -2,11 +2,16 @@ import ./numbered { Edge, Node }
 
 const most = Int.max_value()
 
-// The amounts that are left on these edges, between nodes 0 to 4.
-fn drained(ends: [(Size, Size)], take amounts: List<Int>) -> List<Int> {
+// The edges are between nodes 0 to 4.
+fn graph_of(ends: [(Size, Size)]) -> Graph {
   edges = ends.map(((from, to)) => Edge { from, to, capacity: none })
+  Graph { nodes: List.filled(5, Node {}), edges }
+}
+
+// The amounts that are left on these edges.
+fn drained(ends: [(Size, Size)], take amounts: List<Int>) -> List<Int> {
   var work = Work.new()
-  _ = remove(Graph { nodes: List.filled(5, Node {}), edges }, edit amounts, edit work)
+  _ = remove(graph_of(ends), edit amounts, edit work)
   amounts
 }
 
@@ -22,4 +27,10 @@ test "circles that share edges are all emptied, however much they carry" {
 test "paths that part and meet again aren't a circle" {
   ends: List<(Size, Size)> = [(0, 1), (0, 2), (1, 3), (2, 3), (3, 4), (4, 0)]
   expect drained(ends, [1, 2, 1, 2, 3, 0]) == [1, 2, 1, 2, 3, 0]
+}
+
+test "an edge is put after those that carry its flow onward, and an empty one is left out" {
+  var work = Work.new()
+  graph = graph_of([(1, 2), (0, 1), (3, 0), (2, 3)])
+  expect order_of(graph, [4, 4, 0, 4], edit work).edges == [3, 0, 1]
 }

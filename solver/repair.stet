@@ -42,8 +42,7 @@ pub fn mend(graph: Graph, amounts: [Int], edit work: Work) -> Traffic {
   var traffic = traffic_of(graph, kept)
   if traffic.is_balanced(graph) { return traffic }
 
-  // There's no circle to remove, so this only finds the order.
-  order = circles.remove(graph, edit traffic.amounts, edit work)
+  order = circles.order_of(graph, traffic.amounts, edit work)
   unwanted = traffic.unwanted(graph, order, edit work)
   traffic.take_back_unwanted(graph, order, unwanted, edit work)
   traffic.take_back_shortfalls(graph, order, edit work)

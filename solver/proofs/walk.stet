@@ -131,6 +131,36 @@ spec fn are_passed(
     }
 }
 
+// All that's true between two steps. Flow may have been taken away since the walk began.
+spec fn Walk.is_partway(self, graph: Graph, amounts: [Int]) -> Bool {
+  @exits.fit(graph, @first_amounts)
+    and amounts.size == graph.edges.size
+    and (every at, amount in amounts { 0 <= amount <= @first_amounts[at] })
+    and @root <= graph.nodes.size
+    and (every done in 0..@root { @exits.first[done] is none })
+    and is_path(graph, amounts, @exits, @path, @places)
+    and (if @path.is_empty() {
+      @node == @root
+    } else {
+      graph.edges[@path[0]].from == @root and graph.edges[@path[@path.size - 1]].to == @node
+    })
+    and are_passed(graph, amounts, @exits, @passed, @ranks, @heights)
+    and @path.size <= graph.nodes.size
+    and @passed.size <= graph.edges.size
+}
+
+// Each step of the walk adds at least 1 to this.
+spec fn Walk.progress(self) -> Int { @root + @path.size + 2 * @passed.size }
+
+// The path is a circle from this step on, and uses no edge of it twice.
+spec fn Walk.has_circle_from(self, graph: Graph, amounts: [Int], start: Size) -> Bool {
+  start < @path.size
+    and rules.is_circle(graph, amounts, @path[start..].map(at => Int(at)))
+    and rules.has_circle(graph, amounts)
+    and @path[start..].all_distinct(at => at)
+    and every step in 0..start { not @path[start..].has(@path[step]) }
+}
+
 pub spec fn Order.sorts(self, graph: Graph, amounts: [Int]) -> Bool {
   amounts.size == graph.edges.size
     and @ranks.size == amounts.size
