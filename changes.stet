@@ -86,7 +86,7 @@ pub fn Solved.after<N: Ordered + Copy + Owned>(self, batch: [Change<N>]) -> Solv
   amounts.grow_to(network.graph.edges.size, 0)
   prove amounts == padded(@solution.flow.amounts, network.graph.edges.size)
   proof a_batch_makes_no_circle(@network, network, batch, @solution.flow.amounts)
-  solution = network.solution_of(flows.solve_from(network.graph, amounts, edit work))
+  solution = network.solution_of(flows.solve(network.graph, amounts, edit work))
   joined = numbering.difference(solution.source_side, @solution.source_side)
   left = numbering.difference(@solution.source_side, solution.source_side)
   Solved { network, solution, joined, left }

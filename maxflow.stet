@@ -223,7 +223,7 @@ pub fn Network.solve<N: Ordered + Copy + Owned>(self) -> Solution<N> fails Solve
 
   @check_bounded()
   var work = Work.new()
-  @solution_of(flows.solve(@graph, edit work))
+  @solution_of(flows.solve(@graph, none, edit work))
 }
 
 // This takes linear time, so it comes before the search for a flow.

@@ -51,7 +51,7 @@ pub fn solve(problem: Problem, edit work: Work) -> Choice? {
   }
 
   proof the_empty_subset_is_a_narrow_cut(problem, roles, links, spots)
-  outcome = parts.solve(roles, links, edit work) else panic("the flow is at most the gains")
+  outcome = parts.solve(roles, links, none, edit work) else panic("the flow is at most the gains")
   choice = Choice { value: gains - outcome.value, is_chosen: outcome.is_reached[..count] }
   proof a_right_outcome_is_the_best_choice(problem, roles, links, spots, outcome, choice)
   if not confirms(problem, choice, outcome.flows[..problem.needs.size]) {

@@ -9,7 +9,8 @@
 // takes at most nodes times links steps. proofs/time.stet proves that. It counts the calls of
 // `work.step`, so every loop in a phase has to make one on each pass.
 
-part proofs/cuts, proofs/levels, proofs/paths, proofs/phases, proofs/residual, proofs/time
+part proofs/cuts, proofs/levels, proofs/paths, proofs/phases, proofs/residual
+part proofs/starting, proofs/time
 
 import ./counting { Work }
 import ./sums
@@ -59,11 +60,14 @@ type Phase {
   path: List<Size> = [],
 }
 
-// Returns a maximum flow, or none if its value doesn't fit in an Int.
-pub fn solve(roles: [Role], links: [Link], edit work: Work) -> Outcome? {
-  proved require are_within(links, roles.size)
+// Returns a maximum flow, or none if its value doesn't fit in an Int. It adds to `start` if there
+// is one, and leaves that as it is if it's a maximum.
+pub fn solve(roles: [Role], links: [Link], start: [Int]?, edit work: Work) -> Outcome? {
+  proved require can_start(roles, links, start)
   claim if result is some(outcome) {
-    outcome.is_right(roles, links) and every flow in outcome.flows { flow <= outcome.value }
+    outcome.is_right(roles, links)
+      and outcome.keeps(roles, links, start)
+      and every flow in outcome.flows { flow <= outcome.value }
   } else {
     is_too_wide(roles, links)
   }
@@ -72,51 +76,24 @@ pub fn solve(roles: [Role], links: [Link], edit work: Work) -> Outcome? {
   claim never panics
   claim terminates
 
+  proof if start is some(flows) and value_of(roles, links, flows) > Int.max_value() {
+    a_large_flow_needs_wide_cuts(roles, links, flows)
+  }
+
+  value = if start is some(flows) { try sent_by_sources(roles, links, flows) } else { 0 }
   var residual = residual_of(roles.size, links)
-  proof nothing_is_a_flow(roles, residual)
-  maximum = try residual.maximize(roles, 0, edit work)
-
-  // No path uses a link twice, so no link carries more than the value.
-  prove every flow in residual.flows() { flow <= maximum.value }
-  residual.outcome(maximum, proof_only(roles))
-}
-
-// Does the same, but starts from a valid flow, which it leaves as it is if that's a maximum.
-pub fn solve_from(roles: [Role], links: [Link], start: [Int], edit work: Work) -> Outcome? {
-  proved require is_flow(roles, links, start)
-  claim if result is some(outcome) {
-    outcome.is_right(roles, links)
+  if start is some(flows) {
+    residual.load(flows)
+    proof the_first_flows_are_a_flow(roles, links, flows, residual)
+    proof no_link_exceeds_the_value(roles, links, flows)
   } else {
-    is_too_wide(roles, links)
+    proof nothing_is_a_flow(roles, residual)
   }
 
-  claim if result is some(outcome) and outcome.value <= value_of(roles, links, start) {
-    outcome.flows == start
-  }
-
-  claim work.since(old work) <= 90 * (roles.size + 1) * (roles.size + 1) * (links.size + 1)
-  claim never panics
-  claim terminates
-
-  proof if value_of(roles, links, start) > Int.max_value() {
-    a_large_flow_needs_wide_cuts(roles, links, start)
-  }
-
-  value = try sent_by_sources(roles, links, start)
-  var residual = residual_of(roles.size, links)
-  residual.load(start)
-  proof the_first_flows_are_a_flow(roles, links, start, residual)
   maximum = try residual.maximize(roles, value, edit work)
 
-  // What `start` sends round in a circle can take an unlimited link past the largest Int, although
-  // the value fits. A flow that's built up from nothing never does that.
-  if residual.backward_arcs.any(arc => residual.arcs[arc].room > u64(Int.max_value())) {
-    afresh = try solve(roles, links, edit work)
-    prove maximum.value > value
-    proof only_a_filled_cut_equals_the_flow(roles, links, residual.flows(), afresh.is_reached)
-    return afresh
-  }
-
+  // No link starts with more than the value, and no path uses one twice. So each fits in an Int.
+  prove every flow in residual.flows() { flow <= maximum.value }
   residual.outcome(maximum, proof_only(roles))
 }
 

@@ -3,9 +3,9 @@ import random
 
 fn link(from: Size, to: Size, capacity: u64) -> Link { Link { from, to, capacity } }
 
-fn solved(roles: [Role], links: [Link]) -> Outcome? {
+fn solved(roles: [Role], links: [Link], start: [Int]? = none) -> Outcome? {
   var work = Work.new()
-  solve(roles, links, edit work)
+  solve(roles, links, start, edit work)
 }
 
 // Node 0 is the source, and the last node is the sink.
@@ -47,28 +47,15 @@ test "the value agrees with the graph library's" (seed: u64) {
     == reference.max_flow(0, node_count - 1, capacities).total
 }
 
-fn solved_from(roles: [Role], links: [Link], start: [Int]) -> Outcome? {
-  var work = Work.new()
-  solve_from(roles, links, start, edit work)
-}
-
 test "a starting flow is added to, or kept if it's a maximum" {
   links = [link(0, 1, 5), link(1, 2, 4), link(1, 2, 4)]
-  expect solved_from(end_to_end(3), links, [5, 3, 2])
+  expect solved(end_to_end(3), links, [5, 3, 2])
     == Outcome { value: 5, flows: [5, 3, 2], is_reached: [true, false, false] }
-  expect solved_from(end_to_end(3), links, [4, 4, 0])?.flows == [5, 4, 1]
+  expect solved(end_to_end(3), links, [4, 4, 0])?.flows == [5, 4, 1]
 }
 
 test "a starting flow counts toward an overflow" {
   most = Int.max_value()
   links = [link(0, 1, u64(most)), link(0, 1, 1)]
-  expect solved_from(end_to_end(2), links, each([most, 0], [0, 1], [most, 1])) is none
-}
-
-test "a starting flow that goes round in a circle doesn't cause an overflow" {
-  // The shortest path is 0 1 2 4, and its middle link already carries the largest Int.
-  most = Int.max_value()
-  circle = [link(1, 2, unlimited), link(2, 3, unlimited), link(3, 1, unlimited)]
-  links = circle[..] + [link(0, 1, 7), link(2, 4, 7)]
-  expect solved_from(end_to_end(5), links, [most, most, most, 0, 0])?.flows == [7, 0, 0, 7, 7]
+  expect solved(end_to_end(2), links, each([most, 0], [0, 1], [most, 1])) is none
 }

@@ -11,17 +11,28 @@ import ./rules
 import ./sums
 
 // Returns a maximum flow and a minimum cut, or none if their value doesn't fit in an Int. The flow
-// has to have a bound, since a search that can't end in an answer could still take very long.
-pub fn solve(graph: Graph, edit work: Work) -> Answer? {
+// has to have a bound, since a search that can't end in an answer could still take very long. If
+// the graph was solved before it was changed, `last` has what its edges carried.
+pub fn solve(graph: Graph, last: [Int]?, edit work: Work) -> Answer? {
   proved require rules.has_a_cut(graph)
+  proved require if last is some(amounts) { repair.can_mend(graph, amounts) }
   claim if result is some(answer) { is_right(graph, answer) } else { rules.is_too_wide(graph) }
+  claim if result is some(answer)
+      and last is some(amounts)
+      and rules.is_flow(graph, amounts)
+      and rules.is_one_way(graph, amounts)
+      and rules.value_of(graph, amounts) == answer.value {
+    answer.amounts == amounts
+  }
+
   claim work.since(old work)
     <= 500 * (graph.nodes.size + 1) * (graph.nodes.size + 1) * (rules.link_count(graph) + 1)
   claim never panics
   claim terminates
 
   split = split_limited_nodes(graph)
-  outcome = parts.solve(split.roles, split.links, edit work) else {
+  start = if last is some(amounts) { split.start_from(graph, amounts, edit work) } else { none }
+  outcome = parts.solve(split.roles, split.links, start, edit work) else {
     proof wide_links_are_wide_cuts(graph, split)
     return none
   }
@@ -29,33 +40,26 @@ pub fn solve(graph: Graph, edit work: Work) -> Answer? {
   answer_of(graph, split, outcome, edit work)
 }
 
-// Does the same, but starts from what the edges carried before the graph was changed.
-pub fn solve_from(graph: Graph, amounts: [Int], edit work: Work) -> Answer? {
-  proved require rules.has_a_cut(graph), not rules.has_circle(graph, amounts)
-  proved require amounts.size == graph.edges.size, every amount in amounts { amount >= 0 }
-  spec is_valid = rules.is_flow(graph, amounts) and rules.is_one_way(graph, amounts)
-
-  claim if result is some(answer) { is_right(graph, answer) } else { rules.is_too_wide(graph) }
-  claim if result is some(answer) and is_valid and rules.value_of(graph, amounts) == answer.value {
-    answer.amounts == amounts
+// Returns a flow on the links, made of as much of the last amounts as the repair keeps.
+fn Split.start_from(self, graph: Graph, last: [Int], edit work: Work) -> List<Int> {
+  proved require @stands_for(graph), repair.can_mend(graph, last)
+  claim dinic.is_flow(@roles, @links, result) and dinic.has_heights(@roles, @links, result)
+  claim if rules.is_flow(graph, last) and rules.is_one_way(graph, last) {
+    result[..last.size] == last
+      and dinic.value_of(@roles, @links, result) == rules.value_of(graph, last)
   }
 
-  claim work.since(old work)
-    <= 20_000 * (graph.nodes.size + 1) * (graph.nodes.size + 1) * (rules.link_count(graph) + 1)
+  claim work.since(old work) <= 6 * (graph.nodes.size + graph.edges.size)
   claim never panics
   claim terminates
 
-  split = split_limited_nodes(graph)
-  traffic = repair.mend(graph, amounts, edit work)
+  traffic = repair.mend(graph, last, edit work)
   spec mended = traffic.amounts
-  start = split.flows_for(take traffic, proof_only(graph))
-  proof a_flow_on_edges_is_a_flow_on_links(graph, split, mended, start)
-  outcome = parts.solve_from(split.roles, split.links, start, edit work) else {
-    proof wide_links_are_wide_cuts(graph, split)
-    return none
-  }
-
-  answer_of(graph, split, outcome, edit work)
+  start = @flows_for(take traffic, proof_only(graph))
+  proof a_flow_on_edges_is_a_flow_on_links(graph, self, mended, start)
+  proof rules.a_circle_was_there_before(graph, last, graph, mended)
+  proof the_links_run_downhill(graph, self, mended, start)
+  start
 }
 
 // The edges' amounts, and then one for each limit's link. That's what enters its node or what

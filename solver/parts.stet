@@ -23,11 +23,11 @@ type Part {
 // Node n is `numbers[n]` in part `homes[n]`. Link l is at `places[l]` in its owner's part.
 type Division { parts: List<Part>, homes: List<Size>, numbers: List<Size>, places: List<Size> }
 
-// Returns a maximum flow, or none if its value doesn't fit in an Int.
-pub fn solve(roles: [Role], links: [Link], edit work: Work) -> Outcome? {
-  proved require dinic.are_within(links, roles.size)
+// Does what `dinic.solve` does.
+pub fn solve(roles: [Role], links: [Link], start: [Int]?, edit work: Work) -> Outcome? {
+  proved require dinic.can_start(roles, links, start)
   claim if result is some(outcome) {
-    outcome.is_right(roles, links)
+    outcome.is_right(roles, links) and outcome.keeps(roles, links, start)
   } else {
     dinic.is_too_wide(roles, links)
   }
@@ -36,62 +36,32 @@ pub fn solve(roles: [Role], links: [Link], edit work: Work) -> Outcome? {
   claim never panics
   claim terminates
 
-  division = divide(roles, links, edit work) else return dinic.solve(roles, links, edit work)
+  division = divide(roles, links, edit work) else return dinic.solve(roles, links, start, edit work)
   spec divided = work
   spec per_link = 45 * (roles.size + 1) * (roles.size + 1)
   var outcomes = List<Outcome>()
   for home, part in division.parts {
     invariant outcomes.size == home and are_right(division.parts, outcomes)
+    invariant if start is some(flows) {
+      every done, outcome in outcomes { division.parts[done].keeps(flows, outcome) }
+    }
+
     invariant work.since(divided) <= per_link * (link_count(division.parts[..home]) + home)
 
     proof a_part_is_no_harder(division, roles, links, home)
-    outcomes.push(try dinic.solve(part.roles, part.links, edit work))
+    proof if start is some(flows) {
+      a_start_is_one_in_each_part(division, roles, links, home, flows)
+    }
+
+    share = start.map(flows => part.positions.map(at => flows[at]))
+    outcomes.push(try dinic.solve(part.roles, part.links, share, edit work))
   }
 
   // Each part's bound counts one more link than it has, which at most doubles the total.
   prove work.since(divided) <= per_link * (2 * links.size + 1)
-  division.join(outcomes, roles, links)
-}
-
-// Does the same, but starts from a valid flow, which it leaves as it is if that's a maximum.
-pub fn solve_from(roles: [Role], links: [Link], start: [Int], edit work: Work) -> Outcome? {
-  proved require dinic.is_flow(roles, links, start)
-  claim if result is some(outcome) {
-    outcome.is_right(roles, links)
-  } else {
-    dinic.is_too_wide(roles, links)
-  }
-
-  claim if result is some(outcome) and outcome.value <= dinic.value_of(roles, links, start) {
-    outcome.flows == start
-  }
-
-  claim work.since(old work) <= 200 * (roles.size + 1) * (roles.size + 1) * (links.size + 1)
-  claim never panics
-  claim terminates
-
-  division =
-    divide(roles, links, edit work) else return dinic.solve_from(roles, links, start, edit work)
-  spec divided = work
-  spec per_link = 90 * (roles.size + 1) * (roles.size + 1)
-  var outcomes = List<Outcome>()
-  for home, part in division.parts {
-    invariant outcomes.size == home and are_right(division.parts, outcomes)
-    invariant every done, outcome in outcomes { division.parts[done].keeps(start, outcome) }
-    invariant work.since(divided) <= per_link * (link_count(division.parts[..home]) + home)
-
-    proof a_part_is_no_harder(division, roles, links, home)
-    proof a_flow_is_one_in_each_part(division, roles, links, home, start)
-    share = part.positions.map(at => start[at])
-    outcomes.push(try dinic.solve_from(part.roles, part.links, share, edit work))
-  }
-
-  // Each part's bound counts one more link than it has, which at most doubles the total.
-  prove work.since(divided) <= per_link * (2 * links.size + 1)
-  prove work.since(divided) <= 180 * (roles.size + 1) * (roles.size + 1) * (links.size + 1)
   outcome = try division.join(outcomes, roles, links)
-  proof if outcome.value <= dinic.value_of(roles, links, start) {
-    each_part_keeps_a_maximum(division, roles, links, outcomes, outcome, start)
+  proof if start is some(flows) and outcome.value <= dinic.value_of(roles, links, flows) {
+    each_part_keeps_a_maximum(division, roles, links, outcomes, outcome, flows)
   }
 
   outcome

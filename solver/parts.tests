@@ -28,15 +28,15 @@ fn random_problem(edit rng: random.Rng) -> Problem {
 test "the parts give the value and the side that one search of the whole does" (seed: u64) {
   var rng = random.new(seed), work = Work.new()
   Problem { roles, links } = random_problem(edit rng)
-  whole = dinic.solve(roles, links, edit work)
-  fresh = solve(roles, links, edit work)
+  whole = dinic.solve(roles, links, none, edit work)
+  fresh = solve(roles, links, none, edit work)
   expect fresh?.value == whole?.value and fresh?.is_reached == whole?.is_reached
 
   narrow = links.map(link => Link { ..link, capacity: min(link.capacity, 2) })
-  start = dinic.solve(roles, narrow, edit work) else panic("it's small")
-  again = solve_from(roles, links, start.flows, edit work)
+  start = dinic.solve(roles, narrow, none, edit work) else panic("it's small")
+  again = solve(roles, links, start.flows, edit work)
   expect again?.value == whole?.value and again?.is_reached == whole?.is_reached
-  expect solve_from(roles, narrow, start.flows, edit work) == start
+  expect solve(roles, narrow, start.flows, edit work) == start
 }
 
 test "parts that each fit in an Int can overflow together" {
@@ -47,7 +47,7 @@ test "parts that each fit in an Int can overflow together" {
     links.extend(List.filled(100, Link { from: node, to: 1, capacity: most }))
   }
 
-  expect solve(roles, links, edit work) is none
+  expect solve(roles, links, none, edit work) is none
   links[0].capacity = 0
-  expect solve(roles, links, edit work)?.value == Int.max_value()
+  expect solve(roles, links, none, edit work)?.value == Int.max_value()
 }

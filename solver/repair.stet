@@ -25,11 +25,10 @@ pub data Traffic { amounts: List<Int>, entering: List<i128>, leaving: List<i128>
 
 // A valid flow is left as it is.
 pub fn mend(graph: Graph, amounts: [Int], edit work: Work) -> Traffic {
-  proved require amounts.size == graph.edges.size, every amount in amounts { amount >= 0 }
-  proved require not rules.has_circle(graph, amounts)
+  proved require can_mend(graph, amounts)
   spec is_valid = rules.is_flow(graph, amounts) and rules.is_one_way(graph, amounts)
 
-  claim result.adds_up(graph)
+  claim result.adds_up(graph) and every at, amount in result.amounts { amount <= amounts[at] }
   claim rules.is_flow(graph, result.amounts) and rules.is_one_way(graph, result.amounts)
   claim if is_valid { result.amounts == amounts }
   claim work.since(old work) <= 6 * (graph.nodes.size + graph.edges.size)

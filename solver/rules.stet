@@ -124,6 +124,83 @@ proof fn each_step_is_lower(graph: Graph, amounts: [Int], heights: [Int], path: 
   if step > 0 { each_step_is_lower(graph, amounts, heights, path, step - 1) }
 }
 
+// `path` is a list of edges that all carry flow, and that leads from one node to the other.
+spec fn is_stream(graph: Graph, amounts: [Int], path: [Int], from: Int, to: Int) -> Bool {
+  amounts.size == graph.edges.size
+    and path.size > 0
+    and (every at in path { 0 <= at < amounts.size and amounts[at] > 0 })
+    and (every step in 1..path.size {
+      graph.edges[path[step]].from == graph.edges[path[step - 1]].to
+    })
+    and graph.edges[path[0]].from == from
+    and graph.edges[path[path.size - 1]].to == to
+}
+
+spec fn feeds(graph: Graph, amounts: [Int], from: Int, to: Int) -> Bool {
+  opaque
+
+  any path: Path { is_stream(graph, amounts, path.edges, from, to) }
+}
+
+proof fn a_stream_feeds_its_end(graph: Graph, amounts: [Int], path: [Int], from: Int, to: Int) {
+  require is_stream(graph, amounts, path, from, to)
+
+  claim feeds(graph, amounts, from, to)
+}
+
+// A node's height is how many nodes it feeds.
+pub spec fn heights_of(graph: Graph, amounts: [Int]) -> [Int] {
+  nodes = range_list(0, graph.nodes.size)
+  nodes.map(from => nodes.count(to => feeds(graph, amounts, from, to)))
+}
+
+pub proof fn a_flow_with_no_circle_runs_downhill(graph: Graph, amounts: [Int]) {
+  require amounts.size == graph.edges.size, not has_circle(graph, amounts)
+
+  spec heights = heights_of(graph, amounts)
+  claim runs_downhill(graph, amounts, heights)
+
+  prove every at, edge in graph.edges {
+    if amounts[at] > 0 { heights[edge.to] < heights[edge.from] }
+  } by {
+    an_edge_feeds_more_than_its_end(graph, amounts, at)
+  }
+}
+
+// The edge's start feeds all that its end does. It also feeds that end, which doesn't feed itself.
+proof fn an_edge_feeds_more_than_its_end(graph: Graph, amounts: [Int], at: Int) {
+  require amounts.size == graph.edges.size, not has_circle(graph, amounts)
+  require 0 <= at < amounts.size, amounts[at] > 0
+
+  spec edge = graph.edges[at]
+  spec nodes = range_list(0, graph.nodes.size)
+  claim nodes.count(node => feeds(graph, amounts, edge.to, node))
+    < nodes.count(node => feeds(graph, amounts, edge.from, node))
+
+  a_stream_feeds_its_end(graph, amounts, [at], edge.from, edge.to)
+  prove not feeds(graph, amounts, edge.to, edge.to)
+  prove every node in 0..graph.nodes.size {
+    if feeds(graph, amounts, edge.to, node) { feeds(graph, amounts, edge.from, node) }
+  } by {
+    prove every path: Path {
+      if is_stream(graph, amounts, path.edges, edge.to, node) {
+        feeds(graph, amounts, edge.from, node)
+      }
+    } by {
+      a_stream_feeds_its_end(graph, amounts, [at] + path.edges, edge.from, node)
+    }
+  }
+
+  count_differs_at(
+    nodes,
+    edge.to,
+    node => feeds(graph, amounts, edge.to, node),
+    node => feeds(graph, amounts, edge.to, node) or node == edge.to,
+  )
+  prove nodes.count(node => feeds(graph, amounts, edge.to, node) or node == edge.to)
+    <= nodes.count(node => feeds(graph, amounts, edge.from, node))
+}
+
 // Nothing enters the nodes that are higher than the edge's end, so the sources among them send all
 // that leaves them.
 pub proof fn no_edge_exceeds_the_value(graph: Graph, amounts: [Int], heights: [Int], at: Int) {

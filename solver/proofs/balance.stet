@@ -1,6 +1,13 @@
 // What each pass leaves true of the nodes.
 part of repair
 
+// The amounts may break any capacity, limit or balance, but none is negative or on a circle.
+pub spec fn can_mend(graph: Graph, amounts: [Int]) -> Bool {
+  amounts.size == graph.edges.size
+    and (every amount in amounts { amount >= 0 })
+    and not rules.has_circle(graph, amounts)
+}
+
 // The totals are those of the amounts.
 pub spec fn Traffic.adds_up(self, graph: Graph) -> Bool {
   @amounts.size == graph.edges.size

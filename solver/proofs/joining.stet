@@ -184,6 +184,32 @@ proof fn a_flow_is_one_in_each_part(
   }
 }
 
+proof fn a_start_is_one_in_each_part(
+  division: Division,
+  roles: [Role],
+  links: [Link],
+  home: Int,
+  flows: [Int],
+) {
+  require division.divides(roles, links), 0 <= home < division.parts.size
+  require dinic.is_flow(roles, links, flows), dinic.has_heights(roles, links, flows)
+
+  spec part = division.parts[home]
+  claim dinic.is_flow(part.roles, part.links, part.share_of(flows))
+  claim dinic.has_heights(part.roles, part.links, part.share_of(flows))
+
+  a_flow_is_one_in_each_part(division, roles, links, home, flows)
+  prove every heights: dinic.Heights {
+    if dinic.runs_downhill(roles, links, flows, heights.of_node) {
+      dinic.has_heights(part.roles, part.links, part.share_of(flows))
+    }
+  } by {
+    of_node = range_list(0, part.roles.size)
+      .map(number => if number < 2 { 0 } else { heights.of_node[part.nodes[number - 2]] })
+    dinic.these_are_heights(part.roles, part.links, part.share_of(flows), dinic.Heights { of_node })
+  }
+}
+
 // It takes no more steps for each link, and if it has no cut that fits, the whole has none.
 proof fn a_part_is_no_harder(division: Division, roles: [Role], links: [Link], home: Int) {
   require division.divides(roles, links), 0 <= home < division.parts.size

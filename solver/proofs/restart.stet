@@ -1,4 +1,4 @@
-// Why a valid flow on the graph's edges gives a valid flow on the split nodes' links.
+// Why a valid flow with no circle on the graph's edges gives one on the split nodes' links.
 part of flows
 
 // The flows are the edges' amounts, and then what passes through each limited node.
@@ -57,4 +57,22 @@ proof fn a_flow_on_edges_is_a_flow_on_links(
   }
 
   a_flow_on_links_is_a_flow_on_edges(graph, split, flows)
+}
+
+// A limited node's outlet goes just below the node itself.
+proof fn the_links_run_downhill(graph: Graph, split: Split, amounts: [Int], flows: [Int]) {
+  require split.stands_for(graph), split.are_flows_for(graph, amounts, flows)
+  require not rules.has_circle(graph, amounts)
+
+  claim dinic.has_heights(split.roles, split.links, flows)
+
+  rules.a_flow_with_no_circle_runs_downhill(graph, amounts)
+  heights = rules.heights_of(graph, amounts)
+  (count, limits) = (graph.nodes.size, split.links[graph.edges.size..])
+  of_node = range_list(0, split.roles.size).map(node => {
+    if node < count { 2 * heights[node] + 1 } else { 2 * heights[limits[node - count].from] }
+  })
+
+  prove every node, outlet in split.outlets { of_node[outlet] >= 2 * heights[node] }
+  dinic.these_are_heights(split.roles, split.links, flows, dinic.Heights { of_node })
 }
