@@ -382,12 +382,21 @@ fn Phase.find_levels(edit self, residual: Residual, roles: [Role], edit work: Wo
   proof pigeonhole_in_range(@exits, exit => exit, 0, residual.arcs.size)
 }
 
+// How many places ahead in the queue a node's arcs are asked for. They need time to arrive, but
+// shouldn't be pushed out of the cache before they're used. It's only a rough choice.
+const lookahead = 8
+
+// An Arc is 24 bytes, so this many arcs on is always past the first one's 64-byte cache line.
+const arcs_to_next_line = 3
+
 // The search mostly waits for memory, so this asks early for the arcs of nodes that it will visit.
+// It asks for their first two cache lines and their last, which is most of a typical node's.
 fn Residual.prefetch(self, waiting: [Size]) {
-  if waiting.get(16) is some(later) { @starts.prefetch(later) }
-  if waiting.get(8) is some(soon) {
+  // Finding a node's arcs reads `starts`, so that's asked for as early again.
+  if waiting.get(2 * lookahead) is some(later) { @starts.prefetch(later) }
+  if waiting.get(lookahead) is some(soon) {
     @arcs.prefetch(@starts[soon])
-    @arcs.prefetch(@starts[soon] + 3)
+    @arcs.prefetch(@starts[soon] + arcs_to_next_line)
     @arcs.prefetch(@starts[soon + 1] - 1)
   }
 }

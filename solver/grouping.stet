@@ -1,64 +1,84 @@
-// Sorts the nodes into groups, such that no path from a source to a sink needs two of them.
+// Finds a network's parts, and packs them into groups that are each solved by one search.
 //
-// Inner nodes that a link joins are put in one set, with a union-find. Sources and sinks join
-// nothing, since no flow passes through them. Each large set is then a group, and small ones share.
+// A part is the inner nodes that links join, directly or not, with all the links at those nodes.
+// Sources and sinks join nothing, since no flow passes through them. So no path from a source to a
+// sink needs two parts. A direct link is one that has no inner end, and it's in no part.
 import ./counting { Work }
 import ./dinic { Link, Role }
 
-// Small sets share a group of up to this many links, since setting up a search costs more than
-// solving one of them. A group so small has too few phases to slow any of its sets much.
-const shared_links = 64
+// Small parts share a group of up to this many links, since setting up a search costs more than
+// solving one of them. A group so small has too few phases to slow any of its parts much.
+const small_group_links = 64
 
-// `homes` has the number of each node's group.
-pub data Groups { count: Size, homes: List<Size> }
+// The groups are numbered from 0, and `ids` has the number of each node's group. A source's or a
+// sink's only says where its direct links go.
+pub data Grouping { count: Size, ids: List<Size> }
 
 // A link is in the group of this end, which is an inner one if it has any.
-pub fn owner_of(link: Link, roles: [Role]) -> Size {
+pub fn deciding_end(link: Link, roles: [Role]) -> Size {
   proved require link.from < roles.size
 
   if roles[link.from] == :inner { link.from } else { link.to }
 }
 
-pub fn group(roles: [Role], links: [Link], edit work: Work) -> Groups {
+pub fn group(roles: [Role], links: [Link], edit work: Work) -> Grouping {
   proved require dinic.are_within(links, roles.size)
-  claim result.keep_together(roles, links) and result.count <= links.size + 1
+  claim result.keeps_parts_whole(roles, links) and result.count <= links.size + 1
   claim work.since(old work) <= 2 * roles.size * links.size
   claim never panics
   claim terminates
 
-  sets = sets_of(roles, links, edit work)
-  var homes = List<Size>(), latest: Size = 0, filled = 0
-  homes.reserve(roles.size)
-  for node, parent in sets.parents {
-    invariant homes.size == node and latest <= sets.sizes[..node].sum()
-    invariant every done, home in homes { home <= latest and home == homes[sets.roots[done]] }
+  parts = parts_of(roles, links, edit work)
+  packed = pack(parts)
+  direct_links = links.size - parts.sizes.sum()
+  if not direct_links_need_a_group(direct_links, links.size, packed.count) { return packed }
 
-    size = sets.sizes[node]
-    if filled > 0 and size > 0 and filled + size > shared_links {
+  Grouping {
+    count: packed.count + 1,
+    ids: List.filled_by(roles.size, node => {
+      if roles[node] == :inner { packed.ids[node] } else { packed.count }
+    }),
+  }
+}
+
+// Gives each large part a group, and has small ones that come in a row share one.
+fn pack(parts: Parts) -> Grouping {
+  proved require is_forest(parts.parents, parts.roots), parts.sizes.size == parts.parents.size
+  claim result.ids.size == parts.parents.size and 1 <= result.count <= parts.sizes.sum() + 1
+  claim every node, id in result.ids { id < result.count and id == result.ids[parts.roots[node]] }
+
+  var ids = List<Size>(), latest: Size = 0, filled = 0
+  ids.reserve(parts.parents.size)
+  for node, parent in parts.parents {
+    invariant ids.size == node and latest <= parts.sizes[..node].sum()
+    invariant every done, id in ids { id <= latest and id == ids[parts.roots[done]] }
+
+    size = parts.sizes[node]
+    if filled > 0 and size > 0 and filled + size > small_group_links {
       (latest, filled) = (latest + 1, 0)
     }
 
     filled += size
-    homes.push(if parent == node { latest } else { homes[parent] })
+    ids.push(if parent == node { latest } else { ids[parent] })
   }
 
-  // The links that have no inner end get the last group, unless there's only one other, and they're
-  // too few to slow it.
-  direct = links.size - sets.sizes.sum()
-  if direct > if latest > 0 { 0 } else { max(shared_links, links.size / 8) } {
-    latest += 1
-    homes =
-      List.filled_by(roles.size, node => if roles[node] == :inner { homes[node] } else { latest })
-  }
-
-  Groups { count: latest + 1, homes }
+  Grouping { count: latest + 1, ids }
 }
 
-// Each set is a tree, whose root is its lowest node. `sizes` has a set's count of links at its
-// root.
-type Sets { parents: List<Size>, sizes: List<Size>, roots: ProofOnly<List<Size>> }
+// Direct links are full after one phase, but each later phase of their group still looks at them.
+// So they're kept apart, unless that's all that would divide the network, since dividing it copies
+// every link. Then they stay if they'd fit in a small group, or are at most an eighth of the links,
+// and so add little to a phase. The eighth is a rough balance, and no bound rests on it.
+fn direct_links_need_a_group(direct_links: Int, all_links: Size, group_count: Size) -> Bool {
+  if group_count > 1 { return direct_links > 0 }
+  direct_links > max(small_group_links, all_links / 8)
+}
 
-fn sets_of(roles: [Role], links: [Link], edit work: Work) -> Sets {
+// A union-find, in which each part is a tree whose root is its lowest node. `sizes` has a part's
+// count of links at its root.
+type Parts { parents: List<Size>, sizes: List<Size>, roots: ProofOnly<List<Size>> }
+
+fn parts_of(roles: [Role], links: [Link], edit work: Work) -> Parts {
   proved require dinic.are_within(links, roles.size)
   claim result.parents.size == roles.size and is_forest(result.parents, result.roots)
   claim result.sizes.size == roles.size and result.sizes.sum() <= links.size
@@ -76,9 +96,9 @@ fn sets_of(roles: [Role], links: [Link], edit work: Work) -> Sets {
     invariant every done in 0..at { is_inside(links[done], roles, roots) }
     invariant work.since(old work) <= 2 * roles.size * at
 
-    owner = owner_of(link, roles)
-    if roles[owner] != :inner { continue }
-    root = root_of(owner, edit parents, proof_only(roots), edit work)
+    end = deciding_end(link, roles)
+    if roles[end] != :inner { continue }
+    root = root_of(end, edit parents, proof_only(roots), edit work)
     sizes[root] += 1
     if roles[link.to] != :inner { continue }
     other = root_of(link.to, edit parents, proof_only(roots), edit work)
@@ -90,7 +110,7 @@ fn sets_of(roles: [Role], links: [Link], edit work: Work) -> Sets {
     }
   }
 
-  Sets { parents, sizes, roots: proof_only(roots) }
+  Parts { parents, sizes, roots: proof_only(roots) }
 }
 
 // This halves the path that it follows, so the trees stay shallow.
@@ -140,9 +160,9 @@ spec fn is_inside(link: Link, roles: [Role], labels: [Size]) -> Bool {
   }
 }
 
-pub spec fn Groups.keep_together(self, roles: [Role], links: [Link]) -> Bool {
+pub spec fn Grouping.keeps_parts_whole(self, roles: [Role], links: [Link]) -> Bool {
   dinic.are_within(links, roles.size)
-    and @homes.size == roles.size
-    and (every home in @homes { home < @count })
-    and every link in links { is_inside(link, roles, @homes) }
+    and @ids.size == roles.size
+    and (every id in @ids { id < @count })
+    and every link in links { is_inside(link, roles, @ids) }
 }
