@@ -312,8 +312,8 @@ proof fn the_best_by_number_is_best_by_name<N: Ordered + Owned>(
   subset: Subset<N>,
 ) {
   require listed.stands_for(items), are_demands_of(listed.names, required, ruled_out, wanted)
-  require demands.is_best(listed.problem, wanted, choice.is_chosen)
-  require subset.value == closure.worth_of(listed.problem, choice.is_chosen)
+  require demands.is_best(listed.problem, wanted, choice)
+  require demands.is_smallest(listed.problem, wanted, choice), subset.value == choice.value
   require every name in subset.items { listed.names.has(name) }
   require every number, name in listed.names { choice.is_chosen[number] == subset.items.has(name) }
 

@@ -1,9 +1,10 @@
 // Finds the most valuable closed subset of numbered items, when some are required and some are
 // ruled out.
 //
-// All that a required item needs is in, and all that needs a ruled-out item is out. The items that
-// are left are an ordinary problem. Giving the listed items unlimited links in place of that would
-// send their costs through the flow, which could then overflow although the answer fits.
+// All that a required item needs is forced in, and all that needs a ruled-out item is forced out.
+// The items that are left are an ordinary problem. Giving the listed items unlimited links in place
+// of that would send their costs through the flow, which could then overflow although the answer
+// fits.
 part proofs/settling
 
 import ./closure { Choice, Need, Problem }
@@ -22,8 +23,7 @@ pub type Refusal = overflow | needs_ruled_out(Size, Size) | too_costly
 pub fn solve(problem: Problem, demands: Demands, edit work: Work) -> Choice fails Refusal {
   proved require has_sizes(problem, demands)
   claim if succeeds {
-    is_best(problem, demands, result.is_chosen)
-      and result.value == closure.worth_of(problem, result.is_chosen)
+    is_best(problem, demands, result) and is_smallest(problem, demands, result)
   }
 
   claim (fails :overflow) == (closure.gains_of(problem) > Int.max_value())
@@ -43,34 +43,40 @@ pub fn solve(problem: Problem, demands: Demands, edit work: Work) -> Choice fail
   }
 
   if problem.values.sum(value => i128(max(value, 0))) > Int.max_value() { fail :overflow }
-  is_out = with_dependents(problem, demands.is_ruled_out)
+  is_forced_out = with_dependents(problem, demands.is_ruled_out)
   for item, is_required in demands.is_required {
-    if is_required and is_out[item] {
+    if is_required and is_forced_out[item] {
       fail :needs_ruled_out(item, obstacle_to(item, problem, demands.is_ruled_out))
     }
   }
 
-  is_in = with_prerequisites(problem, demands.is_required)
-  open = undecided(problem, is_in, is_out)
-  proof the_rest_gains_no_more(problem, is_in, is_out, open)
+  is_forced_in = with_prerequisites(problem, demands.is_required)
+  open = undecided(problem, is_forced_in, is_forced_out)
+  proof the_rest_gains_no_more(problem, is_forced_in, is_forced_out, open)
   rest = closure.solve(open, edit work) else panic("some of the gains fit if they all do")
-  is_chosen = List.filled_by(is_in.size, item => is_in[item] or rest.is_chosen[item])
-  proof the_best_of_the_rest_is_best(problem, demands, is_in, is_out, open, rest, is_chosen)
+  is_chosen = List.filled_by(is_forced_in.size, item => is_forced_in[item] or rest.is_chosen[item])
+  proof the_best_of_the_rest_is_best(
+    problem, demands, is_forced_in, is_forced_out, open, rest, is_chosen,
+  )
   proof no_subset_beats_the_gains(problem, is_chosen)
   value = Int.of(total_of(problem, is_chosen)) else fail :too_costly
   Choice { value, is_chosen }
 }
 
-// Leaves each item that's in or out with no value and no needs, so it's in no smallest best subset.
-fn undecided(problem: Problem, is_in: [Bool], is_out: [Bool]) -> Problem {
-  proved require is_in.size == problem.values.size, is_out.size == problem.values.size
-  claim is_rest_of(problem, is_in, is_out, result) and result.needs.size <= problem.needs.size
+// Leaves each item that's forced in or out with no value and no needs, so it's in no smallest best
+// subset.
+fn undecided(problem: Problem, is_forced_in: [Bool], is_forced_out: [Bool]) -> Problem {
+  proved require is_forced_in.size == problem.values.size, is_forced_out.size == problem.values.size
+  claim is_rest_of(problem, is_forced_in, is_forced_out, result)
+    and result.needs.size <= problem.needs.size
 
   Problem {
-    values: List.filled_by(is_in.size, item => {
-      if is_in[item] or is_out[item] { 0 } else { problem.values[item] }
+    values: List.filled_by(is_forced_in.size, item => {
+      if is_forced_in[item] or is_forced_out[item] { 0 } else { problem.values[item] }
     }),
-    needs: problem.needs.filter(need => not is_out[need.item] and not is_in[need.prerequisite]),
+    needs: problem.needs.filter(
+      need => not is_forced_out[need.item] and not is_forced_in[need.prerequisite]
+    ),
   }
 }
 
@@ -97,10 +103,14 @@ fn obstacle_to(item: Size, problem: Problem, is_ruled_out: [Bool]) -> Size {
     if is_needed[other] and is_ruled_out[other] { return other }
   }
 
-  panic("an item is only out if it needs one that's ruled out")
+  panic("an item is only forced out if it needs one that's ruled out")
 }
 
 // Marks the given items and all that they need, directly or not, in linear time.
+//
+// That's a plain search from several starts, and `search.from_sources` is one that's already
+// proved. It takes a network and a cut, so each given item becomes a source, each need becomes an
+// edge, and nothing is cut. No flow is involved.
 fn with_prerequisites(problem: Problem, is_given: [Bool]) -> List<Bool> {
   proved require is_given.size == problem.values.size
   claim are_prerequisites(problem, is_given, result)
@@ -166,19 +176,27 @@ pub spec fn has_sizes(problem: Problem, demands: Demands) -> Bool {
     and demands.is_ruled_out.size == problem.values.size
 }
 
+// Here, as in closure.stet, `is_in` is any subset.
 pub spec fn is_allowed(problem: Problem, demands: Demands, is_in: [Bool]) -> Bool {
   closure.is_closed(problem, is_in)
     and has_all(is_in, demands.is_required)
     and has_none(is_in, demands.is_ruled_out)
 }
 
-// No other subset that's allowed is worth more, and any that ties contains this one.
-pub spec fn is_best(problem: Problem, demands: Demands, is_chosen: [Bool]) -> Bool {
-  is_allowed(problem, demands, is_chosen) and every other: List<Bool> {
-    if is_allowed(problem, demands, other)
-        and closure.worth_of(problem, other) >= closure.worth_of(problem, is_chosen) {
-      closure.worth_of(problem, other) == closure.worth_of(problem, is_chosen)
-        and has_all(other, is_chosen)
+// This and the next are closure.stet's two, but among just the subsets that are allowed.
+pub spec fn is_best(problem: Problem, demands: Demands, choice: Choice) -> Bool {
+  is_allowed(problem, demands, choice.is_chosen)
+    and closure.worth_of(problem, choice.is_chosen) == choice.value
+    and every other: List<Bool> {
+      if is_allowed(problem, demands, other) { closure.worth_of(problem, other) <= choice.value }
+    }
+}
+
+// Every other allowed subset that's as good contains this one.
+pub spec fn is_smallest(problem: Problem, demands: Demands, choice: Choice) -> Bool {
+  every other: List<Bool> {
+    if is_allowed(problem, demands, other) and closure.worth_of(problem, other) >= choice.value {
+      has_all(other, choice.is_chosen)
     }
   }
 }
