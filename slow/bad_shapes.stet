@@ -1,4 +1,5 @@
-// Times the kinds of problem and of batch that the package is known to be slow on.
+// Times the kinds of problem and of batch that the package is known to be slow on. The
+// staircase and the aqueduct are in parts.stet.
 //
 //     stet build slow/bad_shapes.stet -o tmp/bad_shapes && tmp/bad_shapes
 import maxflow { Change, Edge, Item, Network, Solved, best_subset }

@@ -1,7 +1,9 @@
 #!/bin/sh
-# Proves that an importer can rely on every call, with a record of its own as the node. This
-# takes over a minute, so the gate leaves it out. Run it from the package's top after changing a
+# Proves that an importer can rely on every call, with a record of its own as the node. This can
+# take over a minute, so the gate leaves it out. Run it from the package's top after changing a
 # claim or a proof.
+#
+#     sh slow/own_type.sh
 
 sh test/importer.sh "$(cat <<'END'
 import you/maxflow {
