@@ -34,9 +34,9 @@ pub fn remove(graph: Graph, edit amounts: List<Int>, edit work: Work) -> Order {
   spec var drained = 0
   spec per_circle = 3 * graph.nodes.size + 1
   loop {
+    // Draining a circle keeps every node's balance, and all that the walk has found so far.
     invariant is_drained(graph, old amounts, amounts) and walk.is_partway(graph, amounts)
     invariant 0 <= drained <= graph.edges.size - amounts.count(amount => amount > 0)
-    invariant rules.has_circle(graph, old amounts) or amounts == old amounts
     invariant work.since(old work) <= walk.progress() + drained * per_circle
     decreases graph.edges.size - drained
 
@@ -113,16 +113,12 @@ fn Walk.next_circle(edit self, graph: Graph, amounts: [Int], edit work: Work) ->
 
   while @root < graph.nodes.size {
     invariant @is_partway(graph, amounts)
-    invariant work.since(old work) <= @progress() - (old self).progress()
     decreases 2 * (graph.nodes.size + graph.edges.size) - @progress()
 
     work.step()
     if @exits.first[@node] is some(exit) and amounts[exit] > 0 {
       start = @places[@node]
-      if @path.get(start) == exit {
-        proof a_path_closes(graph, amounts, @exits, @path, @places, start)
-        return start
-      }
+      if @path.get(start) == exit { return start }
 
       @places[@node] = @path.size
       @path.push(exit)

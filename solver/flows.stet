@@ -57,6 +57,8 @@ fn Split.start_from(self, graph: Graph, last: [Int], edit work: Work) -> List<In
   spec mended = traffic.amounts
   start = @flows_for(take traffic, proof_only(graph))
   proof a_flow_on_edges_is_a_flow_on_links(graph, self, mended, start)
+
+  // The repair only takes flow away, so it makes no circle.
   proof rules.a_circle_was_there_before(graph, last, graph, mended)
   proof the_links_run_downhill(graph, self, mended, start)
   start

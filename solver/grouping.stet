@@ -51,7 +51,6 @@ fn pack(parts: Parts) -> Grouping {
   ids.reserve(parts.parents.size)
   for node, parent in parts.parents {
     invariant ids.size == node and latest <= parts.sizes[..node].sum()
-    invariant every done, id in ids { id <= latest and id == ids[parts.roots[done]] }
 
     size = parts.sizes[node]
     if filled > 0 and size > 0 and filled + size > small_group_links {

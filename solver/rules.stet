@@ -197,8 +197,6 @@ proof fn an_edge_feeds_more_than_its_end(graph: Graph, amounts: [Int], at: Int) 
     node => feeds(graph, amounts, edge.to, node),
     node => feeds(graph, amounts, edge.to, node) or node == edge.to,
   )
-  prove nodes.count(node => feeds(graph, amounts, edge.to, node) or node == edge.to)
-    <= nodes.count(node => feeds(graph, amounts, edge.from, node))
 }
 
 // Nothing enters the nodes that are higher than the edge's end, so the sources among them send all

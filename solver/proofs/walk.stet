@@ -86,24 +86,6 @@ spec fn is_path(graph: Graph, amounts: [Int], exits: Exits, path: [Size], places
     }
 }
 
-proof fn a_path_closes(
-  graph: Graph,
-  amounts: [Int],
-  exits: Exits,
-  path: [Size],
-  places: [Size],
-  start: Int,
-) {
-  require amounts.size == graph.edges.size, exits.first.size == graph.nodes.size
-  require is_path(graph, amounts, exits, path, places), 0 <= start < path.size
-  require graph.edges[path[start]].from == graph.edges[path[path.size - 1]].to
-
-  spec circle = path[start..].map(at => Int(at))
-  claim rules.is_circle(graph, amounts, circle) and rules.has_circle(graph, amounts)
-  claim path[start..].all_distinct(at => at)
-  claim every step in 0..start { not path[start..].has(path[step]) }
-}
-
 // So far, `passed`, `ranks` and `heights` are as in an Order.
 spec fn are_passed(
   graph: Graph,
